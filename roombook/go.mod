@@ -1,0 +1,3 @@
+module roombook
+
+go 1.23
