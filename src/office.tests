@@ -1,0 +1,44 @@
+const valid = `{"rooms": [{"name": "Hall", "seats": 30}, {"name": "Nook", "seats": 4}],`
+  + ` "bookings": [{"id": "sync", "organizer": "ann", "attendees": 3, "one_room": true,`
+  + ` "start": "2027-01-11T09:00", "end": "2027-01-11T10:00",`
+  + ` "repeat": {"every": "week", "weekdays": ["mon"], "count": 4, "except": ["2027-01-18"]}},`
+  + ` {"id": "talk", "organizer": "bo", "attendees": 30, "equipment": ["screen"],`
+  + ` "start": "2027-01-12T09:00", "end": "2027-01-13T17:00"}]}`
+
+// Returns the message for the valid input with one part replaced.
+fn refusal(part: Str, replacement: Str) -> Text {
+  _ = Office.read(valid.replace(part, replacement)) catch e { return "{e}" }
+  "accepted"
+}
+
+test "a valid office is read" {
+  office = Office.read(valid)
+  expect office.rooms[1] == Room { name: "Nook", seats: 4 }
+  expect office.bookings[0].one_room and not office.bookings[1].one_room
+  expect office.bookings[0].repeat is some(repeat)
+    and repeat.weekdays == [:mon]
+    and repeat.canceled.size == 1
+}
+
+test "each mistake in the input is named" {
+  expect refusal("Nook", "Hall") == "two rooms are named Hall"
+  expect refusal("talk", "sync") == "two bookings have the id sync"
+  expect refusal(`"count": 4`, `"until": "2027-01-10"`)
+    == "booking sync repeats until a date before its start"
+  expect refusal("one_room", "oneroom").contains("oneroom")
+  expect refusal("11T10:00", "11T09:00").contains("must end after it starts")
+  expect refusal("11T10:00", "11T10:00Z").contains("must be a date and a time")
+  expect refusal(`"count": 4,`, "").contains("either count or until")
+  expect refusal(`"count": 4`, `"count": 4, "until": "2027-02-01"`)
+    .contains("either count or until")
+  expect refusal(`"week"`, `"day"`).contains("can only have weekdays")
+  expect refusal(`"seats": 4`, `"seats": 0`).contains("rooms[1].seats")
+  expect refusal("ann", each(" ", `ann\nbo`)).contains("blank or have a control character")
+}
+
+test "damaged input is read or refused, without a panic" (position: u16, new_byte: u8?) {
+  var input = copy valid.bytes
+  index = Int(position) % input.size
+  if new_byte is some(byte) { input[index] = byte } else { input.truncate(index) }
+  _ = Office.read(input) catch _ { return }
+}
