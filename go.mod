@@ -1,0 +1,7 @@
+module reshuffle
+
+go 1.23
+
+require roombook v0.0.0
+
+replace roombook => ./roombook

@@ -1,0 +1,56 @@
+// Ways to build offices for the other tests.
+import random
+import ./office { Booking, Name, Office, Positive, Repeat, Room }
+import ./wall_time { WallTime }
+
+// Returns the time that's so many hours after midnight on Monday, 2027-01-11.
+pub fn hour(hours: Int) -> WallTime {
+  monday = WallTime.read("2027-01-11T00:00") else panic("that's a time")
+  WallTime { minutes: monday.minutes + hours * 60 }
+}
+
+pub fn room(name: Str, seats: Positive, equipment: List<Name> = []) -> Room {
+  Room { name, seats, equipment }
+}
+
+// Returns a single meeting, whose organizer is named after it.
+pub fn once(
+  id: Str,
+  attendees: Positive,
+  from: Int,
+  to: Int,
+  equipment: List<Name> = [],
+) -> Booking {
+  Booking { id, organizer: "{id}-lead", attendees, equipment, start: hour(from), end: hour(to) }
+}
+
+pub fn daily(first: Booking, count: Positive, one_room: Bool = false) -> Booking {
+  Booking { ..first, repeat: Repeat { period: :day, count }, one_room }
+}
+
+// Returns an office whose bookings are packed into a few hours of three days, so that they compete.
+// Some last overnight, and a series of those overlaps itself.
+pub fn crowded_office(seed: u64, room_count: Int, booking_count: Int) -> Office {
+  var rng = random.new(seed)
+  rooms =
+    List.filled_by(room_count, n => room("r{n}", 2 + rng.below(3), some_equipment(edit rng, 2)))
+  bookings = List.filled_by(booking_count, n => {
+    from = 24 * rng.below(2) + 9 + rng.below(4)
+    hours = if rng.below(20) == 0 { 25 } else { 1 + rng.below(3) }
+    var booking = once("b{n}", 1 + rng.below(4), from, from + hours, some_equipment(edit rng, 6))
+    booking.organizer = "o{rng.below(3)}"
+    if rng.below(2) == 0 { daily(booking, 2, one_room: rng.below(2) == 0) } else { booking }
+  })
+
+  Office { rooms, bookings }
+}
+
+// Has each item one time in `odds`.
+fn some_equipment(edit rng: random.Rng, odds: Positive) -> List<Name> {
+  var equipment = List<Name>()
+  for item in ["screen", "phone"] {
+    if rng.below(odds) == 0 { equipment.push(item) }
+  }
+
+  equipment
+}
