@@ -1,6 +1,8 @@
 // Ways to build offices for the other tests.
 import random
+import ./calendar { Calendar }
 import ./office { Booking, Name, Office, Positive, Repeat, Room }
+import ./roombook { Roombook }
 import ./wall_time { WallTime }
 
 // Returns the time that's so many hours after midnight on Monday, 2027-01-11.
@@ -54,3 +56,6 @@ fn some_equipment(edit rng: random.Rng, odds: Positive) -> List<Name> {
 
   equipment
 }
+
+// Runs the real Go module, and returns the meetings that it expanded.
+pub fn expand(office: Office) -> Calendar { Calendar(office, Roombook.schedule(office).meetings) }

@@ -1,0 +1,140 @@
+// What makes a schedule valid, and the check that both the old one and the new one have to pass.
+import ./calendar { Calendar }
+import ./office { Booking, Room }
+import ./roombook { Meeting }
+
+// For each of a calendar's meetings, the index of its room, or none if it has no room.
+pub type Schedule = List<Size?>
+
+pub spec fn is_valid(calendar: Calendar, schedule: [Size?]) -> Bool {
+  schedule.size == calendar.meetings.size
+    and rooms_are_suitable(calendar, schedule)
+    and no_room_is_shared(calendar.meetings, schedule)
+    and series_are_together(calendar, schedule)
+}
+
+// Each of these three rules is about as many meetings as the schedule covers.
+spec fn rooms_are_suitable(calendar: Calendar, schedule: [Size?]) -> Bool {
+  require schedule.size <= calendar.meetings.size
+
+  every i in 0..schedule.size {
+    if schedule[i] is some(room) {
+      room < calendar.office.rooms.size
+        and meets_needs(calendar.office.rooms[room], booking_of(calendar, i))
+    }
+  }
+}
+
+spec fn no_room_is_shared(meetings: [Meeting], schedule: [Size?]) -> Bool {
+  require schedule.size <= meetings.size
+
+  every j in 0..schedule.size {
+    every i in 0..j {
+      if schedule[i] is not none and schedule[i] == schedule[j] {
+        are_apart(meetings[i], meetings[j])
+      }
+    }
+  }
+}
+
+spec fn series_are_together(calendar: Calendar, schedule: [Size?]) -> Bool {
+  require schedule.size <= calendar.meetings.size
+
+  every j in 0..schedule.size {
+    every i in 0..j {
+      if calendar.meetings[i].booking == calendar.meetings[j].booking
+          and booking_of(calendar, j).one_room {
+        schedule[i] == schedule[j]
+      }
+    }
+  }
+}
+
+pub spec fn booking_of(calendar: Calendar, meeting: Int) -> Booking {
+  require 0 <= meeting < calendar.meetings.size
+
+  calendar.office.bookings[calendar.meetings[meeting].booking]
+}
+
+spec fn meets_needs(room: Room, booking: Booking) -> Bool {
+  booking.attendees <= room.seats and every item in booking.equipment { room.equipment.has(item) }
+}
+
+spec fn are_apart(a: Meeting, b: Meeting) -> Bool {
+  a.end.minutes <= b.start.minutes or b.end.minutes <= a.start.minutes
+}
+
+// A case holds the index of the meeting at which the fault was found.
+pub type Fault = wrong_size | unsuitable(Size) | double_booked(Size) | split_series(Size)
+
+pub fn validate(calendar: Calendar, schedule: [Size?]) {
+  claim succeeds == is_valid(calendar, schedule)
+
+  if schedule.size != calendar.meetings.size { fail Fault.wrong_size }
+  check_suitable(calendar, schedule)
+  check_unshared(calendar, schedule)
+  check_together(calendar, schedule)
+}
+
+fn check_suitable(calendar: Calendar, schedule: [Size?]) {
+  require schedule.size == calendar.meetings.size
+  claim succeeds == rooms_are_suitable(calendar, schedule)
+
+  for meeting, given in schedule {
+    room = calendar.office.rooms.get(given else continue) else fail Fault.unsuitable(meeting)
+    booking = calendar.booking(meeting)
+    if room.seats < booking.attendees
+        or not booking.equipment.all(item => room.equipment.has(item)) {
+      fail Fault.unsuitable(meeting)
+    }
+  }
+}
+
+// The meetings are in order of start, so each can only clash with the latest one in its room.
+fn check_unshared(calendar: Calendar, schedule: [Size?]) {
+  require schedule.size == calendar.meetings.size
+  claim succeeds == no_room_is_shared(calendar.meetings, schedule)
+
+  meetings = calendar.meetings
+  var latest = Map<Size, Size>()
+  for meeting, given in schedule {
+    invariant no_room_is_shared(meetings, schedule[..meeting])
+    invariant every room, last in latest { last < meeting and schedule[last] == room }
+    invariant every i in 0..meeting {
+      if schedule[i] is some(room) {
+        latest.get(room) is some(last) and meetings[i].end.minutes <= meetings[last].end.minutes
+      }
+    }
+
+    room = given else continue
+    if latest.get(room) is some(last)
+        and meetings[last].end.minutes > meetings[meeting].start.minutes {
+      fail Fault.double_booked(meeting)
+    }
+
+    latest[room] = meeting
+  }
+}
+
+fn check_together(calendar: Calendar, schedule: [Size?]) {
+  require schedule.size == calendar.meetings.size
+  claim succeeds == series_are_together(calendar, schedule)
+
+  meetings = calendar.meetings
+  var first_dates = Map<Size, Size>()
+  for meeting, given in schedule {
+    invariant every series, first in first_dates {
+      first < meeting and meetings[first].booking == series
+    }
+
+    invariant every i in 0..meeting {
+      if booking_of(calendar, i).one_room {
+        first_dates.get(meetings[i].booking) is some(first) and schedule[i] == schedule[first]
+      }
+    }
+
+    if not calendar.booking(meeting).one_room { continue }
+    first = first_dates.get_or_insert(meetings[meeting].booking, meeting)
+    if given != schedule[first] { fail Fault.split_series(meeting) }
+  }
+}

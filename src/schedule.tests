@@ -1,0 +1,38 @@
+import ./helpers { crowded_office, daily, expand, once, room }
+import ./office { Office }
+import ./roombook { Roombook }
+
+const hall = 0
+const nook = 1
+
+// In order of time, the meetings are: long, series, next, and series again.
+fn sample() -> Calendar {
+  expand(Office {
+    rooms: [room("Hall", 30, ["screen"]), room("Nook", 4)],
+    bookings: [
+      once("long", 5, 8, 11),
+      daily(once("series", 4, 9, 10), 2, one_room: true),
+      once("next", 1, 11, 12, ["screen"]),
+    ],
+  })
+}
+
+test "a room can be used back to back, and a meeting can be without one" {
+  validate(sample(), [hall, nook, hall, nook])
+  validate(sample(), [none, none, none, none])
+}
+
+test "each kind of invalid schedule is refused" {
+  expect validate(sample(), [hall, nook, hall]) fails :wrong_size
+  expect validate(sample(), [2, none, none, none]) fails :unsuitable(0)
+  expect validate(sample(), [nook, none, none, none]) fails :unsuitable(0)
+  expect validate(sample(), [none, none, nook, none]) fails :unsuitable(2)
+  expect validate(sample(), [hall, hall, none, hall]) fails :double_booked(1)
+  expect validate(sample(), [none, nook, none, hall]) fails :split_series(3)
+  expect validate(sample(), [none, nook, none, none]) fails :split_series(3)
+}
+
+test "the old module's schedules are valid" (seed: u64) {
+  office = crowded_office(seed, 4, 12)
+  validate(expand(office), Roombook.schedule(office).first_fit)
+}
