@@ -1,0 +1,119 @@
+// The search's working copy of a schedule, in which it's quick to see who is in a room and to move
+// them.
+import ./calendar { Calendar }
+import ./schedule { Schedule, is_valid }
+
+pub type PartyId = index of Board.parties
+
+// Meetings that move as one: all of a one-room series, or else a single meeting.
+pub data Party {
+  booking: Size,
+  meetings: List<Size>,  // in order of time
+  old_room: Size?,
+  room: Size?,
+}
+
+// A time for which a party needs a room, in minutes.
+pub data Slot { start: Int, end: Int, party: PartyId }
+
+pub type Board {
+  pub readonly parties: List<Party>,
+  slots: List<Slot>,          // for each meeting
+  choices: List<List<Size>>,  // for each booking, its suitable rooms, smallest first
+  diaries: List<List<Slot>>,  // for each room, the slots that are taken, in order of time
+}
+
+// `suitable` lists each booking's suitable rooms.
+pub fn Board.new(calendar: Calendar, suitable: [List<Size>], schedule: [Size?]) -> Board {
+  proved require is_valid(calendar, schedule)
+
+  rooms = calendar.office.rooms
+  var board = Board {
+    parties: [],
+    slots: [],
+    choices: suitable.map(
+      list => list.sorted_by(room => (rooms[room].seats, rooms[room].equipment.size))
+    ),
+    diaries: List.filled(rooms.size, List<Slot>()),
+  }
+
+  var series = Map<Size, PartyId>()
+  for index, meeting in calendar.meetings {
+    room = schedule[index]
+    party = series.get(meeting.booking) else board.add_party(meeting.booking, room)
+    if calendar.booking(index).one_room { series[meeting.booking] = party }
+
+    slot = Slot { start: meeting.start.minutes, end: meeting.end.minutes, party }
+    board.parties[party].meetings.push(index)
+    board.slots.push(slot)
+    if room is some(taken) { board.diaries[taken].push(slot) }
+  }
+
+  board
+}
+
+fn Board.add_party(edit self, booking: Size, room: Size?) -> PartyId {
+  @parties.push(Party { booking, meetings: [], old_room: room, room })
+  PartyId.at(@parties, @parties.size - 1)
+}
+
+pub fn Board.schedule(self) -> Schedule { @slots.map(slot => @parties[slot.party].room) }
+
+// Returns the rooms that suit a party, smallest first.
+pub fn Board.rooms_for(self, party: PartyId) -> [Size] { @choices[@parties[party].booking] }
+
+// Returns true if a series has a meeting that lasts into its next, so that no one room can hold it.
+pub fn Board.overlaps_itself(self, party: PartyId) -> Bool {
+  meetings = @parties[party].meetings
+  for i in 1..meetings.size {
+    if @slots[meetings[i]].start < @slots[meetings[i - 1]].end { return true }
+  }
+
+  false
+}
+
+// Returns the position of a diary's first slot that ends after a minute.
+fn position(diary: [Slot], minute: Int) -> Size {
+  diary.partition_point(slot => slot.end <= minute)
+}
+
+// Returns the slots in a room that overlap the time from `start` to `end`.
+fn Board.taken(self, room: Size, start: Int, end: Int) -> [Slot] {
+  later = @diaries[room][position(@diaries[room], start)..]
+  later[..later.find_where(slot => slot.start >= end) else later.size]
+}
+
+pub fn Board.is_free(self, room: Size, party: PartyId) -> Bool {
+  @parties[party].meetings.all(
+    meeting => @taken(room, @slots[meeting].start, @slots[meeting].end).is_empty()
+  )
+}
+
+// Lists the parties that would have to leave a room for this one to have it, each once.
+pub fn Board.blockers(self, room: Size, party: PartyId) -> List<PartyId> {
+  var blockers = List<PartyId>()
+  for meeting in @parties[party].meetings {
+    for slot in @taken(room, @slots[meeting].start, @slots[meeting].end) {
+      blockers.push(slot.party)
+    }
+  }
+
+  blockers.sort()
+  blockers.dedup()
+  blockers
+}
+
+// Takes a party out of its room, if it has one, and puts it in another, which has to be free.
+pub fn Board.move(edit self, party: PartyId, to: Size?) {
+  from = replace(edit @parties[party].room, to)
+  for meeting in @parties[party].meetings {
+    slot = @slots[meeting]
+    if from is some(room) {
+      _ = @diaries[room].remove(position(@diaries[room], slot.start))
+    }
+
+    if to is some(room) {
+      @diaries[room].insert(position(@diaries[room], slot.start), slot)
+    }
+  }
+}

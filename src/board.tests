@@ -1,0 +1,51 @@
+import ./helpers { daily, once, room }
+import ./office { Booking, Office }
+import ./roombook { Roombook }
+import ./schedule { validate }
+
+const hall = 0
+const nook = 1
+
+fn board_of(bookings: List<Booking>) -> Board {
+  office = Office { rooms: [room("Hall", 30), room("Nook", 4)], bookings }
+  answer = Roombook.schedule(office)
+  calendar = Calendar(office, answer.meetings)
+  validate(calendar, answer.first_fit)
+  Board(calendar, answer.suitable, answer.first_fit)
+}
+
+fn Board.party(self, number: Size) -> PartyId { PartyId.at(@parties, number) }
+
+test "a one-room series moves as one, and any other a date at a time" {
+  var board =
+    board_of([daily(once("a", 3, 9, 10), 2, one_room: true), daily(once("b", 3, 10, 11), 2)])
+  expect board.parties.map(party => party.meetings) == [[0, 2], [1], [3]]
+  expect board.rooms_for(board.party(0)) == [nook, hall]
+
+  board.move(board.party(0), nook)
+  board.move(board.party(1), none)
+  expect board.schedule() == [nook, none, nook, hall]
+}
+
+test "a room is blocked by those who overlap, and not by those who only touch" {
+  var board = board_of([
+    once("before", 3, 8, 9),
+    daily(once("series", 3, 9, 10), 2, one_room: true),
+    once("during", 3, 10, 11),
+    once("after", 3, 11, 12),
+    daily(once("crowd", 30, 9, 11), 2, one_room: true),
+  ])
+  (series, crowd, during) = (board.party(1), board.party(2), board.party(3))
+  expect board.blockers(hall, crowd) == [series, during]
+
+  board.move(series, nook)
+  expect board.blockers(hall, crowd) == [during] and not board.is_free(hall, crowd)
+  board.move(during, nook)
+  expect board.is_free(hall, crowd) and board.blockers(nook, crowd) == [series, during]
+}
+
+test "a series overlaps itself only if a meeting lasts past the start of the next" {
+  hours = each(24, 25)
+  board = board_of([daily(once("a", 3, 0, hours), 2, one_room: true)])
+  expect board.overlaps_itself(board.party(0)) == (hours == 25)
+}
