@@ -1,0 +1,52 @@
+// Asks the old module for its schedule, and then makes space for the meetings that it left out.
+import ./board { Board, PartyId }
+import ./calendar { Calendar }
+import ./office { Office }
+import ./plan { BadPlan, Plan }
+import ./roombook { Answer, Roombook }
+import ./schedule { validate }
+import ./search { Bounds, make_space }
+
+pub fn reshuffle(take office: Office, bounds: Bounds) -> Plan {
+  // The plan has the old module's meetings at the old module's times, and starts from its rooms.
+  claim if succeeds {
+    result.calendar.office == old office
+      and any Roombook.schedule(asked) returned answer {
+        asked == old office
+          and result.calendar.meetings == answer.meetings
+          and result.before == answer.first_fit
+      }
+  }
+
+  Answer { meetings, suitable, first_fit } = Roombook.schedule(office)
+  calendar = Calendar(office, meetings)
+  validate(calendar, first_fit) catch fault { fail BadPlan.old_schedule(fault) }
+
+  var board = Board(calendar, suitable, first_fit)
+  place_waiting(edit board, waiting_list(calendar.office, board), bounds)
+  Plan(calendar, first_fit, board.schedule())
+}
+
+// Lists the parties that could use a room and have none. Those that bring most people come first,
+// and then the earlier bookings.
+fn waiting_list(office: Office, board: Board) -> List<PartyId> {
+  var waiting = List<PartyId>()
+  for id: PartyId, party in board.parties {
+    if party.room is none and not board.overlaps_itself(id) { waiting.push(id) }
+  }
+
+  waiting.sorted_by(id => {
+    party = board.parties[id]
+    (-(i128(office.bookings[party.booking].attendees) * party.meetings.size), party.booking)
+  })
+}
+
+// One party's chain can open a way for another that had failed, so this goes round until nobody
+// gains.
+fn place_waiting(edit board: Board, take waiting: List<PartyId>, bounds: Bounds) {
+  loop {
+    count_before = waiting.size
+    waiting.retain(party => not make_space(edit board, party, bounds))
+    if waiting.size == count_before { return }
+  }
+}

@@ -1,0 +1,183 @@
+import ./helpers { crowded_office, daily, hour, once, room }
+import ./office { Booking, Room }
+import ./roombook { Meeting }
+
+const ample = Bounds { max_chain: 4, max_tries: 1_000_000 }
+
+// Returns each meeting's id and new room, in order of time.
+fn outcome(rooms: List<Room>, bookings: List<Booking>, bounds: Bounds = ample) -> Text {
+  plan = reshuffle(Office { rooms, bookings }, bounds)
+  List
+    .filled_by(plan.after.size, meeting => {
+      name = plan.after[meeting].map(room => rooms[room].name) else "-"
+      "{plan.calendar.booking(meeting).id}:{name}"
+    })
+    .join(" ")
+}
+
+fn hall_and_nook() -> List<Room> { [room("Hall", 30), room("Nook", 4)] }
+
+test "three people give up the large room to thirty" {
+  expect outcome(hall_and_nook(), [once("few", 3, 9, 10), once("many", 30, 9, 10)])
+    == "few:Nook many:Hall"
+}
+
+test "nobody is turned out to make space" {
+  expect outcome(hall_and_nook(), [once("five", 5, 9, 10), once("many", 30, 9, 10)])
+    == "five:Hall many:-"
+}
+
+test "a one-room series moves on every date, and another only on the date that's needed" {
+  many = once("many", 30, 9, 10)
+  expect outcome(hall_and_nook(), [daily(once("few", 3, 9, 10), 2, one_room: true), many])
+    == "few:Nook many:Hall few:Nook"
+  expect outcome(hall_and_nook(), [daily(once("few", 3, 9, 10), 2), many])
+    == "few:Nook many:Hall few:Hall"
+}
+
+test "a one-room series stays if one of its dates can't move" {
+  rooms = [room("Hall", 30), room("Nook", 4, ["phone"])]
+  series = daily(once("few", 3, 9, 10), 2, one_room: true)
+  expect outcome(rooms, [series, once("call", 2, 33, 34, ["phone"]), once("many", 30, 9, 10)])
+    == "few:Hall many:- few:Hall call:Nook"
+}
+
+test "a long series can clear its room on every date, even with the tightest bounds" {
+  bookings = [daily(once("few", 3, 9, 10), 50), daily(once("many", 30, 9, 10), 50, one_room: true)]
+  expect outcome(hall_and_nook(), bookings, Bounds { max_chain: 1, max_tries: 1 })
+    == List.filled(50, "few:Nook many:Hall").join(" ")
+}
+
+test "the room that upsets fewest meetings is cleared" {
+  rooms = [room("East", 30), room("West", 30), room("Nook", 4)]
+  bookings = [
+    daily(once("series", 3, 9, 10), 2, one_room: true),
+    once("single", 3, 9, 10),
+    once("many", 30, 9, 10),
+  ]
+  expect outcome(rooms, bookings) == "series:East single:Nook many:West series:East"
+}
+
+test "the space goes to the larger group, and on a tie to the earlier booking" {
+  few = once("few", 3, 9, 11)
+  expect outcome(hall_and_nook(), [few, once("a", 20, 9, 11), once("b", 30, 10, 11)])
+    == "few:Nook a:- b:Hall"
+  expect outcome(hall_and_nook(), [few, once("a", 30, 10, 11), once("b", 30, 9, 11)])
+    == "few:Nook b:- a:Hall"
+}
+
+// Each meeting is in a room that's one size too large, so all must move for the last to be placed.
+fn ladder(steps: Size) -> Office {
+  rooms = List.filled_by(steps + 1, n => room("r{n}", 1, ["key{n}", "key{n + 1}"]))
+  bookings = List.filled_by(steps + 1, n => once("b{n}", 1, 9, 10, ["key{(n + 1) % (steps + 1)}"]))
+  Office { rooms, bookings }
+}
+
+test "a chain is found just when it's within the bounds" {
+  steps = each(1, 2, 5, 100)
+  gains = (
+    reshuffle(ladder(steps), Bounds { ..ample, max_chain: steps }).gained().size,
+    reshuffle(ladder(steps), Bounds { ..ample, max_chain: steps - 1 }).gained().size,
+    reshuffle(ladder(steps), Bounds { max_chain: steps, max_tries: steps - 1 }).gained().size,
+  )
+  expect gains == (1, 0, 0)
+}
+
+test "a wrong answer from the old module is refused" {
+  office = Office {
+    rooms: hall_and_nook(),
+    bookings: [once("few", 3, 9, 10), once("many", 30, 9, 10)],
+  }
+
+  right = Roombook.schedule(office)
+
+  Roombook.schedule.answer_next(Answer { ..right, first_fit: [0, 0] })
+  expect reshuffle(office, ample) fails BadPlan.old_schedule(:double_booked(1))
+
+  Roombook.schedule.answer_next(Answer { ..right, suitable: [[0, 1], [1]] })
+  expect reshuffle(office, ample) fails BadPlan.new_schedule(:unsuitable(1))
+}
+
+// The rest is a plain model, which works on a bare schedule and shares no code with the search.
+
+// Returns the meetings that have to be in the same room as this one, itself included.
+fn model_party(plan: Plan, meeting: Size) -> List<Size> {
+  booking = plan.calendar.booking(meeting)
+  List
+    .filled_by(plan.after.size, other => Size(other))
+    .filter(
+      other => other == meeting or (booking.one_room and plan.calendar.booking(other) == booking)
+    )
+}
+
+fn model_overlap(a: Meeting, b: Meeting) -> Bool {
+  max(a.start.minutes, b.start.minutes) < min(a.end.minutes, b.end.minutes)
+}
+
+// Returns true if a meeting can get a room by a chain in which each party pushes out just one
+// other.
+fn model_has_chain(
+  plan: Plan,
+  schedule: [Size?],
+  meeting: Size,
+  length: Int,
+  pinned: [Size],
+) -> Bool {
+  party = model_party(plan, meeting)
+  booking = plan.calendar.booking(meeting)
+  for number, room in plan.calendar.office.rooms {
+    if room.seats < booking.attendees
+        or booking.equipment.any(item => not room.equipment.has(item)) {
+      continue
+    }
+
+    var moved = copy schedule
+    for member in party { moved[member] = number }
+    clashing = List
+      .filled_by(moved.size, other => Size(other))
+      .filter(
+        other => moved[other] == number
+          and party.any(
+            member => member != other
+              and model_overlap(plan.calendar.meetings[member], plan.calendar.meetings[other])
+          )
+      )
+
+    first = clashing.first() else return true
+    pushed = model_party(plan, first)
+    if length == 0
+        or party.has(first)
+        or pinned.has(first)
+        or not clashing.all(other => pushed.has(other)) {
+      continue
+    }
+
+    for member in pushed { moved[member] = none }
+    if model_has_chain(plan, moved, first, length - 1, pinned + party) { return true }
+  }
+
+  false
+}
+
+type Short = Int where 0 <= it <= 4
+type Crowd = Int where 4 <= it <= 16
+
+// Making a Plan validates both schedules, so this also tests that the search's answer always
+// passes.
+test "whoever is left without a room has no free room, and no simple chain to one" (
+  seed: u64,
+  crowd: Crowd,
+  max_chain: Short,
+) {
+  plan = reshuffle(crowded_office(seed, 5, crowd), Bounds { ..ample, max_chain })
+  for meeting, room in plan.after {
+    expect room is not none or not model_has_chain(plan, plan.after, meeting, max_chain, [])
+  }
+}
+
+test "a search that runs out of tries still leaves a valid plan" (seed: u64, max_tries: Short) {
+  plan = reshuffle(crowded_office(seed, 6, 20), Bounds { ..ample, max_tries })
+  for meeting, room in plan.after {
+    expect room is not none or not model_has_chain(plan, plan.after, meeting, 0, [])
+  }
+}
