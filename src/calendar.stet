@@ -70,3 +70,10 @@ pub fn Calendar.booking(self, meeting: Size) -> read Booking {
 
   @office.bookings[@meetings[meeting].booking]
 }
+
+// Names a meeting for a message, as in "standup@2027-01-11T09:00".
+pub fn Calendar.label(self, meeting: Size) -> Text {
+  require meeting < @meetings.size
+
+  "{@booking(meeting).id}@{@meetings[meeting].start}"
+}

@@ -16,7 +16,17 @@ spec fn nobody_loses_a_room(before: [Size?], after: [Size?]) -> Bool {
   }
 }
 
-pub type BadPlan = old_schedule(Fault) | new_schedule(Fault) | lost_room(meeting: Size)
+pub type BadPlan = old_schedule(Fault) | new_schedule(Fault) | lost_room(label: Text)
+
+pub BadPlan is Shown {
+  fn text(self) -> LogLine {
+    match self {
+      :old_schedule(fault) => "the old schedule is invalid: {fault}"
+      :new_schedule(fault) => "the new schedule is invalid: {fault}"
+      :lost_room(label) => "the new schedule leaves {label} without the room that it had"
+    }
+  }
+}
 
 // Validates both schedules. This is the only way to make a Plan, so a search needn't be trusted.
 pub fn Plan.new(take calendar: Calendar, take before: Schedule, take after: Schedule) -> Plan {
@@ -31,7 +41,9 @@ pub fn Plan.new(take calendar: Calendar, take before: Schedule, take after: Sche
   validate(calendar, before) catch fault { fail BadPlan.old_schedule(fault) }
   validate(calendar, after) catch fault { fail BadPlan.new_schedule(fault) }
   for meeting, room in before {
-    if room is not none and after[meeting] is none { fail BadPlan.lost_room(meeting) }
+    if room is not none and after[meeting] is none {
+      fail BadPlan.lost_room(calendar.label(meeting))
+    }
   }
 
   Plan { calendar, before, after }

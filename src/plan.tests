@@ -21,7 +21,11 @@ test "a plan lists what was gained, and only the dates that moved" {
 }
 
 test "a fault in either schedule is refused, and so is a lost room" {
-  expect plan_of([hall, hall, hall], [nook, hall, hall]) fails :old_schedule(:double_booked(1))
-  expect plan_of([hall, none, hall], [hall, nook, hall]) fails :new_schedule(:unsuitable(1))
-  expect plan_of([hall, none, hall], [none, hall, hall]) fails :lost_room(0)
+  expect plan_of([hall, hall, hall], [nook, hall, hall]) fails :old_schedule(
+    :double_booked("many@2027-01-11T09:00")
+  )
+  expect plan_of([hall, none, hall], [hall, nook, hall]) fails :new_schedule(
+    :unsuitable("many@2027-01-11T09:00")
+  )
+  expect plan_of([hall, none, hall], [none, hall, hall]) fails :lost_room("few@2027-01-11T09:00")
 }

@@ -92,10 +92,12 @@ test "a wrong answer from the old module is refused" {
   right = Roombook.schedule(office)
 
   Roombook.schedule.answer_next(Answer { ..right, first_fit: [0, 0] })
-  expect reshuffle(office, ample) fails BadPlan.old_schedule(:double_booked(1))
+  expect reshuffle(office, ample) fails BadPlan.old_schedule(
+    :double_booked("many@2027-01-11T09:00")
+  )
 
   Roombook.schedule.answer_next(Answer { ..right, suitable: [[0, 1], [1]] })
-  expect reshuffle(office, ample) fails BadPlan.new_schedule(:unsuitable(1))
+  expect reshuffle(office, ample) fails BadPlan.new_schedule(:unsuitable("many@2027-01-11T09:00"))
 }
 
 // The rest is a plain model, which works on a bare schedule and shares no code with the search.

@@ -64,8 +64,19 @@ spec fn are_apart(a: Meeting, b: Meeting) -> Bool {
   a.end.minutes <= b.start.minutes or b.end.minutes <= a.start.minutes
 }
 
-// A case holds the index of the meeting at which the fault was found.
-pub type Fault = wrong_size | unsuitable(Size) | double_booked(Size) | split_series(Size)
+// A case holds the label of the meeting at which the fault was found.
+pub type Fault = wrong_size | unsuitable(Text) | double_booked(Text) | split_series(Text)
+
+pub Fault is Shown {
+  fn text(self) -> LogLine {
+    match self {
+      :wrong_size => "it doesn't have one entry for each meeting"
+      :unsuitable(label) => "{label} is in a room that doesn't suit it"
+      :double_booked(label) => "{label} is in a room that's already taken"
+      :split_series(label) => "{label} isn't in the same room as the rest of its series"
+    }
+  }
+}
 
 pub fn validate(calendar: Calendar, schedule: [Size?]) {
   claim succeeds == is_valid(calendar, schedule)
@@ -81,11 +92,12 @@ fn check_suitable(calendar: Calendar, schedule: [Size?]) {
   claim succeeds == rooms_are_suitable(calendar, schedule)
 
   for meeting, given in schedule {
-    room = calendar.office.rooms.get(given else continue) else fail Fault.unsuitable(meeting)
+    room = calendar.office.rooms.get(given else continue)
+      else fail Fault.unsuitable(calendar.label(meeting))
     booking = calendar.booking(meeting)
     if room.seats < booking.attendees
         or not booking.equipment.all(item => room.equipment.has(item)) {
-      fail Fault.unsuitable(meeting)
+      fail Fault.unsuitable(calendar.label(meeting))
     }
   }
 }
@@ -109,7 +121,7 @@ fn check_unshared(calendar: Calendar, schedule: [Size?]) {
     room = given else continue
     if latest.get(room) is some(last)
         and meetings[last].end.minutes > meetings[meeting].start.minutes {
-      fail Fault.double_booked(meeting)
+      fail Fault.double_booked(calendar.label(meeting))
     }
 
     latest[room] = meeting
@@ -135,6 +147,6 @@ fn check_together(calendar: Calendar, schedule: [Size?]) {
 
     if not calendar.booking(meeting).one_room { continue }
     first = first_dates.get_or_insert(meetings[meeting].booking, meeting)
-    if given != schedule[first] { fail Fault.split_series(meeting) }
+    if given != schedule[first] { fail Fault.split_series(calendar.label(meeting)) }
   }
 }

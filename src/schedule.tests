@@ -24,12 +24,14 @@ test "a room can be used back to back, and a meeting can be without one" {
 
 test "each kind of invalid schedule is refused" {
   expect validate(sample(), [hall, nook, hall]) fails :wrong_size
-  expect validate(sample(), [2, none, none, none]) fails :unsuitable(0)
-  expect validate(sample(), [nook, none, none, none]) fails :unsuitable(0)
-  expect validate(sample(), [none, none, nook, none]) fails :unsuitable(2)
-  expect validate(sample(), [hall, hall, none, hall]) fails :double_booked(1)
-  expect validate(sample(), [none, nook, none, hall]) fails :split_series(3)
-  expect validate(sample(), [none, nook, none, none]) fails :split_series(3)
+  expect validate(sample(), [2, none, none, none]) fails :unsuitable("long@2027-01-11T08:00")
+  expect validate(sample(), [nook, none, none, none]) fails :unsuitable("long@2027-01-11T08:00")
+  expect validate(sample(), [none, none, nook, none]) fails :unsuitable("next@2027-01-11T11:00")
+  expect validate(sample(), [hall, hall, none, hall]) fails :double_booked(
+    "series@2027-01-11T09:00"
+  )
+  expect validate(sample(), [none, nook, none, hall]) fails :split_series("series@2027-01-12T09:00")
+  expect validate(sample(), [none, nook, none, none]) fails :split_series("series@2027-01-12T09:00")
 }
 
 test "the old module's schedules are valid" (seed: u64) {
