@@ -1,15 +1,24 @@
-// reshuffle [FILE]
+// reshuffle [--max-chain N] [--max-tries N] [FILE]
 import cli
 import io
+import ./calendar { BadMeeting }
 import ./office { Office }
+import ./plan { BadPlan }
+import ./report
+import ./reshuffle { reshuffle }
+import ./roombook { BadSeries }
+import ./search { Bounds, ChainLength, Tries }
 
 // Makes space for unplaced meetings by moving others between rooms.
 data Options {
-  file: cli.File?,  // the rooms and bookings, as JSON (default: standard input)
+  file: cli.File?,             // the rooms and bookings, as JSON (default: standard input)
+  max_chain: ChainLength = 4,  // allow chains of up to N relocations
+  max_tries: Tries = 1000,     // give up on a meeting after trying N relocations
 }
 
 Options is cli.Cli { file as "FILE" }
 
+const invalid_schedule: u8 = 1
 const bad_input: u8 = 2
 const lost_output: u8 = 3
 
@@ -21,8 +30,17 @@ fn main() -> u8 {
   options = cli.read<Options>("reshuffle") catch e { return cli.report(e) }
   office = read_office(options.file) catch e { return io.report(bad_input, "reshuffle: {e}") }
 
-  output = "{office.rooms.size} rooms, {office.bookings.size} bookings\n"
-  io.write_stdout(output) catch e {
+  bounds = Bounds { max_chain: options.max_chain, max_tries: options.max_tries }
+  plan = reshuffle(office, bounds) catch e {
+    return match e {
+      BadSeries(series) => io.report(bad_input, "reshuffle: {series}")
+      BadMeeting(fault) =>
+        io.report(invalid_schedule, "reshuffle: the old schedule is invalid: {fault}")
+      BadPlan(fault) => io.report(invalid_schedule, "reshuffle: {fault}")
+    }
+  }
+
+  io.write_stdout(report.as_text(plan)) catch e {
     return io.report(lost_output, "reshuffle: the output is incomplete: {e}")
   }
 

@@ -1,17 +1,43 @@
-// These tests run the real main on a simulated machine.
-import server/scenarios { CommandResult, run_command }
+// These tests run the real main, and the real Go module, on a simulated machine.
+import server/scenarios { CommandResult, run_command, start_command }
+import ./roombook { Answer, Roombook }
 
-const empty_office = `{"rooms": [], "bookings": []}`
+const example: Str = embed "../examples/office.json"
+const example_report: Str = embed "../examples/report.txt"
 
 fn with_tool(scene: fn()) {
-  scenarios.run(main, autostart: false, files: [("empty.json", empty_office)], scene)
+  scenarios.run(main, autostart: false, files: [("office.json", example)], scene)
 }
 
-test "the input is a file or standard input" with scenarios {
+test "the example is reshuffled, from a file or standard input" with scenarios {
   with_tool(() => {
-    expected = CommandResult { stdout: "0 rooms, 0 bookings\n" }
-    expect run_command("empty.json") == expected
-    expect run_command("", input: empty_office) == expected
+    expect run_command("office.json") == CommandResult { stdout: example_report }
+    expect run_command("", input: example) == CommandResult { stdout: example_report }
+  })
+}
+
+test "the options bound the search" with scenarios {
+  with_tool(() => {
+    expect run_command("--max-chain 2 office.json").stdout == example_report
+    expect run_command("--max-chain 1 office.json").stdout.contains("Meetings gained: 0\n")
+    expect run_command("--max-tries 1 office.json").stdout.contains("Meetings gained: 0\n")
+    expect run_command("--max-chain 101 office.json").exit_code == 2
+  })
+}
+
+test "an empty office has an empty report" with scenarios {
+  stdout = """
+    Both schedules are valid. Of 0 meetings, first fit placed 0 and the reshuffle places 0.
+
+    Meetings gained: 0
+
+    Organizers to tell: 0
+
+    Still without a room: 0
+
+    """
+  with_tool(() => {
+    expect run_command("", input: `{"rooms": [], "bookings": []}`) == CommandResult { stdout }
   })
 }
 
@@ -21,5 +47,42 @@ test "bad input exits with 2 and prints no report" with scenarios {
       == CommandResult { exit_code: 2, stderr: "reshuffle: \"x\": no such file or folder\n" }
     expect run_command("", input: `{"rooms": []}`)
       == CommandResult { exit_code: 2, stderr: "reshuffle: \"bookings\": is needed\n" }
+    expect run_command("", input: example.replace(`"count": 3`, `"count": 3, "interval": 999999`))
+      == CommandResult {
+        exit_code: 2,
+        stderr: "reshuffle: booking design-sync can't be expanded: it runs past the year 9999\n",
+      }
+  })
+}
+
+fn invalid_old_schedule(reason: Str) -> CommandResult {
+  CommandResult { exit_code: 1, stderr: "reshuffle: the old schedule is invalid: {reason}\n" }
+}
+
+test "an invalid schedule exits with 1 and prints no report" with scenarios {
+  right = Roombook.schedule(Office.read(example))
+  var late = right
+  late.meetings[0].start.minutes += 5
+
+  with_tool(() => {
+    Roombook.schedule.answer_next(late)
+    expect run_command("office.json")
+      == invalid_old_schedule(`"design-sync" isn't at the time that was booked`)
+
+    Roombook.schedule.answer_next(Answer {
+      ..right,
+      first_fit: right.first_fit.map(_ => some(Size(0))),
+    })
+
+    expect run_command("office.json")
+      == invalid_old_schedule(`"party@2027-01-22T20:00" is in a room that doesn't suit it`)
+  })
+}
+
+test "output that nobody reads exits with 3" with scenarios {
+  with_tool(() => {
+    process = start_command("office.json")
+    process.close_output()
+    expect process.wait_for_exit(1m) == 3
   })
 }

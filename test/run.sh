@@ -1,8 +1,10 @@
 #!/bin/sh
 # Runs the built program, $PROGRAM, on real files. It starts in an empty folder.
 set -eu
+cp "$(dirname "$0")"/../examples/* .
 
-test "$(echo '{"rooms": [], "bookings": []}' | "$PROGRAM")" = '0 rooms, 0 bookings'
+"$PROGRAM" office.json > out
+diff report.txt out
 
 code=0
 "$PROGRAM" missing.json 2> err || code=$?

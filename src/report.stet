@@ -1,0 +1,61 @@
+// The report that a person reads.
+import unicode
+import ./plan { Plan }
+import ./roombook { Meeting }
+
+pub fn as_text(plan: Plan) -> Text {
+  gained = plan.gained()
+  notices = plan.notices()
+
+  var unplaced = List<List<Text>>()
+  for meeting, room in plan.after {
+    if room is none {
+      unplaced.push(row(plan, meeting, [plan.calendar.booking(meeting).organizer]))
+    }
+  }
+
+  var text = "Both schedules are valid. Of {plan.after.size.with_noun("meeting", "meetings")}, "
+  text += "first fit placed {placed(plan.before)} and the reshuffle places {placed(plan.after)}.\n"
+
+  text += "\nMeetings gained: {gained.size.with_commas()}\n"
+  text += columns("  ", gained.map(meeting => row(plan, meeting, [
+    plan.calendar.booking(meeting).organizer,
+    room_name(plan, plan.after[meeting]),
+  ])))
+
+  text += "\nOrganizers to tell: {notices.size.with_commas()}\n"
+  for organizer in notices.keys().sorted() {
+    text += "  {organizer}\n"
+    text += columns("    ", notices[organizer].map(meeting => row(plan, meeting, [
+      "{room_name(plan, plan.before[meeting])} -> {room_name(plan, plan.after[meeting])}",
+    ])))
+  }
+
+  text += "\nStill without a room: {unplaced.size.with_commas()}\n"
+  text + columns("  ", unplaced)
+}
+
+fn placed(schedule: [Size?]) -> Text { schedule.count(room => room is not none).with_commas() }
+
+fn room_name(plan: Plan, room: Size?) -> Text {
+  plan.calendar.office.rooms[room else panic("a gained or moved meeting has a room")].name
+}
+
+fn row(plan: Plan, meeting: Size, take details: List<Text>) -> List<Text> {
+  var cells: List<Text> = [when(plan.calendar.meetings[meeting]), plan.calendar.booking(meeting).id]
+  cells + details
+}
+
+// The end has a date only if it isn't the start's.
+fn when(meeting: Meeting) -> Text {
+  Meeting { start, end, .. } = meeting
+  if end.date() == start.date() {
+    "{start.date()} {start.clock()}-{end.clock()}"
+  } else {
+    "{start.date()} {start.clock()} to {end.date()} {end.clock()}"
+  }
+}
+
+fn columns(indent: Str, rows: [List<Text>]) -> Text {
+  unicode.format_table(rows, []).lines().map(line => "{indent}{line}\n").join("")
+}
