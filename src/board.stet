@@ -103,6 +103,37 @@ pub fn Board.blockers(self, room: Size, party: PartyId) -> List<PartyId> {
   blockers
 }
 
+// Returns true if no rearrangement could fit a party in, because at some minute of it, every room
+// that a chain could reach is in use. Placing more meetings can't make that false again.
+pub fn Board.is_shut_out(self, party: PartyId) -> Bool {
+  @parties[party].meetings.any(meeting => {
+    Slot { start, end, .. } = @slots[meeting]
+
+    // Space only gets tighter when a meeting starts. That may be in any room, since a chain may
+    // need it.
+    var minutes = Set.of([start])
+    for room in 0..@diaries.size {
+      for slot in @taken(room, start, end) { _ = minutes.add(max(slot.start, start)) }
+    }
+
+    minutes.any(minute => not @reaches_empty_room(party, minute))
+  })
+}
+
+// Looks at a party's rooms, then at the rooms that suit whoever is in those, and so on.
+fn Board.reaches_empty_room(self, party: PartyId, minute: Int) -> Bool {
+  var is_seen = List.filled(@diaries.size, false), movers: List<PartyId> = [party]
+  while movers.pop() is some(mover) {
+    for room in @rooms_for(mover) {
+      if replace(edit is_seen[room], true) { continue }
+      occupant = @taken(room, minute, minute + 1).first() else return true
+      movers.push(occupant.party)
+    }
+  }
+
+  false
+}
+
 // Takes a party out of its room, if it has one, and puts it in another, which has to be free.
 pub fn Board.move(edit self, party: PartyId, to: Size?) {
   from = replace(edit @parties[party].room, to)

@@ -45,8 +45,17 @@ fn waiting_list(office: Office, board: Board) -> List<PartyId> {
 // gains.
 fn place_waiting(edit board: Board, take waiting: List<PartyId>, bounds: Bounds) {
   loop {
-    count_before = waiting.size
-    waiting.retain(party => not make_space(edit board, party, bounds))
-    if waiting.size == count_before { return }
+    var has_gained = false, still_waiting = List<PartyId>()
+    for party in waiting {
+      if board.is_shut_out(party) { continue }
+      if make_space(edit board, party, bounds) {
+        has_gained = true
+      } else {
+        still_waiting.push(party)
+      }
+    }
+
+    if not has_gained { return }
+    waiting = still_waiting
   }
 }

@@ -74,6 +74,10 @@ fn Search.try_room(
   length: Int,
 ) -> Bool {
   @tries_left -= 1
+
+  // Most tries are of a chain's last link, and fail. Moving a long series to learn that is slow.
+  if length == 1 and blockers.any(blocker => free_room(board, blocker) is none) { return false }
+
   moves_before = @undo.size
   for blocker in blockers { @move(edit board, blocker, none) }
   @move(edit board, party, room)
