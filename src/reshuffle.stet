@@ -57,5 +57,24 @@ fn place_waiting(edit board: Board, take waiting: List<PartyId>, bounds: Bounds)
 
     if not has_gained { return }
     waiting = still_waiting
+    undo_needless_moves(edit board)
+  }
+}
+
+// A later chain may clear the room that an earlier one took from a party. It then goes back, so
+// that its organizer needn't be told, and that may in turn clear another's old room.
+fn undo_needless_moves(edit board: Board) {
+  loop {
+    var has_moved = false
+    for index in 0..board.parties.size {
+      party = PartyId.at(board.parties, index)
+      old_room = board.parties[party].old_room else continue
+      if board.parties[party].room != old_room and board.is_free(old_room, party) {
+        board.move(party, old_room)
+        has_moved = true
+      }
+    }
+
+    if not has_moved { return }
   }
 }

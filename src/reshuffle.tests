@@ -183,3 +183,18 @@ test "a search that runs out of tries still leaves a valid plan" (seed: u64, max
     expect room is not none or not model_has_chain(plan, plan.after, meeting, 0, [])
   }
 }
+
+// A needless move takes two chains that cross, which is rare, so this tries many large offices.
+test "nobody is moved out of a room that then stays free" {
+  for seed in 0..100 {
+    plan = reshuffle(crowded_office(u64(seed), 16, 50), Bounds { ..ample, max_tries: 100 })
+    meetings = plan.calendar.meetings
+    for meeting, old_room in plan.before {
+      if old_room is none or plan.after[meeting] == old_room { continue }
+      in_old_room =
+        List.filled_by(meetings.size, other => other).filter(other => plan.after[other] == old_room)
+      expect model_party(plan, meeting)
+        .any(member => in_old_room.any(other => model_overlap(meetings[member], meetings[other])))
+    }
+  }
+}
