@@ -12,5 +12,5 @@ Organizers to tell: 2
     2027-01-18 09:30-10:00  check-in  Library -> Nook
 
 Still without a room: 2
-  2027-01-18 09:45-12:00                training  dee
-  2027-01-22 20:00 to 2027-01-23 01:00  party     bo
+  2027-01-18 09:45-12:00                training  dee  the rooms that suit it can't be spared
+  2027-01-22 20:00 to 2027-01-23 01:00  party     bo   no room has its seats and equipment

@@ -31,7 +31,7 @@ fn main() -> u8 {
   office = read_office(options.file) catch e { return io.report(bad_input, "reshuffle: {e}") }
 
   bounds = Bounds { max_chain: options.max_chain, max_tries: options.max_tries }
-  plan = reshuffle(office, bounds) catch e {
+  outcome = reshuffle(office, bounds) catch e {
     return match e {
       BadSeries(series) => io.report(bad_input, "reshuffle: {series}")
       BadMeeting(fault) =>
@@ -40,7 +40,7 @@ fn main() -> u8 {
     }
   }
 
-  io.write_stdout(report.as_text(plan)) catch e {
+  io.write_stdout(report.as_text(outcome)) catch e {
     return io.report(lost_output, "reshuffle: the output is incomplete: {e}")
   }
 

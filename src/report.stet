@@ -1,18 +1,13 @@
 // The report that a person reads.
 import unicode
 import ./plan { Plan }
+import ./reshuffle { Outcome }
 import ./roombook { Meeting }
 
-pub fn as_text(plan: Plan) -> Text {
+pub fn as_text(outcome: Outcome) -> Text {
+  Outcome { plan, obstacles } = outcome
   gained = plan.gained()
   notices = plan.notices()
-
-  var unplaced = List<List<Text>>()
-  for meeting, room in plan.after {
-    if room is none {
-      unplaced.push(row(plan, meeting, [plan.calendar.booking(meeting).organizer]))
-    }
-  }
 
   var text = "Both schedules are valid. Of {plan.after.size.with_noun("meeting", "meetings")}, "
   text += "first fit placed {placed(plan.before)} and the reshuffle places {placed(plan.after)}.\n"
@@ -31,8 +26,11 @@ pub fn as_text(plan: Plan) -> Text {
     ])))
   }
 
-  text += "\nStill without a room: {unplaced.size.with_commas()}\n"
-  text + columns("  ", unplaced)
+  text += "\nStill without a room: {obstacles.size.with_commas()}\n"
+  text + columns("  ", obstacles.keys().sorted().map(meeting => row(plan, meeting, [
+    plan.calendar.booking(meeting).organizer,
+    obstacles[meeting].message,
+  ])))
 }
 
 fn placed(schedule: [Size?]) -> Text { schedule.count(room => room is not none).with_commas() }

@@ -1,20 +1,26 @@
 // Asks the old module for its schedule, and then makes space for the meetings that it left out.
 import ./board { Board, PartyId }
 import ./calendar { Calendar }
+import ./obstacle { Obstacle, find_obstacles }
 import ./office { Office }
 import ./plan { BadPlan, Plan }
 import ./roombook { Answer, Roombook }
 import ./schedule { validate }
 import ./search { Bounds, make_space }
 
-pub fn reshuffle(take office: Office, bounds: Bounds) -> Plan {
+pub data Outcome {
+  plan: Plan,
+  obstacles: Map<Size, Obstacle>,  // for each meeting that still has no room
+}
+
+pub fn reshuffle(take office: Office, bounds: Bounds) -> Outcome {
   // The plan has the old module's meetings at the old module's times, and starts from its rooms.
   claim if succeeds {
-    result.calendar.office == old office
+    result.plan.calendar.office == old office
       and any Roombook.schedule(asked) returned answer {
         asked == old office
-          and result.calendar.meetings == answer.meetings
-          and result.before == answer.first_fit
+          and result.plan.calendar.meetings == answer.meetings
+          and result.plan.before == answer.first_fit
       }
   }
 
@@ -24,7 +30,7 @@ pub fn reshuffle(take office: Office, bounds: Bounds) -> Plan {
 
   var board = Board(calendar, suitable, first_fit)
   place_waiting(edit board, waiting_list(calendar.office, board), bounds)
-  Plan(calendar, first_fit, board.schedule())
+  Outcome { plan: Plan(calendar, first_fit, board.schedule()), obstacles: find_obstacles(board) }
 }
 
 // Lists the parties that could use a room and have none. Those that bring most people come first,

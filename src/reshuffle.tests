@@ -5,8 +5,8 @@ import ./roombook { Meeting }
 const ample = Bounds { max_chain: 4, max_tries: 1_000_000 }
 
 // Returns each meeting's id and new room, in order of time.
-fn outcome(rooms: List<Room>, bookings: List<Booking>, bounds: Bounds = ample) -> Text {
-  plan = reshuffle(Office { rooms, bookings }, bounds)
+fn new_rooms(rooms: List<Room>, bookings: List<Booking>, bounds: Bounds = ample) -> Text {
+  plan = reshuffle(Office { rooms, bookings }, bounds).plan
   List
     .filled_by(plan.after.size, meeting => {
       name = plan.after[meeting].map(room => rooms[room].name) else "-"
@@ -18,33 +18,33 @@ fn outcome(rooms: List<Room>, bookings: List<Booking>, bounds: Bounds = ample) -
 fn hall_and_nook() -> List<Room> { [room("Hall", 30), room("Nook", 4)] }
 
 test "three people give up the large room to thirty" {
-  expect outcome(hall_and_nook(), [once("few", 3, 9, 10), once("many", 30, 9, 10)])
+  expect new_rooms(hall_and_nook(), [once("few", 3, 9, 10), once("many", 30, 9, 10)])
     == "few:Nook many:Hall"
 }
 
 test "nobody is turned out to make space" {
-  expect outcome(hall_and_nook(), [once("five", 5, 9, 10), once("many", 30, 9, 10)])
+  expect new_rooms(hall_and_nook(), [once("five", 5, 9, 10), once("many", 30, 9, 10)])
     == "five:Hall many:-"
 }
 
 test "a one-room series moves on every date, and another only on the date that's needed" {
   many = once("many", 30, 9, 10)
-  expect outcome(hall_and_nook(), [daily(once("few", 3, 9, 10), 2, one_room: true), many])
+  expect new_rooms(hall_and_nook(), [daily(once("few", 3, 9, 10), 2, one_room: true), many])
     == "few:Nook many:Hall few:Nook"
-  expect outcome(hall_and_nook(), [daily(once("few", 3, 9, 10), 2), many])
+  expect new_rooms(hall_and_nook(), [daily(once("few", 3, 9, 10), 2), many])
     == "few:Nook many:Hall few:Hall"
 }
 
 test "a one-room series stays if one of its dates can't move" {
   rooms = [room("Hall", 30), room("Nook", 4, ["phone"])]
   series = daily(once("few", 3, 9, 10), 2, one_room: true)
-  expect outcome(rooms, [series, once("call", 2, 33, 34, ["phone"]), once("many", 30, 9, 10)])
+  expect new_rooms(rooms, [series, once("call", 2, 33, 34, ["phone"]), once("many", 30, 9, 10)])
     == "few:Hall many:- few:Hall call:Nook"
 }
 
 test "a long series can clear its room on every date, even with the tightest bounds" {
   bookings = [daily(once("few", 3, 9, 10), 50), daily(once("many", 30, 9, 10), 50, one_room: true)]
-  expect outcome(hall_and_nook(), bookings, Bounds { max_chain: 1, max_tries: 1 })
+  expect new_rooms(hall_and_nook(), bookings, Bounds { max_chain: 1, max_tries: 1 })
     == List.filled(50, "few:Nook many:Hall").join(" ")
 }
 
@@ -55,14 +55,14 @@ test "the room that upsets fewest meetings is cleared" {
     once("single", 3, 9, 10),
     once("many", 30, 9, 10),
   ]
-  expect outcome(rooms, bookings) == "series:East single:Nook many:West series:East"
+  expect new_rooms(rooms, bookings) == "series:East single:Nook many:West series:East"
 }
 
 test "the space goes to the larger group, and on a tie to the earlier booking" {
   few = once("few", 3, 9, 11)
-  expect outcome(hall_and_nook(), [few, once("a", 20, 9, 11), once("b", 30, 10, 11)])
+  expect new_rooms(hall_and_nook(), [few, once("a", 20, 9, 11), once("b", 30, 10, 11)])
     == "few:Nook a:- b:Hall"
-  expect outcome(hall_and_nook(), [few, once("a", 30, 10, 11), once("b", 30, 9, 11)])
+  expect new_rooms(hall_and_nook(), [few, once("a", 30, 10, 11), once("b", 30, 9, 11)])
     == "few:Nook b:- a:Hall"
 }
 
@@ -76,9 +76,9 @@ fn ladder(steps: Size) -> Office {
 test "a chain is found just when it's within the bounds" {
   steps = each(1, 2, 5, 100)
   gains = (
-    reshuffle(ladder(steps), Bounds { ..ample, max_chain: steps }).gained().size,
-    reshuffle(ladder(steps), Bounds { ..ample, max_chain: steps - 1 }).gained().size,
-    reshuffle(ladder(steps), Bounds { max_chain: steps, max_tries: steps - 1 }).gained().size,
+    reshuffle(ladder(steps), Bounds { ..ample, max_chain: steps }).plan.gained().size,
+    reshuffle(ladder(steps), Bounds { ..ample, max_chain: steps - 1 }).plan.gained().size,
+    reshuffle(ladder(steps), Bounds { max_chain: steps, max_tries: steps - 1 }).plan.gained().size,
   )
   expect gains == (1, 0, 0)
 }
@@ -100,6 +100,25 @@ test "a wrong answer from the old module is refused" {
   expect reshuffle(office, ample) fails BadPlan.new_schedule(:unsuitable("many@2027-01-11T09:00"))
 }
 
+test "each meeting that's left out has its reason" {
+  bookings = [
+    once("few", 3, 9, 10),
+    once("many", 30, 9, 10),
+    once("five", 5, 11, 12),
+    once("crowd", 30, 11, 12),
+    once("horde", 31, 13, 14),
+    daily(once("retreat", 3, 15, 40), 2, one_room: true),
+  ]
+  outcome = reshuffle(Office { rooms: hall_and_nook(), bookings }, Bounds { ..ample, max_chain: 0 })
+  expect outcome.obstacles == Map.of_pairs<Size, Obstacle>([
+    (1, :no_chain_found),
+    (3, :no_space),
+    (4, :no_suitable_room),
+    (5, :overlaps_itself),
+    (6, :overlaps_itself),
+  ])
+}
+
 // The rest is a plain model, which works on a bare schedule and shares no code with the search.
 
 // Returns the meetings that have to be in the same room as this one, itself included.
@@ -116,6 +135,10 @@ fn model_overlap(a: Meeting, b: Meeting) -> Bool {
   max(a.start.minutes, b.start.minutes) < min(a.end.minutes, b.end.minutes)
 }
 
+fn model_suits(room: Room, booking: Booking) -> Bool {
+  room.seats >= booking.attendees and booking.equipment.all(item => room.equipment.has(item))
+}
+
 // Returns true if a meeting can get a room by a chain in which each party pushes out just one
 // other.
 fn model_has_chain(
@@ -128,10 +151,7 @@ fn model_has_chain(
   party = model_party(plan, meeting)
   booking = plan.calendar.booking(meeting)
   for number, room in plan.calendar.office.rooms {
-    if room.seats < booking.attendees
-        or booking.equipment.any(item => not room.equipment.has(item)) {
-      continue
-    }
+    if not model_suits(room, booking) { continue }
 
     var moved = copy schedule
     for member in party { moved[member] = number }
@@ -171,14 +191,14 @@ test "whoever is left without a room has no free room, and no simple chain to on
   crowd: Crowd,
   max_chain: Short,
 ) {
-  plan = reshuffle(crowded_office(seed, 5, crowd), Bounds { ..ample, max_chain })
+  plan = reshuffle(crowded_office(seed, 5, crowd), Bounds { ..ample, max_chain }).plan
   for meeting, room in plan.after {
     expect room is not none or not model_has_chain(plan, plan.after, meeting, max_chain, [])
   }
 }
 
 test "a search that runs out of tries still leaves a valid plan" (seed: u64, max_tries: Short) {
-  plan = reshuffle(crowded_office(seed, 6, 20), Bounds { ..ample, max_tries })
+  plan = reshuffle(crowded_office(seed, 6, 20), Bounds { ..ample, max_tries }).plan
   for meeting, room in plan.after {
     expect room is not none or not model_has_chain(plan, plan.after, meeting, 0, [])
   }
@@ -187,7 +207,7 @@ test "a search that runs out of tries still leaves a valid plan" (seed: u64, max
 // A needless move takes two chains that cross, which is rare, so this tries many large offices.
 test "nobody is moved out of a room that then stays free" {
   for seed in 0..100 {
-    plan = reshuffle(crowded_office(u64(seed), 16, 50), Bounds { ..ample, max_tries: 100 })
+    plan = reshuffle(crowded_office(u64(seed), 16, 50), Bounds { ..ample, max_tries: 100 }).plan
     meetings = plan.calendar.meetings
     for meeting, old_room in plan.before {
       if old_room is none or plan.after[meeting] == old_room { continue }
@@ -196,5 +216,45 @@ test "nobody is moved out of a room that then stays free" {
       expect model_party(plan, meeting)
         .any(member => in_old_room.any(other => model_overlap(meetings[member], meetings[other])))
     }
+  }
+}
+
+// Tries every way to give rooms to the wanted meetings, of which the first few have been given one.
+fn model_can_fit(plan: Plan, wanted: [Size], edit given: List<Size>) -> Bool {
+  meeting = wanted.get(given.size) else return true
+  booking = plan.calendar.booking(meeting)
+  for number, room in plan.calendar.office.rooms {
+    var is_allowed = model_suits(room, booking)
+    for at, other_room in given {
+      other = wanted[at]
+      is_clash = other_room == number
+        and model_overlap(plan.calendar.meetings[meeting], plan.calendar.meetings[other])
+      is_split =
+        other_room != number and booking.one_room and plan.calendar.booking(other) == booking
+      if is_clash or is_split { is_allowed = false }
+    }
+
+    if not is_allowed { continue }
+    given.push(number)
+    if model_can_fit(plan, wanted, edit given) { return true }
+    _ = given.pop()
+  }
+
+  false
+}
+
+test "a meeting is only called impossible if no rearrangement at all has space for it" (seed: u64) {
+  Outcome { plan, obstacles } =
+    reshuffle(crowded_office(seed, 3, 8), Bounds { ..ample, max_chain: 1 })
+  for meeting, room in plan.after {
+    expect obstacles.has(meeting) == (room is none)
+    if room is not none or obstacles[meeting] is :no_chain_found { continue }
+
+    party = model_party(plan, meeting)
+    wanted = List
+      .filled_by(plan.after.size, other => Size(other))
+      .filter(other => plan.after[other] is not none or party.has(other))
+    var given = List<Size>()
+    expect not model_can_fit(plan, wanted, edit given)
   }
 }
