@@ -1,7 +1,8 @@
-// reshuffle [--max-chain N] [--max-tries N] [FILE]
+// reshuffle [--json] [--max-chain N] [--max-tries N] [FILE]
 import cli
 import io
 import ./calendar { BadMeeting }
+import ./json_report
 import ./office { Office }
 import ./plan { BadPlan }
 import ./report
@@ -12,6 +13,7 @@ import ./search { Bounds, ChainLength, Tries }
 // Makes space for unplaced meetings by moving others between rooms.
 data Options {
   file: cli.File?,             // the rooms and bookings, as JSON (default: standard input)
+  json: Bool,                  // print JSON, with both schedules in full
   max_chain: ChainLength = 4,  // allow chains of up to N relocations
   max_tries: Tries = 1000,     // give up on a meeting after trying N relocations
 }
@@ -40,7 +42,8 @@ fn main() -> u8 {
     }
   }
 
-  io.write_stdout(report.as_text(outcome)) catch e {
+  output = if options.json { json_report.as_json(outcome) } else { report.as_text(outcome) }
+  io.write_stdout(output) catch e {
     return io.report(lost_output, "reshuffle: the output is incomplete: {e}")
   }
 

@@ -1,10 +1,11 @@
 #!/usr/bin/env python3
 # Runs the built program, $PROGRAM, on a year of an overbooked office: 50 rooms, 100,000 meetings.
+# Then checks each rule on what it printed.
 import json
 import os
 import random
-import re
 import subprocess
+from collections import defaultdict
 from datetime import datetime, timedelta
 
 rng = random.Random(1)
@@ -45,9 +46,44 @@ office = {
     "rooms": [make_room(number) for number in range(50)],
     "bookings": [make_booking(number) for number in range(18_000)],
 }
-report = subprocess.check_output(
-    [os.environ["PROGRAM"]], input=json.dumps(office), text=True, timeout=120
-)
-summary = report.splitlines()[0]
-total, before, after = (int(n.replace(",", "")) for n in re.findall(r"\d[\d,]*", summary))
-assert total > 100_000 and after - before > 5_000, summary
+command = [os.environ["PROGRAM"], "--json"]
+report = json.loads(subprocess.check_output(command, input=json.dumps(office).encode(), timeout=120))
+meetings = report["meetings"]
+assert len(meetings) > 100_000 and len(report["gained"]) > 5_000
+
+
+def grouped(entries, field):
+    groups = defaultdict(list)
+    for entry in entries:
+        groups[entry[field]].append(entry)
+    return groups
+
+
+def booked_times(booking):
+    start, end = (datetime.fromisoformat(booking[field]) for field in ("start", "end"))
+    weeks = (datetime(2028, 1, 1) - start).days // 7 + 1 if "repeat" in booking else 1
+    return [
+        tuple((time + timedelta(weeks=week)).isoformat(timespec="minutes") for time in (start, end))
+        for week in range(weeks)
+    ]
+
+
+rooms = {room["name"]: room for room in office["rooms"]}
+dates_of = grouped(meetings, "booking")
+for field in ("old_room", "room"):
+    for name, held in grouped(meetings, field).items():
+        assert name is None or all(a["end"] <= b["start"] for a, b in zip(held, held[1:])), name
+
+    for booking in office["bookings"]:
+        dates = dates_of[booking["id"]]
+        assert [(date["start"], date["end"]) for date in dates] == booked_times(booking), booking
+        names = {date[field] for date in dates}
+        assert len(names) == 1 or not booking.get("one_room"), booking
+        for room in (rooms[name] for name in names if name):
+            assert room["seats"] >= booking["attendees"], booking
+            assert set(room["equipment"]) >= set(booking["equipment"]), booking
+
+assert all(meeting["room"] for meeting in meetings if meeting["old_room"])
+assert report["gained"] == [m for m in meetings if m["room"] and not m["old_room"]]
+moved = [m for m in meetings if m["old_room"] not in (None, m["room"])]
+assert {n["organizer"]: n["moved"] for n in report["notices"]} == grouped(moved, "organizer")

@@ -1,0 +1,51 @@
+// The report that a program reads. Unlike the one for people, it has both schedules in full.
+import json { Json }
+import ./obstacle { Obstacle }
+import ./reshuffle { Outcome }
+import ./wall_time { WallTime }
+
+data Entry {
+  booking: Text,
+  organizer: Text,
+  start: WallTime,
+  end: WallTime,
+  old_room: Text?,
+  room: Text?,
+  obstacle: Obstacle?,
+}
+
+data Notice { organizer: Text, moved: List<Entry> }
+data Report { gained: List<Entry>, notices: List<Notice>, meetings: List<Entry> }
+
+Entry is Json { writes_null = true }
+Report is Json
+
+pub fn as_json(outcome: Outcome) -> Text {
+  plan = outcome.plan
+  notices = plan.notices()
+  report = Report {
+    gained: plan.gained().map(meeting => entry(outcome, meeting)),
+    notices: notices.keys().sorted().map(organizer => Notice {
+      organizer,
+      moved: notices[organizer].map(meeting => entry(outcome, meeting)),
+    }),
+    meetings: List.filled_by(plan.after.size, meeting => entry(outcome, meeting)),
+  }
+
+  json.encode(report) + "\n"
+}
+
+fn entry(outcome: Outcome, meeting: Size) -> Entry {
+  Outcome { plan, obstacles } = outcome
+  booking = plan.calendar.booking(meeting)
+  rooms = plan.calendar.office.rooms
+  Entry {
+    booking: booking.id,
+    organizer: booking.organizer,
+    start: plan.calendar.meetings[meeting].start,
+    end: plan.calendar.meetings[meeting].end,
+    old_room: plan.before[meeting].map(room => rooms[room].name),
+    room: plan.after[meeting].map(room => rooms[room].name),
+    obstacle: obstacles.get(meeting),
+  }
+}
