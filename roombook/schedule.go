@@ -3,7 +3,6 @@ package roombook
 import (
 	"fmt"
 	"slices"
-	"sort"
 )
 
 // A Room is a place to meet.
@@ -46,6 +45,10 @@ func Suitable(rooms []Room, booking Booking) []int {
 // It returns every meeting, placed or not, in order of start and then of booking.
 func Schedule(rooms []Room, bookings []Booking) ([]Meeting, error) {
 	diaries := make([]diary, len(rooms))
+	for room := range diaries {
+		diaries[room] = diary{}
+	}
+
 	var meetings []Meeting
 	for index, booking := range bookings {
 		spans, err := Expand(booking)
@@ -80,7 +83,7 @@ func takeFirstFree(diaries []diary, suitable []int, spans []Span) int {
 	for _, room := range suitable {
 		if !slices.ContainsFunc(spans, diaries[room].isBusy) {
 			for _, span := range spans {
-				diaries[room] = slices.Insert(diaries[room], diaries[room].place(span), span)
+				diaries[room].add(span)
 			}
 			return room
 		}
@@ -88,15 +91,27 @@ func takeFirstFree(diaries []diary, suitable []int, spans []Span) int {
 	return NoRoom
 }
 
-// A diary holds the times for which one room is taken, in order.
-type diary []Span
+// A diary holds the times for which one room is taken, on a page for each day that they touch.
+type diary map[int64][]Span
 
-// place returns the index of the first entry that ends after span starts.
-func (d diary) place(span Span) int {
-	return sort.Search(len(d), func(i int) bool { return d[i].End.After(span.Start) })
+// pages returns the first and last page of a span.
+func pages(span Span) (first, last int64) {
+	return span.Start.Unix() / secondsPerDay, span.End.Unix() / secondsPerDay
+}
+
+func (d diary) add(span Span) {
+	for page, last := pages(span); page <= last; page++ {
+		d[page] = append(d[page], span)
+	}
 }
 
 func (d diary) isBusy(span Span) bool {
-	i := d.place(span)
-	return i < len(d) && d[i].Start.Before(span.End)
+	for page, last := pages(span); page <= last; page++ {
+		for _, taken := range d[page] {
+			if taken.Start.Before(span.End) && span.Start.Before(taken.End) {
+				return true
+			}
+		}
+	}
+	return false
 }

@@ -1,5 +1,6 @@
 // The search's working copy of a schedule, in which it's quick to see who is in a room and to move
 // them.
+import sorted { SortedMap }
 import ./calendar { Calendar }
 import ./schedule { Schedule, is_valid }
 
@@ -18,9 +19,9 @@ pub data Slot { start: Int, end: Int, party: PartyId }
 
 pub type Board {
   pub readonly parties: List<Party>,
-  slots: List<Slot>,          // for each meeting
-  choices: List<List<Size>>,  // for each booking, its suitable rooms, smallest first
-  diaries: List<List<Slot>>,  // for each room, the slots that are taken, in order of time
+  slots: List<Slot>,                    // for each meeting
+  choices: List<List<Size>>,            // for each booking, its suitable rooms, smallest first
+  diaries: List<SortedMap<Int, Slot>>,  // for each room, the slots that are taken, by their ends
 }
 
 // `suitable` lists each booking's suitable rooms.
@@ -34,7 +35,7 @@ pub fn Board.new(calendar: Calendar, suitable: [List<Size>], schedule: [Size?]) 
     choices: suitable.map(
       list => list.sorted_by(room => (rooms[room].seats, rooms[room].equipment.size))
     ),
-    diaries: List.filled(rooms.size, List<Slot>()),
+    diaries: List.filled_by(rooms.size, _ => SortedMap<Int, Slot>()),
   }
 
   var series = Map<Size, PartyId>()
@@ -46,7 +47,7 @@ pub fn Board.new(calendar: Calendar, suitable: [List<Size>], schedule: [Size?]) 
     slot = Slot { start: meeting.start.minutes, end: meeting.end.minutes, party }
     board.parties[party].meetings.push(index)
     board.slots.push(slot)
-    if room is some(taken) { board.diaries[taken].push(slot) }
+    if room is some(taken) { _ = board.diaries[taken].put(slot.end, slot) }
   }
 
   board
@@ -72,20 +73,24 @@ pub fn Board.overlaps_itself(self, party: PartyId) -> Bool {
   false
 }
 
-// Returns the position of a diary's first slot that ends after a minute.
-fn position(diary: [Slot], minute: Int) -> Size {
-  diary.partition_point(slot => slot.end <= minute)
+// Returns the first slot in a room that overlaps the time from `start` to `end`.
+fn Board.first_taken(self, room: Size, start: Int, end: Int) -> Slot? {
+  var later = @diaries[room].iter().greater_than(start)
+  slot = (try later.next()).value
+  if slot.start < end { slot } else { none }
 }
 
-// Returns the slots in a room that overlap the time from `start` to `end`.
-fn Board.taken(self, room: Size, start: Int, end: Int) -> [Slot] {
-  later = @diaries[room][position(@diaries[room], start)..]
-  later[..later.find_where(slot => slot.start >= end) else later.size]
+// Visits each such slot.
+fn Board.each_taken(self, room: Size, start: Int, end: Int, visit: fn(Slot)) {
+  for entry in @diaries[room].iter().greater_than(start) {
+    if entry.value.start >= end { break }
+    visit(entry.value)
+  }
 }
 
 pub fn Board.is_free(self, room: Size, party: PartyId) -> Bool {
   @parties[party].meetings.all(
-    meeting => @taken(room, @slots[meeting].start, @slots[meeting].end).is_empty()
+    meeting => @first_taken(room, @slots[meeting].start, @slots[meeting].end) is none
   )
 }
 
@@ -93,9 +98,7 @@ pub fn Board.is_free(self, room: Size, party: PartyId) -> Bool {
 pub fn Board.blockers(self, room: Size, party: PartyId) -> List<PartyId> {
   var blockers = List<PartyId>()
   for meeting in @parties[party].meetings {
-    for slot in @taken(room, @slots[meeting].start, @slots[meeting].end) {
-      blockers.push(slot.party)
-    }
+    @each_taken(room, @slots[meeting].start, @slots[meeting].end, slot => blockers.push(slot.party))
   }
 
   blockers.sort()
@@ -113,7 +116,7 @@ pub fn Board.is_shut_out(self, party: PartyId) -> Bool {
     // need it.
     var minutes = Set.of([start])
     for room in 0..@diaries.size {
-      for slot in @taken(room, start, end) { _ = minutes.add(max(slot.start, start)) }
+      @each_taken(room, start, end, slot => { _ = minutes.add(max(slot.start, start)) })
     }
 
     minutes.any(minute => not @reaches_empty_room(party, minute))
@@ -126,7 +129,7 @@ fn Board.reaches_empty_room(self, party: PartyId, minute: Int) -> Bool {
   while movers.pop() is some(mover) {
     for room in @rooms_for(mover) {
       if replace(edit is_seen[room], true) { continue }
-      occupant = @taken(room, minute, minute + 1).first() else return true
+      occupant = @first_taken(room, minute, minute + 1) else return true
       movers.push(occupant.party)
     }
   }
@@ -139,12 +142,7 @@ pub fn Board.move(edit self, party: PartyId, to: Size?) {
   from = replace(edit @parties[party].room, to)
   for meeting in @parties[party].meetings {
     slot = @slots[meeting]
-    if from is some(room) {
-      _ = @diaries[room].remove(position(@diaries[room], slot.start))
-    }
-
-    if to is some(room) {
-      @diaries[room].insert(position(@diaries[room], slot.start), slot)
-    }
+    if from is some(room) { _ = @diaries[room].remove(slot.end) }
+    if to is some(room) { _ = @diaries[room].put(slot.end, slot) }
   }
 }
