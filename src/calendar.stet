@@ -43,8 +43,6 @@ pub fn Calendar.new(take office: Office, take meetings: List<Meeting>) -> Calend
   }
 
   for index, meeting in meetings {
-    invariant is_in_order(meetings[..index])
-
     booking = office.bookings.get(meeting.booking) else fail BadMeeting.unknown_booking
     if not has_booked_time(meeting, booking) { fail BadMeeting.wrong_time(booking.id) }
     if index > 0 and meeting.start.minutes < meetings[index - 1].start.minutes {

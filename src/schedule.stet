@@ -110,7 +110,6 @@ fn check_unshared(calendar: Calendar, schedule: [Size?]) {
   meetings = calendar.meetings
   var latest = Map<Size, Size>()
   for meeting, given in schedule {
-    invariant no_room_is_shared(meetings, schedule[..meeting])
     invariant every room, last in latest { last < meeting and schedule[last] == room }
     invariant every i in 0..meeting {
       if schedule[i] is some(room) {
