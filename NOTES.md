@@ -12,3 +12,17 @@
 4. If my series needs one room, it has the same room on every date.
 5. If my meeting moves, I'm on the list of organizers to tell, and otherwise I'm not. A meeting is listed as gained just when it had no room and now has one.
 6. I'm not moved out of a room that then stays free, and I'm not left without a room while a suitable one is free.
+
+## Other rules that a user would notice
+- A meeting may start in a room at the minute that another ends.
+- Times have no zone, so a series keeps its time of day when the clocks change. A meeting may run past midnight.
+- A monthly series skips a month that's too short for its day, and that month doesn't count toward `count`. A date in `except` does count, and one that isn't a date of the series is ignored.
+- Weeks begin on Monday. If `weekdays` leaves out the day of `start`, the series begins on the next day that it lists.
+- `until` includes its date, and goes by when a meeting starts. A series that runs past the year 9999 is refused.
+- A one-room series whose meetings overlap each other gets no room.
+- Names, ids and equipment are compared exactly, so "Screen" isn't "screen". A blank name, one with a control character, a repeated room name or booking id, and an unknown field are all refused.
+- Shorter chains are tried first, and among those, the room whose clearing adds fewest meetings to the notices. A meeting that moves takes the smallest suitable room that's free.
+- A series that isn't marked `one_room` moves only on the dates that need it.
+- A meeting that the old module placed never gives up its place altogether, even to a larger one.
+- A gained meeting isn't a move, so its organizer is listed with the gain and not among those to tell.
+- If the old module's schedule is invalid, the command stops and doesn't try to mend it.
