@@ -39,7 +39,7 @@ With no file, it reads standard input.
 
 It exits with 0 even if some meetings have no room, with 1 if a schedule is invalid, with 2 for bad input and with 3 if output was lost.
 
-The search isn't exhaustive, so it may not find the most gains or the fewest moves. Raising the bounds can only help a meeting that's listed with "no chain of moves was found". An overbooked year, with 50 rooms and 107,000 meetings, takes about 6 seconds.
+The search isn't exhaustive, so it may not find the most gains or the fewest moves. If a meeting is listed with "no chain of moves was found", try raising the bounds. Any other reason means that it can't fit beside the meetings that now have rooms. An overbooked year, with 50 rooms and 107,000 meetings, takes about 6 seconds.
 
 ## Input
 It's JSON with `rooms` and `bookings`, as in examples/office.json. First fit takes both in the order given.
