@@ -1,5 +1,5 @@
 import ./helpers { crowded_office, daily, hour, once, room }
-import ./office { Booking, Room }
+import ./office { Booking, Name, Room }
 import ./roombook { Meeting }
 
 const ample = Bounds { max_chain: 4, max_tries: 1_000_000 }
@@ -64,6 +64,86 @@ test "the space goes to the larger group, and on a tie to the earlier booking" {
     == "few:Nook a:- b:Hall"
   expect new_rooms(hall_and_nook(), [few, once("a", 30, 10, 11), once("b", 30, 9, 11)])
     == "few:Nook b:- a:Hall"
+}
+
+test "a one-room series counts its people once for each date, and any other series doesn't" {
+  rivals: List<Booking> = [once("few", 3, 9, 10), once("many", 30, 9, 10)]
+  class = once("class", 12, 9, 10)
+  expect new_rooms(hall_and_nook(), rivals + [daily(class, 3, one_room: true)])
+    == "few:Nook many:- class:Hall class:Hall class:Hall"
+  expect new_rooms(hall_and_nook(), rivals + [daily(class, 2, one_room: true)])
+    == "few:Nook many:Hall class:- class:-"
+  expect new_rooms(hall_and_nook(), rivals + [daily(class, 3)])
+    == "few:Nook many:Hall class:- class:Hall class:Hall"
+}
+
+// Each guest needs a host's room, and a host can only move to the next host's room. So with chains
+// of one link, each round has space for just the last guest that's still waiting.
+fn staircase(steps: Size) -> Office {
+  rooms = List.filled_by(steps + 1, n => room("r{n}", 1, ["guest{n}", "host{n}", "host{n - 1}"]))
+  hosts = List.filled_by(steps, n => once("host{n}", 1, 0, n + 1, ["host{n}"]))
+  guests = List.filled_by(steps, n => once("guest{n}", 1, n, n + 1, ["guest{n}"]))
+  Office { rooms, bookings: hosts + guests }
+}
+
+test "a meeting is tried again for as long as others' chains open the way" {
+  steps = each(2, 3, 10)
+  expect reshuffle(staircase(steps), Bounds { ..ample, max_chain: 1 }).plan.gained().size == steps
+}
+
+// Whoever needs a key can use just the rooms that have it.
+fn keyed_room(name: Str, keys: List<Name>) -> Room { room(name, 1, keys) }
+
+fn keyholder(id: Str, from: Int = 9, to: Int = 11) -> Booking { once(id, 1, from, to, [id]) }
+
+test "a short chain is taken before a longer one that starts in an earlier room" {
+  rooms = [
+    keyed_room("A", ["new", "far"]),
+    keyed_room("B", ["new", "near"]),
+    keyed_room("C", ["far", "last"]),
+    keyed_room("Spare", ["near", "last"]),
+  ]
+  bookings = [keyholder("far"), keyholder("near"), keyholder("last"), keyholder("new")]
+  expect new_rooms(rooms, bookings) == "far:A near:Spare last:C new:B"
+}
+
+test "when two meetings are pushed out, each takes its own shortest chain" {
+  rooms = [
+    keyed_room("Wanted", ["new", "early", "late"]),
+    keyed_room("A", ["early", "far"]),
+    keyed_room("B", ["early", "near"]),
+    keyed_room("C", ["far", "last"]),
+    keyed_room("D", ["late", "first"]),
+    keyed_room("E", ["first", "second"]),
+    keyed_room("Spare", ["near", "last", "second"]),
+  ]
+  early = ["early", "far", "near", "last"].map(id => keyholder(id, 9, 10))
+  late = ["late", "first", "second"].map(id => keyholder(id, 10, 11))
+  expect new_rooms(rooms, early + late + [keyholder("new")])
+    == "early:B far:A near:Spare last:C new:Wanted late:D first:E second:Spare"
+}
+
+// `first` pushes the nomad to C. Then clearing either B or C for `second` moves two meetings.
+test "a meeting that has moved already doesn't count against clearing its room" {
+  rooms = [
+    keyed_room("A", ["first", "nomad"]),
+    keyed_room("B", ["second", "series"]),
+    keyed_room("C", ["second", "nomad", "late"]),
+    keyed_room("Spare", ["series", "nomad", "late"]),
+  ]
+  bookings = [
+    keyholder("nomad", 9, 10),
+    keyholder("first", 9, 10),
+    daily(keyholder("series"), 2, one_room: true),
+    keyholder("late", 10, 11),
+    keyholder("second"),
+  ]
+  expect new_rooms(rooms, bookings) == "nomad:Spare first:A series:B second:C late:Spare series:B"
+}
+
+test "a meeting that moves takes the smallest free room that suits it" {
+  rooms = [room("Hall", 30), room("Studio", 10), room("Booth", 2), room("Nook", 4)]
+  expect new_rooms(rooms, [once("few", 3, 9, 10), once("many", 30, 9, 10)]) == "few:Nook many:Hall"
 }
 
 // Each meeting is in a room that's one size too large, so all must move for the last to be placed.
