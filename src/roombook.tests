@@ -2,6 +2,7 @@
 import time
 import ./helpers { crowded_office, daily, hour, once }
 import ./office { Booking, Period, Repeat, Weekday }
+import ./recurrence { booked_days }
 
 fn is_series_date(repeat: Repeat, first: time.Date, date: time.Date) -> Bool {
   match repeat.period {
@@ -55,6 +56,8 @@ test "a series has the dates that a walk through the calendar finds" (
 
   answer = Roombook.schedule(Office { rooms: [], bookings: [Booking { ..booking, repeat }] })
   expect answer.meetings.map(meeting => meeting.start.date()) == model_dates(repeat, first)
+  expect answer.meetings.map(meeting => meeting.start.day())
+    == booked_days(Booking { ..booking, repeat })
   expect answer.meetings.all(
     meeting => meeting.start.clock() == "23:00"
       and meeting.end.minutes - meeting.start.minutes == 120

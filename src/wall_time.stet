@@ -27,6 +27,12 @@ pub WallTime is FromText {
 
 pub fn WallTime.date(self) -> time.Date { time.date(Moment.from_seconds(@minutes * 60)) }
 
+pub fn WallTime.day(self) -> time.DayNumber {
+  claim result * (24 * 60) <= @minutes < (result + 1) * (24 * 60)
+
+  @minutes.floor_div(minutes_per_day)
+}
+
 pub fn WallTime.minute_of_day(self) -> Int { @minutes.floor_mod(minutes_per_day) }
 
 // Returns the time of day as HH:MM.
