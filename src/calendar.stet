@@ -1,14 +1,26 @@
 // The meetings that the old module expanded, once they've been checked. A schedule only gives each
 // of them a room, and no other module can write their times.
+import time { DayNumber }
 import ./office { Booking, Office }
+import ./recurrence { booked_days, is_booked_on }
 import ./roombook { Meeting }
 
-pub type Calendar { pub readonly office: Office, pub readonly meetings: List<Meeting> }
-  claim every meeting in @meetings {
-    meeting.booking < @office.bookings.size
-      and is_at_booked_time(meeting, @office.bookings[meeting.booking])
-  }
+pub type Calendar {
+  pub readonly office: Office,
+  pub readonly meetings: List<Meeting>,
+  pub readonly by_booking: List<List<Size>>,  // for each booking, the indexes of its meetings
+}
+  claim have_booked_times(@office.bookings, @meetings)
   claim is_in_order(@meetings)
+  claim have_booked_dates(@office.bookings, @meetings)
+  claim @by_booking.size == @office.bookings.size
+  claim every booking, dates in @by_booking { lists_meetings_of(booking, @meetings, dates) }
+
+spec fn have_booked_times(bookings: [Booking], meetings: [Meeting]) -> Bool {
+  every meeting in meetings {
+    meeting.booking < bookings.size and is_at_booked_time(meeting, bookings[meeting.booking])
+  }
+}
 
 // A meeting is its booking's first one, a whole number of days later.
 spec fn is_at_booked_time(meeting: Meeting, booking: Booking) -> Bool {
@@ -25,32 +37,120 @@ spec fn is_in_order(meetings: [Meeting]) -> Bool {
   }
 }
 
-pub type BadMeeting = unknown_booking | wrong_time(id: Text) | out_of_order
+spec fn have_booked_dates(bookings: [Booking], meetings: [Meeting]) -> Bool {
+  opaque
+  every number, booking in bookings { meets_as_booked(number, booking, meetings) }
+}
+
+// A booking has one meeting on each day that it asked for, and none on any other.
+spec fn meets_as_booked(number: Int, booking: Booking, meetings: [Meeting]) -> Bool {
+  opaque
+  (every day: DayNumber {
+    is_booked_on(booking, day) == any i in 0..meetings.size { is_on(meetings[i], number, day) }
+  })
+    and every j in 0..meetings.size {
+      every i in 0..j {
+        if meetings[j].booking == number { not is_on(meetings[i], number, meetings[j].start.day()) }
+      }
+    }
+}
+
+spec fn is_on(meeting: Meeting, booking: Int, day: Int) -> Bool {
+  meeting.booking == booking and meeting.start.day() == day
+}
+
+pub spec fn lists_meetings_of(booking: Int, meetings: [Meeting], dates: [Size]) -> Bool {
+  (every date in dates { date < meetings.size and meetings[date].booking == booking })
+    and (every i in 0..meetings.size {
+      if meetings[i].booking == booking { dates.has(i) }
+    })
+    and every j in 0..dates.size {
+      every i in 0..j { dates[i] < dates[j] }
+    }
+}
+
+pub type BadMeeting = unknown_booking | wrong_time(id: Text) | wrong_dates(id: Text) | out_of_order
 
 pub BadMeeting is Shown {
   fn text(self) -> LogLine {
     match self {
       :unknown_booking => "a meeting belongs to no booking"
       :wrong_time(id) => "{id} isn't at the time that was booked"
+      :wrong_dates(id) => "{id} doesn't have just the dates that were booked"
       :out_of_order => "the meetings aren't in order of time"
     }
   }
 }
 
 pub fn Calendar.new(take office: Office, take meetings: List<Meeting>) -> Calendar {
+  claim succeeds
+    == (have_booked_times((old office).bookings, old meetings)
+      and is_in_order(old meetings)
+      and have_booked_dates((old office).bookings, old meetings))
   claim if succeeds {
     result.office == old office and result.meetings == old meetings
   }
 
+  check_times(office.bookings, meetings)
+  by_booking = group_by_booking(office.bookings.size, meetings)
+  for number, booking in office.bookings {
+    if not has_booked_dates(number, booking, meetings, by_booking[number]) {
+      fail BadMeeting.wrong_dates(booking.id)
+    }
+  }
+
+  Calendar { office, meetings, by_booking }
+}
+
+fn check_times(bookings: [Booking], meetings: [Meeting]) {
+  claim succeeds == (have_booked_times(bookings, meetings) and is_in_order(meetings))
+
   for index, meeting in meetings {
-    booking = office.bookings.get(meeting.booking) else fail BadMeeting.unknown_booking
+    booking = bookings.get(meeting.booking) else fail BadMeeting.unknown_booking
     if not has_booked_time(meeting, booking) { fail BadMeeting.wrong_time(booking.id) }
     if index > 0 and meeting.start.minutes < meetings[index - 1].start.minutes {
       fail BadMeeting.out_of_order
     }
   }
+}
 
-  Calendar { office, meetings }
+fn group_by_booking(booking_count: Size, meetings: [Meeting]) -> List<List<Size>> {
+  proved require every meeting in meetings { meeting.booking < booking_count }
+  claim result.size == booking_count
+  claim every booking, dates in result { lists_meetings_of(booking, meetings, dates) }
+
+  var groups = List.filled(booking_count, List<Size>())
+  for index, meeting in meetings {
+    invariant groups.size == booking_count
+    invariant every booking, dates in groups {
+      lists_meetings_of(booking, meetings[..index], dates)
+    }
+
+    groups[meeting.booking].push(index)
+  }
+
+  groups
+}
+
+fn has_booked_dates(number: Size, booking: Booking, meetings: [Meeting], dates: [Size]) -> Bool {
+  proved require is_in_order(meetings) and lists_meetings_of(number, meetings, dates)
+  claim result == meets_as_booked(number, booking, meetings)
+
+  days = dates.map(date => meetings[date].start.day())
+  booked = booked_days(booking)
+  prove every day: DayNumber {
+    days.has(day) == any i in 0..meetings.size { is_on(meetings[i], number, day) }
+  }
+
+  prove if meets_as_booked(number, booking, meetings) { days == booked } by {
+    prove every j in 0..days.size {
+      every i in 0..j { days[i] < days[j] }
+    }
+
+    same_members_sorted(days, booked, (a, b) => a < b)
+  }
+
+  days == booked
 }
 
 fn has_booked_time(meeting: Meeting, booking: Booking) -> Bool {

@@ -1,4 +1,5 @@
 import ./helpers { daily, hour, once }
+import ./office { Repeat }
 
 fn calendar_of(meetings: List<Meeting>) -> Calendar {
   bookings = [daily(once("series", 1, 9, 10), 2), once("single", 1, 9, 11)]
@@ -24,4 +25,27 @@ test "a meeting that's late, long or on an impossible date is refused" {
 test "meetings that nobody booked, or that are out of order, are refused" {
   expect calendar_of([meeting(2, 9, 10)]) fails :unknown_booking
   expect calendar_of([meeting(0, 33, 34), meeting(0, 9, 10)]) fails :out_of_order
+}
+
+// A series on three Mondays, of which the second is canceled, is said to meet on these days.
+fn weekly_on(days: List<Int>) -> Calendar {
+  repeat = Repeat { period: :week, count: 3, canceled: [hour(7 * 24).date()] }
+  office = Office { rooms: [], bookings: [Booking { ..once("weekly", 1, 9, 10), repeat }] }
+  Calendar(office, days.map(day => meeting(0, 24 * day + 9, 24 * day + 10)))
+}
+
+test "a series has to have each date that was booked, once, and no other" {
+  expect weekly_on([0, 14]).by_booking == [[0, 1]]
+  expect weekly_on([0, 15]) fails :wrong_dates("weekly")      // on a Tuesday
+  expect weekly_on([0, 7, 14]) fails :wrong_dates("weekly")   // on the canceled date
+  expect weekly_on([0, 14, 21]) fails :wrong_dates("weekly")  // after its end
+  expect weekly_on([0, 14, 14]) fails :wrong_dates("weekly")
+  expect weekly_on([0]) fails :wrong_dates("weekly")
+  expect weekly_on([]) fails :wrong_dates("weekly")
+}
+
+test "a single meeting that's missing or repeated is refused" {
+  (first, single, second) = (meeting(0, 9, 10), meeting(1, 9, 11), meeting(0, 33, 34))
+  expect calendar_of([first, second]) fails :wrong_dates("single")
+  expect calendar_of([first, single, single, second]) fails :wrong_dates("single")
 }

@@ -63,11 +63,18 @@ test "an invalid schedule exits with 1 and prints no report" with scenarios {
   right = Roombook.schedule(Office.read(example))
   var late = right
   late.meetings[0].start.minutes += 5
+  var short = right
+  _ = short.meetings.pop()
+  _ = short.first_fit.pop()
 
   with_tool(() => {
     Roombook.schedule.answer_next(late)
     expect run_command("office.json")
       == invalid_old_schedule(`"design-sync" isn't at the time that was booked`)
+
+    Roombook.schedule.answer_next(short)
+    expect run_command("office.json")
+      == invalid_old_schedule(`"design-sync" doesn't have just the dates that were booked`)
 
     Roombook.schedule.answer_next(Answer {
       ..right,
