@@ -24,15 +24,14 @@ pub type Board {
   diaries: List<SortedMap<Int, Slot>>,  // for each room, the slots that are taken, by their ends
 }
 
-// `suitable` lists each booking's suitable rooms.
-pub fn Board.new(calendar: Calendar, suitable: [List<Size>], schedule: [Size?]) -> Board {
+pub fn Board.new(calendar: Calendar, schedule: [Size?]) -> Board {
   proved require is_valid(calendar, schedule)
 
   rooms = calendar.office.rooms
   var board = Board {
     parties: [],
     slots: [],
-    choices: suitable.map(
+    choices: calendar.suitable.map(
       list => list.sorted_by(room => (rooms[room].seats, rooms[room].equipment.size))
     ),
     diaries: List.filled_by(rooms.size, _ => SortedMap<Int, Slot>()),

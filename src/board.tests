@@ -9,9 +9,9 @@ const nook = 1
 fn board_of(bookings: List<Booking>) -> Board {
   office = Office { rooms: [room("Hall", 30), room("Nook", 4)], bookings }
   answer = Roombook.schedule(office)
-  calendar = Calendar(office, answer.meetings)
+  calendar = Calendar(office, answer.meetings, answer.suitable)
   validate(calendar, answer.first_fit)
-  Board(calendar, answer.suitable, answer.first_fit)
+  Board(calendar, answer.first_fit)
 }
 
 fn Board.party(self, number: Size) -> PartyId { PartyId.at(@parties, number) }

@@ -1,15 +1,19 @@
-// The meetings that the old module expanded, once they've been checked. A schedule only gives each
-// of them a room, and no other module can write their times.
+// The meetings that the old module expanded, and the rooms that it found for them, once they've
+// been checked. A schedule only gives each meeting a room, and no other module can write their
+// times.
 import time { DayNumber }
 import ./office { Booking, Office }
 import ./recurrence { booked_days, is_booked_on }
 import ./roombook { Meeting }
+import ./suitable { check_lists, lists_suitable_rooms }
 
 pub type Calendar {
   pub readonly office: Office,
   pub readonly meetings: List<Meeting>,
   pub readonly by_booking: List<List<Size>>,  // for each booking, the indexes of its meetings
+  pub readonly suitable: List<List<Size>>,    // for each booking, the rooms that suit it
 }
+  claim lists_suitable_rooms(@office, @suitable)
   claim have_booked_times(@office.bookings, @meetings)
   claim is_in_order(@meetings)
   claim have_booked_dates(@office.bookings, @meetings)
@@ -82,11 +86,16 @@ pub BadMeeting is Shown {
   }
 }
 
-pub fn Calendar.new(take office: Office, take meetings: List<Meeting>) -> Calendar {
+pub fn Calendar.new(
+  take office: Office,
+  take meetings: List<Meeting>,
+  take suitable: List<List<Size>>,
+) -> Calendar {
   claim succeeds
     == (have_booked_times((old office).bookings, old meetings)
       and is_in_order(old meetings)
-      and have_booked_dates((old office).bookings, old meetings))
+      and have_booked_dates((old office).bookings, old meetings)
+      and lists_suitable_rooms(old office, old suitable))
   claim if succeeds {
     result.office == old office and result.meetings == old meetings
   }
@@ -99,7 +108,8 @@ pub fn Calendar.new(take office: Office, take meetings: List<Meeting>) -> Calend
     }
   }
 
-  Calendar { office, meetings, by_booking }
+  check_lists(office, suitable)
+  Calendar { office, meetings, by_booking, suitable }
 }
 
 fn check_times(bookings: [Booking], meetings: [Meeting]) {

@@ -3,7 +3,7 @@ import ./office { Repeat }
 
 fn calendar_of(meetings: List<Meeting>) -> Calendar {
   bookings = [daily(once("series", 1, 9, 10), 2), once("single", 1, 9, 11)]
-  Calendar(Office { rooms: [], bookings }, meetings)
+  Calendar(Office { rooms: [], bookings }, meetings, [[], []])
 }
 
 fn meeting(booking: Size, from: Int, to: Int) -> Meeting {
@@ -31,7 +31,7 @@ test "meetings that nobody booked, or that are out of order, are refused" {
 fn weekly_on(days: List<Int>) -> Calendar {
   repeat = Repeat { period: :week, count: 3, canceled: [hour(7 * 24).date()] }
   office = Office { rooms: [], bookings: [Booking { ..once("weekly", 1, 9, 10), repeat }] }
-  Calendar(office, days.map(day => meeting(0, 24 * day + 9, 24 * day + 10)))
+  Calendar(office, days.map(day => meeting(0, 24 * day + 9, 24 * day + 10)), [[]])
 }
 
 test "a series has to have each date that was booked, once, and no other" {

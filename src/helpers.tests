@@ -58,4 +58,7 @@ fn some_equipment(edit rng: random.Rng, odds: Positive) -> List<Name> {
 }
 
 // Runs the real Go module, and returns the meetings that it expanded.
-pub fn expand(office: Office) -> Calendar { Calendar(office, Roombook.schedule(office).meetings) }
+pub fn expand(office: Office) -> Calendar {
+  answer = Roombook.schedule(office)
+  Calendar(office, answer.meetings, answer.suitable)
+}

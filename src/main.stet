@@ -9,6 +9,7 @@ import ./report
 import ./reshuffle { reshuffle }
 import ./roombook { BadSeries }
 import ./search { Bounds, ChainLength, Tries }
+import ./suitable { BadFilter }
 
 // Makes space for unplaced meetings by moving others between rooms.
 data Options {
@@ -37,6 +38,8 @@ fn main() -> u8 {
     return match e {
       BadSeries(series) => io.report(bad_input, "reshuffle: {series}")
       BadMeeting(fault) =>
+        io.report(invalid_schedule, "reshuffle: the old schedule is invalid: {fault}")
+      BadFilter(fault) =>
         io.report(invalid_schedule, "reshuffle: the old schedule is invalid: {fault}")
       BadPlan(fault) => io.report(invalid_schedule, "reshuffle: {fault}")
     }

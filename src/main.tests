@@ -66,6 +66,8 @@ test "an invalid schedule exits with 1 and prints no report" with scenarios {
   var short = right
   _ = short.meetings.pop()
   _ = short.first_fit.pop()
+  var picky = right
+  picky.suitable[3].clear()
 
   with_tool(() => {
     Roombook.schedule.answer_next(late)
@@ -75,6 +77,11 @@ test "an invalid schedule exits with 1 and prints no report" with scenarios {
     Roombook.schedule.answer_next(short)
     expect run_command("office.json")
       == invalid_old_schedule(`"design-sync" doesn't have just the dates that were booked`)
+
+    Roombook.schedule.answer_next(picky)
+    expect run_command("office.json") == invalid_old_schedule(
+      "the rooms that are listed for training aren't just those that suit it"
+    )
 
     Roombook.schedule.answer_next(Answer {
       ..right,

@@ -25,10 +25,10 @@ pub fn reshuffle(take office: Office, bounds: Bounds) -> Outcome {
   }
 
   Answer { meetings, suitable, first_fit } = Roombook.schedule(office)
-  calendar = Calendar(office, meetings)
+  calendar = Calendar(office, meetings, suitable)
   validate(calendar, first_fit) catch fault { fail BadPlan.old_schedule(fault) }
 
-  var board = Board(calendar, suitable, first_fit)
+  var board = Board(calendar, first_fit)
   place_waiting(edit board, waiting_list(calendar.office, board), bounds)
   Outcome { plan: Plan(calendar, first_fit, board.schedule()), obstacles: find_obstacles(board) }
 }

@@ -1,6 +1,7 @@
 import ./helpers { crowded_office, daily, hour, once, room }
 import ./office { Booking, Name, Room }
 import ./roombook { Meeting }
+import ./suitable { BadFilter }
 
 const ample = Bounds { max_chain: 4, max_tries: 1_000_000 }
 
@@ -177,7 +178,11 @@ test "a wrong answer from the old module is refused" {
   )
 
   Roombook.schedule.answer_next(Answer { ..right, suitable: [[0, 1], [1]] })
-  expect reshuffle(office, ample) fails BadPlan.new_schedule(:unsuitable("many@2027-01-11T09:00"))
+  expect reshuffle(office, ample) fails BadFilter.wrong_rooms("many")
+
+  // With this list, `few` would have nowhere to go.
+  Roombook.schedule.answer_next(Answer { ..right, suitable: [[0], [0]] })
+  expect reshuffle(office, ample) fails BadFilter.wrong_rooms("few")
 }
 
 test "each meeting that's left out has its reason" {

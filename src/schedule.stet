@@ -1,7 +1,8 @@
 // What makes a schedule valid, and the check that both the old one and the new one have to pass.
 import ./calendar { Calendar }
-import ./office { Booking, Room }
+import ./office { Booking }
 import ./roombook { Meeting }
+import ./suitable { meets_needs, suits }
 
 // For each of a calendar's meetings, the index of its room, or none if it has no room.
 pub type Schedule = List<Size?>
@@ -56,10 +57,6 @@ pub spec fn booking_of(calendar: Calendar, meeting: Int) -> Booking {
   calendar.office.bookings[calendar.meetings[meeting].booking]
 }
 
-spec fn meets_needs(room: Room, booking: Booking) -> Bool {
-  booking.attendees <= room.seats and every item in booking.equipment { room.equipment.has(item) }
-}
-
 spec fn are_apart(a: Meeting, b: Meeting) -> Bool {
   a.end.minutes <= b.start.minutes or b.end.minutes <= a.start.minutes
 }
@@ -94,11 +91,7 @@ fn check_suitable(calendar: Calendar, schedule: [Size?]) {
   for meeting, given in schedule {
     room = calendar.office.rooms.get(given else continue)
       else fail Fault.unsuitable(calendar.label(meeting))
-    booking = calendar.booking(meeting)
-    if room.seats < booking.attendees
-        or not booking.equipment.all(item => room.equipment.has(item)) {
-      fail Fault.unsuitable(calendar.label(meeting))
-    }
+    if not suits(room, calendar.booking(meeting)) { fail Fault.unsuitable(calendar.label(meeting)) }
   }
 }
 
