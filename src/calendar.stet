@@ -185,3 +185,40 @@ pub fn Calendar.label(self, meeting: Size) -> Text {
 
   "{@booking(meeting).id}@{@meetings[meeting].start}"
 }
+
+pub spec fn are_apart(a: Meeting, b: Meeting) -> Bool {
+  a.end.minutes <= b.start.minutes or b.end.minutes <= a.start.minutes
+}
+
+// Whether a booking needs one room for all its meetings, though two of them overlap.
+pub spec fn Calendar.cannot_share_a_room(self, booking: Size) -> Bool {
+  require booking < @office.bookings.size
+
+  @office.bookings[booking].one_room and any j in 0..@meetings.size {
+    any i in 0..j {
+      @meetings[i].booking == booking
+        and @meetings[j].booking == booking
+        and not are_apart(@meetings[i], @meetings[j])
+    }
+  }
+}
+
+// Returns true if a one-room series has a meeting that lasts into its next.
+pub fn Calendar.overlaps_itself(self, booking: Size) -> Bool {
+  require booking < @office.bookings.size
+  claim result == @cannot_share_a_room(booking)
+
+  if not @office.bookings[booking].one_room { return false }
+  dates = @by_booking[booking]
+  for next in 1..dates.size {
+    invariant every j in 0..min(next, dates.size) {
+      every i in 0..j {
+        @meetings[dates[i]].end.minutes <= @meetings[dates[j]].start.minutes
+      }
+    }
+
+    if @meetings[dates[next]].start.minutes < @meetings[dates[next - 1]].end.minutes { return true }
+  }
+
+  false
+}

@@ -1,6 +1,7 @@
 // An old schedule and a new one for the same meetings, and the differences between them.
 import ./calendar { Calendar }
 import ./schedule { Fault, Schedule, booking_of, is_valid, validate }
+import ./vacancy { Waste, check_vacancies, wastes_no_room }
 
 pub type Plan {
   pub readonly calendar: Calendar,
@@ -9,6 +10,7 @@ pub type Plan {
 }
   claim is_valid(@calendar, @before) and is_valid(@calendar, @after)
   claim nobody_loses_a_room(@before, @after)
+  claim wastes_no_room(@calendar, @before, @after)
 
 spec fn nobody_loses_a_room(before: [Size?], after: [Size?]) -> Bool {
   before.size == after.size and every i in 0..before.size {
@@ -16,7 +18,11 @@ spec fn nobody_loses_a_room(before: [Size?], after: [Size?]) -> Bool {
   }
 }
 
-pub type BadPlan = old_schedule(Fault) | new_schedule(Fault) | lost_room(label: Text)
+pub type BadPlan =
+  | old_schedule(Fault)
+  | new_schedule(Fault)
+  | lost_room(label: Text)
+  | wasteful(Waste)
 
 pub BadPlan is Shown {
   fn text(self) -> LogLine {
@@ -24,6 +30,7 @@ pub BadPlan is Shown {
       :old_schedule(fault) => "the old schedule is invalid: {fault}"
       :new_schedule(fault) => "the new schedule is invalid: {fault}"
       :lost_room(label) => "the new schedule leaves {label} without the room that it had"
+      :wasteful(waste) => "the new schedule is invalid: {waste}"
     }
   }
 }
@@ -33,7 +40,8 @@ pub fn Plan.new(take calendar: Calendar, take before: Schedule, take after: Sche
   claim succeeds
     == (is_valid(old calendar, old before)
       and is_valid(old calendar, old after)
-      and nobody_loses_a_room(old before, old after))
+      and nobody_loses_a_room(old before, old after)
+      and wastes_no_room(old calendar, old before, old after))
   claim if succeeds {
     result.calendar == old calendar and result.before == old before and result.after == old after
   }
@@ -46,6 +54,7 @@ pub fn Plan.new(take calendar: Calendar, take before: Schedule, take after: Sche
     }
   }
 
+  check_vacancies(calendar, before, after) catch waste { fail BadPlan.wasteful(waste) }
   Plan { calendar, before, after }
 }
 

@@ -29,3 +29,9 @@ test "a fault in either schedule is refused, and so is a lost room" {
   )
   expect plan_of([hall, none, hall], [none, hall, hall]) fails :lost_room("few@2027-01-11T09:00")
 }
+
+test "a plan that wastes a room is refused" {
+  expect plan_of([hall, none, hall], [nook, none, hall]) fails :wasteful(
+    :needless_move("few@2027-01-11T09:00")
+  )
+}

@@ -1,5 +1,5 @@
 // What makes a schedule valid, and the check that both the old one and the new one have to pass.
-import ./calendar { Calendar }
+import ./calendar { Calendar, are_apart }
 import ./office { Booking }
 import ./roombook { Meeting }
 import ./suitable { meets_needs, suits }
@@ -55,10 +55,6 @@ pub spec fn booking_of(calendar: Calendar, meeting: Int) -> Booking {
   require 0 <= meeting < calendar.meetings.size
 
   calendar.office.bookings[calendar.meetings[meeting].booking]
-}
-
-spec fn are_apart(a: Meeting, b: Meeting) -> Bool {
-  a.end.minutes <= b.start.minutes or b.end.minutes <= a.start.minutes
 }
 
 // A case holds the label of the meeting at which the fault was found.

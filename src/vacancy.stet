@@ -1,0 +1,220 @@
+// The check that a new schedule wastes no room: nobody waits while a suitable room is free, and
+// nobody is moved from a room that stays free. It shares nothing with the search's board.
+import ./calendar { Calendar, are_apart }
+import ./roombook { Meeting }
+import ./schedule { booking_of, is_valid }
+import ./suitable { meets_needs }
+
+pub spec fn wastes_no_room(calendar: Calendar, before: [Size?], after: [Size?]) -> Bool {
+  before.size == calendar.meetings.size
+    and after.size == calendar.meetings.size
+    and every i in 0..after.size {
+      not waits_needlessly(calendar, after, i) and not moved_needlessly(calendar, before, after, i)
+    }
+}
+
+spec fn waits_needlessly(calendar: Calendar, after: [Size?], meeting: Int) -> Bool {
+  require 0 <= meeting < after.size and after.size == calendar.meetings.size
+
+  after[meeting] is none
+    and not calendar.cannot_share_a_room(calendar.meetings[meeting].booking)
+    and any number, room in calendar.office.rooms {
+      meets_needs(room, booking_of(calendar, meeting)) and is_free(calendar, after, number, meeting)
+    }
+}
+
+spec fn moved_needlessly(
+  calendar: Calendar,
+  before: [Size?],
+  after: [Size?],
+  meeting: Int,
+) -> Bool {
+  require 0 <= meeting < after.size and after.size == calendar.meetings.size
+  require before.size == after.size
+
+  before[meeting] is some(room)
+    and after[meeting] != room
+    and is_free(calendar, after, room, meeting)
+}
+
+// For a one-room series, a room has to be free on every date.
+spec fn is_free(calendar: Calendar, schedule: [Size?], room: Int, meeting: Int) -> Bool {
+  require 0 <= meeting < schedule.size and schedule.size == calendar.meetings.size
+
+  every date in 0..schedule.size {
+    if are_tied(calendar, meeting, date) {
+      is_empty_during(calendar.meetings, schedule, room, calendar.meetings[date])
+    }
+  }
+}
+
+spec fn are_tied(calendar: Calendar, a: Int, b: Int) -> Bool {
+  require 0 <= a < calendar.meetings.size and 0 <= b < calendar.meetings.size
+
+  a == b
+    or (calendar.meetings[a].booking == calendar.meetings[b].booking
+      and booking_of(calendar, a).one_room)
+}
+
+spec fn is_empty_during(
+  meetings: [Meeting],
+  schedule: [Size?],
+  room: Int,
+  wanted: Meeting,
+) -> Bool {
+  require schedule.size == meetings.size
+
+  every i in 0..schedule.size {
+    if schedule[i] == room { are_apart(meetings[i], wanted) }
+  }
+}
+
+// A diary has the meetings that are in a room, in order of time.
+spec fn is_diary(schedule: [Size?], room: Int, diary: [Size]) -> Bool {
+  (every held in diary { held < schedule.size and schedule[held] == room })
+    and (every i in 0..schedule.size {
+      if schedule[i] == room { diary.has(i) }
+    })
+    and every j in 0..diary.size {
+      every i in 0..j { diary[i] < diary[j] }
+    }
+}
+
+spec fn are_diaries(calendar: Calendar, schedule: [Size?], diaries: [List<Size>]) -> Bool {
+  diaries.size == calendar.office.rooms.size
+    and every room, diary in diaries { is_diary(schedule, room, diary) }
+}
+
+// A case holds the label of the meeting.
+pub type Waste = needless_wait(Text) | needless_move(Text)
+
+pub Waste is Shown {
+  fn text(self) -> LogLine {
+    match self {
+      :needless_wait(label) => "{label} has no room, though one that suits it is free"
+      :needless_move(label) => "{label} was moved from a room that stays free"
+    }
+  }
+}
+
+pub fn check_vacancies(calendar: Calendar, before: [Size?], after: [Size?]) {
+  proved require is_valid(calendar, before) and is_valid(calendar, after)
+  claim succeeds == wastes_no_room(calendar, before, after)
+
+  diaries = write_diaries(calendar, after)
+  for meeting, room in after {
+    invariant every i in 0..meeting {
+      not waits_needlessly(calendar, after, i) and not moved_needlessly(calendar, before, after, i)
+    }
+
+    // A one-room series' first date answers for the rest.
+    booking = calendar.meetings[meeting].booking
+    if calendar.booking(meeting).one_room and calendar.by_booking[booking][0] != meeting {
+      proof tied_dates_fare_alike(calendar, before, after, calendar.by_booking[booking][0], meeting)
+      continue
+    }
+
+    if room is none and has_free_room(calendar, after, diaries, meeting) {
+      fail Waste.needless_wait(calendar.label(meeting))
+    }
+
+    if before[meeting] is some(old_room)
+        and room != old_room
+        and could_take(calendar, after, diaries[old_room], old_room, meeting) {
+      fail Waste.needless_move(calendar.label(meeting))
+    }
+  }
+}
+
+proof fn tied_dates_fare_alike(
+  calendar: Calendar,
+  before: [Size?],
+  after: [Size?],
+  a: Size,
+  b: Size,
+) {
+  require is_valid(calendar, before) and is_valid(calendar, after)
+  require a < b < after.size and are_tied(calendar, a, b)
+  claim waits_needlessly(calendar, after, a) == waits_needlessly(calendar, after, b)
+  claim moved_needlessly(calendar, before, after, a) == moved_needlessly(calendar, before, after, b)
+}
+
+fn write_diaries(calendar: Calendar, schedule: [Size?]) -> List<List<Size>> {
+  proved require is_valid(calendar, schedule)
+  claim are_diaries(calendar, schedule, result)
+
+  var diaries = List.filled(calendar.office.rooms.size, List<Size>())
+  for meeting, given in schedule {
+    invariant are_diaries(calendar, schedule[..meeting], diaries)
+
+    if given is some(room) { diaries[room].push(meeting) }
+  }
+
+  diaries
+}
+
+fn has_free_room(
+  calendar: Calendar,
+  schedule: [Size?],
+  diaries: [List<Size>],
+  meeting: Size,
+) -> Bool {
+  proved require is_valid(calendar, schedule) and are_diaries(calendar, schedule, diaries)
+  proved require meeting < schedule.size and schedule[meeting] is none
+  claim result == waits_needlessly(calendar, schedule, meeting)
+
+  booking = calendar.meetings[meeting].booking
+  if calendar.overlaps_itself(booking) { return false }
+  for room in calendar.suitable[booking] {
+    if could_take(calendar, schedule, diaries[room], room, meeting) { return true }
+  }
+
+  false
+}
+
+fn could_take(
+  calendar: Calendar,
+  schedule: [Size?],
+  diary: [Size],
+  room: Size,
+  meeting: Size,
+) -> Bool {
+  proved require is_valid(calendar, schedule) and is_diary(schedule, room, diary)
+  proved require meeting < schedule.size
+  claim result == is_free(calendar, schedule, room, meeting)
+
+  if not calendar.booking(meeting).one_room {
+    return has_gap(calendar, schedule, diary, room, meeting)
+  }
+
+  for date in calendar.by_booking[calendar.meetings[meeting].booking] {
+    if not has_gap(calendar, schedule, diary, room, date) { return false }
+  }
+
+  true
+}
+
+// A room's meetings don't overlap, so they're also in order of their ends.
+fn has_gap(
+  calendar: Calendar,
+  schedule: [Size?],
+  diary: [Size],
+  room: Size,
+  meeting: Size,
+) -> Bool {
+  proved require is_valid(calendar, schedule) and is_diary(schedule, room, diary)
+  proved require meeting < schedule.size
+  claim result == is_empty_during(calendar.meetings, schedule, room, calendar.meetings[meeting])
+
+  meetings = calendar.meetings
+  prove every j in 0..diary.size {
+    every i in 0..j {
+      meetings[diary[i]].end.minutes <= meetings[diary[j]].start.minutes
+    }
+  }
+
+  Meeting { start, end, .. } = meetings[meeting]
+  ended = diary.partition_point(held => meetings[held].end.minutes <= start.minutes)
+  next = diary.get(ended) else return true
+  end.minutes <= meetings[next].start.minutes
+}
