@@ -62,16 +62,6 @@ pub fn Board.schedule(self) -> Schedule { @slots.map(slot => @parties[slot.party
 // Returns the rooms that suit a party, smallest first.
 pub fn Board.rooms_for(self, party: PartyId) -> [Size] { @choices[@parties[party].booking] }
 
-// Returns true if a series has a meeting that lasts into its next, so that no one room can hold it.
-pub fn Board.overlaps_itself(self, party: PartyId) -> Bool {
-  meetings = @parties[party].meetings
-  for i in 1..meetings.size {
-    if @slots[meetings[i]].start < @slots[meetings[i - 1]].end { return true }
-  }
-
-  false
-}
-
 // Returns the first slot in a room that overlaps the time from `start` to `end`.
 fn Board.first_taken(self, room: Size, start: Int, end: Int) -> Slot? {
   var later = @diaries[room].iter().greater_than(start)

@@ -44,12 +44,6 @@ test "a room is blocked by those who overlap, and not by those who only touch" {
   expect board.is_free(hall, crowd) and board.blockers(nook, crowd) == [series, during]
 }
 
-test "a series overlaps itself only if a meeting lasts past the start of the next" {
-  hours = each(24, 25)
-  board = board_of([daily(once("a", 3, 0, hours), 2, one_room: true)])
-  expect board.overlaps_itself(board.party(0)) == (hours == 25)
-}
-
 test "a party is shut out just when there's a minute with no room to spare" {
   from = each(9, 10, 11)
   board = board_of([once("a", 3, 9, 11), once("b", 3, from, 12), once("crowd", 30, 9, 12)])

@@ -1,4 +1,4 @@
-import ./helpers { daily, hour, once }
+import ./helpers { daily, expand, hour, once }
 import ./office { Repeat }
 
 fn calendar_of(meetings: List<Meeting>) -> Calendar {
@@ -48,4 +48,10 @@ test "a single meeting that's missing or repeated is refused" {
   (first, single, second) = (meeting(0, 9, 10), meeting(1, 9, 11), meeting(0, 33, 34))
   expect calendar_of([first, second]) fails :wrong_dates("single")
   expect calendar_of([first, single, single, second]) fails :wrong_dates("single")
+}
+
+test "a one-room series overlaps itself only if a meeting lasts past the start of the next" {
+  (hours, one_room) = (each(24, 25), each(true, false))
+  calendar = expand(Office { rooms: [], bookings: [daily(once("a", 3, 0, hours), 2, one_room)] })
+  expect calendar.overlaps_itself(0) == (hours == 25 and one_room)
 }

@@ -1,17 +1,18 @@
 // Asks the old module for its schedule, and then makes space for the meetings that it left out.
 import ./board { Board, PartyId }
 import ./calendar { Calendar }
-import ./obstacle { Obstacle, find_obstacles }
+import ./obstacle { Obstacle, explains, find_obstacles }
 import ./office { Office }
 import ./plan { BadPlan, Plan }
 import ./roombook { Answer, Roombook }
 import ./schedule { validate }
 import ./search { Bounds, make_space }
 
-pub data Outcome {
-  plan: Plan,
-  obstacles: Map<Size, Obstacle>,  // for each meeting that still has no room
+pub type Outcome {
+  pub readonly plan: Plan,
+  pub readonly obstacles: Map<Size, Obstacle>,  // for each meeting that still has no room
 }
+  claim explains(@plan, @obstacles)
 
 pub fn reshuffle(take office: Office, bounds: Bounds) -> Outcome {
   // The plan has the old module's meetings at the old module's times, and starts from its rooms.
@@ -29,21 +30,38 @@ pub fn reshuffle(take office: Office, bounds: Bounds) -> Outcome {
   validate(calendar, first_fit) catch fault { fail BadPlan.old_schedule(fault) }
 
   var board = Board(calendar, first_fit)
-  place_waiting(edit board, waiting_list(calendar.office, board), bounds)
-  Outcome { plan: Plan(calendar, first_fit, board.schedule()), obstacles: find_obstacles(board) }
+  place_waiting(edit board, waiting_list(calendar, board), bounds)
+  shut_out = shut_out_meetings(calendar, board)
+  plan = Plan(calendar, first_fit, board.schedule())
+  obstacles = find_obstacles(plan, shut_out)
+  Outcome { plan, obstacles }
+}
+
+fn shut_out_meetings(calendar: Calendar, board: Board) -> Set<Size> {
+  var meetings = Set<Size>()
+  for party in waiting_list(calendar, board) {
+    if board.is_shut_out(party) { meetings.extend(board.parties[party].meetings) }
+  }
+
+  meetings
 }
 
 // Lists the parties that could use a room and have none. Those that bring most people come first,
 // and then the earlier bookings.
-fn waiting_list(office: Office, board: Board) -> List<PartyId> {
+fn waiting_list(calendar: Calendar, board: Board) -> List<PartyId> {
   var waiting = List<PartyId>()
   for id: PartyId, party in board.parties {
-    if party.room is none and not board.overlaps_itself(id) { waiting.push(id) }
+    could_use_a_room =
+      not board.rooms_for(id).is_empty() and not calendar.overlaps_itself(party.booking)
+    if party.room is none and could_use_a_room { waiting.push(id) }
   }
 
   waiting.sorted_by(id => {
     party = board.parties[id]
-    (-(i128(office.bookings[party.booking].attendees) * party.meetings.size), party.booking)
+    (
+      -(i128(calendar.office.bookings[party.booking].attendees) * party.meetings.size),
+      party.booking,
+    )
   })
 }
 

@@ -204,6 +204,12 @@ test "each meeting that's left out has its reason" {
   ])
 }
 
+test "a series that no room suits is told so, even if it also overlaps itself" {
+  bookings = [daily(once("horde", 31, 15, 40), 2, one_room: true)]
+  expect reshuffle(Office { rooms: hall_and_nook(), bookings }, ample).obstacles.values()
+    == [:no_suitable_room, :no_suitable_room]
+}
+
 // The rest is a plain model, which works on a bare schedule and shares no code with the search.
 
 // Returns the meetings that have to be in the same room as this one, itself included.
