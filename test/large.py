@@ -1,9 +1,10 @@
 #!/usr/bin/env python3
 # Runs the built program, $PROGRAM, on a year of an overbooked office: 50 rooms, 100,000 meetings.
-# Then checks each rule on what it printed.
+# Then checks each rule on the JSON that it printed, and that the report for people says the same.
 import json
 import os
 import random
+import re
 import subprocess
 from collections import defaultdict
 from datetime import datetime, timedelta
@@ -46,8 +47,14 @@ office = {
     "rooms": [make_room(number) for number in range(50)],
     "bookings": [make_booking(number) for number in range(18_000)],
 }
-command = [os.environ["PROGRAM"], "--json"]
-report = json.loads(subprocess.check_output(command, input=json.dumps(office).encode(), timeout=120))
+
+
+def run(*options):
+    command = [os.environ["PROGRAM"], *options]
+    return subprocess.check_output(command, input=json.dumps(office), text=True, timeout=120)
+
+
+report = json.loads(run("--json"))
 meetings = report["meetings"]
 assert len(meetings) > 100_000 and len(report["gained"]) > 5_000
 
@@ -87,3 +94,30 @@ assert all(meeting["room"] for meeting in meetings if meeting["old_room"])
 assert report["gained"] == [m for m in meetings if m["room"] and not m["old_room"]]
 moved = [m for m in meetings if m["old_room"] not in (None, m["room"])]
 assert {n["organizer"]: n["moved"] for n in report["notices"]} == grouped(moved, "organizer")
+
+REASONS = {
+    "no_suitable_room": "no room has its seats and equipment",
+    "no_space": "the rooms that suit it can't be spared",
+    "no_chain_found": "no chain of moves was found within the bounds",
+}
+
+
+def row(meeting, *details):
+    when = f"{meeting['start'].replace('T', ' ')}-{meeting['end'][-5:]}"
+    return [when, meeting["booking"], *details]
+
+
+def cells(section):
+    return [re.split("  +", line.strip()) for line in section.splitlines()[1:]]
+
+
+_, gains, notices, waits = run().split("\n\n")
+assert cells(gains) == [row(m, m["organizer"], m["room"]) for m in report["gained"]]
+assert cells(notices) == [
+    line
+    for organizer, moves in sorted(grouped(moved, "organizer").items())
+    for line in [[organizer]] + [row(m, f"{m['old_room']} -> {m['room']}") for m in moves]
+]
+assert cells(waits) == [
+    row(m, m["organizer"], REASONS[m["obstacle"]]) for m in meetings if not m["room"]
+]

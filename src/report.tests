@@ -1,0 +1,75 @@
+// These tests read the report back, and compare it with what the two schedules say.
+import ./helpers { crowded_office, daily, once, room }
+import ./office { Office }
+import ./reshuffle { reshuffle }
+import ./search { Bounds }
+
+fn outcome_of(office: Office) -> Outcome {
+  reshuffle(office, Bounds { max_chain: 2, max_tries: 100 })
+}
+
+// Keeps a line's indent, and drops the padding between its columns.
+fn unpadded(line: Str) -> Text {
+  " ".repeat(line.size - line.trim_start().size) + line.words().list().join(" ")
+}
+
+fn expected_lines(outcome: Outcome) -> List<Text> {
+  Outcome { plan, obstacles } = outcome
+  rooms = plan.calendar.office.rooms
+  var gains = List<Text>(), moves = Map<Text, List<Text>>(), waits = List<Text>()
+  for index, meeting in plan.calendar.meetings {
+    booking = plan.calendar.office.bookings[meeting.booking]
+    (start, end) = ("{meeting.start}".replace("T", " "), "{meeting.end}".replace("T", " "))
+    span = if start[..10] == end[..10] { "{start}-{end[11..]}" } else { "{start} to {end}" }
+    what = "{span} {booking.id}"
+    match (plan.before[index], plan.after[index]) {
+      (_, none) => waits.push("  {what} {booking.organizer} {obstacles[index].message}")
+      (none, some(to)) => gains.push("  {what} {booking.organizer} {rooms[to].name}")
+      (some(from), some(to)) => if from != to {
+        moves.get_or_insert(booking.organizer, [])
+          .push("    {what} {rooms[from].name} -> {rooms[to].name}")
+      }
+    }
+  }
+
+  total = plan.after.size
+  var lines: List<Text> = [
+    "Both schedules are valid. Of {total.with_commas()} meetings, first fit placed "
+      + "{(total - waits.size - gains.size).with_commas()} and the reshuffle places "
+      + "{(total - waits.size).with_commas()}.",
+  ]
+  lines += ["", "Meetings gained: {gains.size.with_commas()}"]
+  lines += gains
+  lines += ["", "Organizers to tell: {moves.size.with_commas()}"]
+  for organizer in moves.keys().sorted() {
+    lines.push("  {organizer}")
+    lines += moves[organizer]
+  }
+
+  lines += ["", "Still without a room: {waits.size.with_commas()}"]
+  lines + waits
+}
+
+fn expect_full_report(outcome: Outcome) {
+  expect as_text(outcome).lines().map(line => unpadded(line)) == expected_lines(outcome)
+}
+
+test "the report has each gain, each move under its organizer, and each meeting left out" (
+  seed: u64,
+) {
+  expect_full_report(outcome_of(crowded_office(seed, 10, 30)))
+}
+
+test "nothing is left out for an organizer with many moves, or when there are many to tell" {
+  (organizers, dates) = each((1, 4), (1, 1100), (150, 1))
+  var office = Office { rooms: [room("Hall", 30), room("Nook", 4)], bookings: [] }
+  for n in 0..organizers {
+    for (name, attendees) in [("few", 3), ("many", 30), ("crowd", 20)] {
+      office.bookings.push(daily(once("{name}{n}", attendees, n, n + 1), dates))
+    }
+  }
+
+  outcome = outcome_of(office)
+  expect outcome.plan.notices().values().map(moved => moved.size) == List.filled(organizers, dates)
+  expect_full_report(outcome)
+}
