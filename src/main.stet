@@ -30,6 +30,15 @@ fn read_office(file: cli.File?) -> Office {
 }
 
 fn main() -> u8 {
+  // The report that's written is the whole of one, for a reshuffle of the office that was read.
+  claim before io.write_stdout(written) {
+    any reshuffle(asked, _) returned planned {
+      (read_office returned asked)
+        and (written == report.as_text(planned).bytes
+          or written == json_report.as_json(planned).bytes)
+    }
+  }
+
   options = cli.read<Options>("reshuffle") catch e { return cli.report(e) }
   office = read_office(options.file) catch e { return io.report(bad_input, "reshuffle: {e}") }
 

@@ -88,12 +88,23 @@ pub fn Plan.notices(self) -> Map<Text, List<Size>> {
   }
 
   claim every _, moved in result { not moved.is_empty() }
+  claim every _, moved in result {
+    every i in 1..moved.size { moved[i - 1] < moved[i] }
+  }
 
   var notices = Map<Text, List<Size>>()
   for meeting, room in @before {
     invariant every organizer: Text, i: Size {
       (notices.get(organizer) is some(moved) and moved.has(i))
         == (i < meeting and @is_move_of(organizer, i))
+    }
+
+    invariant every _, moved in notices {
+      every i in 0..moved.size { moved[i] < meeting }
+    }
+
+    invariant every _, moved in notices {
+      every i in 1..moved.size { moved[i - 1] < moved[i] }
     }
 
     if room is none or room == @after[meeting] { continue }

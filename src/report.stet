@@ -5,32 +5,60 @@ import ./reshuffle { Outcome }
 import ./roombook { Meeting }
 
 pub fn as_text(outcome: Outcome) -> Text {
-  Outcome { plan, obstacles } = outcome
-  gained = plan.gained()
-  notices = plan.notices()
-
-  var text = "Both schedules are valid. Of {plan.after.size.with_noun("meeting", "meetings")}, "
-  text += "first fit placed {placed(plan.before)} and the reshuffle places {placed(plan.after)}.\n"
-
-  text += "\nMeetings gained: {gained.size.with_commas()}\n"
-  text += columns("  ", gained.map(meeting => row(plan, meeting, [
-    plan.calendar.booking(meeting).organizer,
-    room_name(plan, plan.after[meeting]),
-  ])))
-
-  text += "\nOrganizers to tell: {notices.size.with_commas()}\n"
-  for organizer in notices.keys().sorted() {
-    text += "  {organizer}\n"
-    text += columns("    ", notices[organizer].map(meeting => row(plan, meeting, [
-      "{room_name(plan, plan.before[meeting])} -> {room_name(plan, plan.after[meeting])}",
-    ])))
+  // Nobody who has to be told is left out.
+  claim every organizer, moved in outcome.plan.notices() {
+    result.contains("  {organizer}\n" + moves(outcome.plan, moved))
   }
 
-  text += "\nStill without a room: {obstacles.size.with_commas()}\n"
-  text + columns("  ", obstacles.keys().sorted().map(meeting => row(plan, meeting, [
-    plan.calendar.booking(meeting).organizer,
-    obstacles[meeting].message,
+  summary(outcome.plan) + gains(outcome.plan) + to_tell(outcome.plan) + left_out(outcome)
+}
+
+fn summary(plan: Plan) -> Text {
+  "Both schedules are valid. Of {plan.after.size.with_noun("meeting", "meetings")}, "
+    + "first fit placed {placed(plan.before)} and the reshuffle places {placed(plan.after)}.\n"
+}
+
+fn gains(plan: Plan) -> Text {
+  gained = plan.gained()
+  "\nMeetings gained: {gained.size.with_commas()}\n"
+    + columns("  ", gained.map(meeting => row(plan, meeting, [
+      plan.calendar.booking(meeting).organizer,
+      room_name(plan, plan.after[meeting]),
+    ])))
+}
+
+fn to_tell(plan: Plan) -> Text {
+  claim every organizer, moved in plan.notices() {
+    result.contains("  {organizer}\n" + moves(plan, moved))
+  }
+
+  notices = plan.notices()
+  organizers = notices.keys().sorted()
+  var text = "\nOrganizers to tell: {notices.size.with_commas()}\n"
+  for at, organizer in organizers {
+    invariant every told in organizers[..at] {
+      text.contains("  {told}\n" + moves(plan, notices[told]))
+    }
+
+    text += "  {organizer}\n" + moves(plan, notices[organizer])
+  }
+
+  text
+}
+
+fn moves(plan: Plan, moved: [Size]) -> Text {
+  columns("    ", moved.map(meeting => row(plan, meeting, [
+    "{room_name(plan, plan.before[meeting])} -> {room_name(plan, plan.after[meeting])}",
   ])))
+}
+
+fn left_out(outcome: Outcome) -> Text {
+  Outcome { plan, obstacles } = outcome
+  "\nStill without a room: {obstacles.size.with_commas()}\n"
+    + columns("  ", obstacles.keys().sorted().map(meeting => row(plan, meeting, [
+      plan.calendar.booking(meeting).organizer,
+      obstacles[meeting].message,
+    ])))
 }
 
 fn placed(schedule: [Size?]) -> Text { schedule.count(room => room is not none).with_commas() }
