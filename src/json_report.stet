@@ -20,10 +20,23 @@ data Report { gained: List<Entry>, notices: List<Notice>, meetings: List<Entry> 
 Entry is Json { writes_null = true }
 Report is Json
 
-pub fn as_json(outcome: Outcome) -> Text {
+pub fn as_json(outcome: Outcome) -> Text { json.encode(report_of(outcome)) + "\n" }
+
+fn report_of(outcome: Outcome) -> Report {
+  // Each organizer who has to be told is listed, with all their moves, and nobody else is.
+  claim every organizer, _ in outcome.plan.notices() {
+    any notice in result.notices { notice.organizer == organizer }
+  }
+
+  claim every notice in result.notices {
+    outcome.plan.notices().get(notice.organizer) is some(moved)
+      and notice.moved.size == moved.size
+      and every i in 0..moved.size { notice.moved[i] == entry(outcome, moved[i]) }
+  }
+
   plan = outcome.plan
   notices = plan.notices()
-  report = Report {
+  Report {
     gained: plan.gained().map(meeting => entry(outcome, meeting)),
     notices: notices.keys().sorted().map(organizer => Notice {
       organizer,
@@ -31,8 +44,6 @@ pub fn as_json(outcome: Outcome) -> Text {
     }),
     meetings: List.filled_by(plan.after.size, meeting => entry(outcome, meeting)),
   }
-
-  json.encode(report) + "\n"
 }
 
 fn entry(outcome: Outcome, meeting: Size) -> Entry {

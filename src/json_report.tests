@@ -1,4 +1,4 @@
-import ./helpers { once, room }
+import ./helpers { daily, once, room }
 import ./office { Office }
 import ./reshuffle { reshuffle }
 import ./search { Bounds }
@@ -20,4 +20,17 @@ test "the report has the gains, the notices and every meeting" {
   notice = "\{\"organizer\":\"few-lead\",\"moved\":[{few}]}"
   expect as_json(reshuffle(office, Bounds { max_chain: 1, max_tries: 1 }))
     == "\{\"gained\":[{many}],\"notices\":[{notice}],\"meetings\":[{few},{many},{horde}]}\n"
+}
+
+test "the organizers are in order of name, each with all their moves" {
+  bookings = [
+    daily(once("zed", 3, 9, 10), 5),
+    once("abe", 3, 10, 11),
+    daily(once("many", 30, 9, 11), 5),
+  ]
+  office = Office { rooms: [room("Hall", 30), room("Nook", 4)], bookings }
+  report = json.decode<Report>(as_json(reshuffle(office, Bounds { max_chain: 1, max_tries: 1 })))
+  expect report.notices.map(notice => "{notice.organizer}:{notice.moved.size}")
+    == ["abe-lead:1", "zed-lead:5"]
+  expect report.gained.size == 5 and report.meetings.size == 11
 }

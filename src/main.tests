@@ -25,6 +25,14 @@ test "the options bound the search" with scenarios {
   })
 }
 
+test "--json prints the report for programs" with scenarios {
+  outcome = reshuffle(Office.read(example), Bounds { max_chain: 4, max_tries: 1000 })
+  with_tool(() => {
+    expect run_command("--json office.json")
+      == CommandResult { stdout: json_report.as_json(outcome) }
+  })
+}
+
 test "an empty office has an empty report" with scenarios {
   stdout = """
     Both schedules are valid. Of 0 meetings, first fit placed 0 and the reshuffle places 0.
