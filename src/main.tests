@@ -25,6 +25,11 @@ test "the options bound the search" with scenarios {
   })
 }
 
+test "the bounds default to what the README says" {
+  options = Options { file: none, json: false }
+  expect options.max_chain == 4 and options.max_tries == 1000
+}
+
 test "--json prints the report for programs" with scenarios {
   outcome = reshuffle(Office.read(example), Bounds { max_chain: 4, max_tries: 1000 })
   with_tool(() => {

@@ -20,6 +20,10 @@ test "a valid office is read" {
     and repeat.canceled.size == 1
 }
 
+test "a series may end on the date that it starts" {
+  expect refusal(`"count": 4`, `"until": "2027-01-11"`) == "accepted"
+}
+
 test "each mistake in the input is named" {
   expect refusal("Nook", "Hall") == "two rooms are named Hall"
   expect refusal("talk", "sync") == "two bookings have the id sync"

@@ -73,3 +73,22 @@ test "nothing is left out for an organizer with many moves, or when there are ma
   expect outcome.plan.notices().values().map(moved => moved.size) == List.filled(organizers, dates)
   expect_full_report(outcome)
 }
+
+test "each reason is put in its own words" {
+  bookings = [
+    once("few", 3, 9, 10),
+    once("many", 30, 9, 10),
+    once("five", 5, 11, 12),
+    once("crowd", 30, 11, 12),
+    once("horde", 31, 13, 14),
+    daily(once("retreat", 3, 15, 40), 2, one_room: true),
+  ]
+  office = Office { rooms: [room("Hall", 30), room("Nook", 4)], bookings }
+  text = left_out(reshuffle(office, Bounds { max_chain: 0, max_tries: 1 }))
+  expect text.lines()[2..6].map(line => (line.cut_text("-lead").1 else "").trim()) == [
+    "no chain of moves was found within the bounds",
+    "the rooms that suit it can't be spared",
+    "no room has its seats and equipment",
+    "its dates overlap, so one room can't hold them all",
+  ]
+}

@@ -1,4 +1,4 @@
-import ./helpers { crowded_office, daily, hour, once, room }
+import ./helpers { crowded_office, daily, expand, hour, once, room }
 import ./office { Booking, Name, Room }
 import ./roombook { Meeting }
 import ./suitable { BadFilter }
@@ -142,8 +142,14 @@ test "a meeting that has moved already doesn't count against clearing its room" 
   expect new_rooms(rooms, bookings) == "nomad:Spare first:A series:B second:C late:Spare series:B"
 }
 
-test "a meeting that moves takes the smallest free room that suits it" {
-  rooms = [room("Hall", 30), room("Studio", 10), room("Booth", 2), room("Nook", 4)]
+test "a meeting that moves takes the smallest free room that suits it, and then the plainest" {
+  rooms = [
+    room("Hall", 30),
+    room("Studio", 10),
+    room("Booth", 2),
+    room("Lab", 4, ["screen"]),
+    room("Nook", 4),
+  ]
   expect new_rooms(rooms, [once("few", 3, 9, 10), once("many", 30, 9, 10)]) == "few:Nook many:Hall"
 }
 
@@ -162,6 +168,29 @@ test "a chain is found just when it's within the bounds" {
     reshuffle(ladder(steps), Bounds { max_chain: steps, max_tries: steps - 1 }).plan.gained().size,
   )
   expect gains == (1, 0, 0)
+}
+
+test "a one-room series gets its tries for each date" {
+  var office = ladder(2)
+  office.bookings = office.bookings.map(booking => daily(booking, 20, one_room: booking.id == "b2"))
+  expect reshuffle(office, Bounds { max_chain: 2, max_tries: 2 }).plan.gained().size == 20
+  expect reshuffle(office, Bounds { max_chain: 2, max_tries: 1 }).plan.gained().size == 0
+}
+
+test "a meeting that goes back to its old room lets another go back too" {
+  calendar = expand(Office {
+    rooms: [room("A", 1), room("B", 1), room("C", 1)],
+    bookings: [once("a", 1, 9, 10), once("b", 1, 9, 10)],
+  })
+
+  first_fit: List<Size?> = [0, 1]
+  validate(calendar, first_fit)
+
+  var board = Board(calendar, first_fit)
+  board.move(PartyId.at(board.parties, 0), 2)
+  board.move(PartyId.at(board.parties, 1), 0)
+  undo_needless_moves(edit board)
+  expect board.schedule() == first_fit
 }
 
 test "a wrong answer from the old module is refused" {
@@ -202,6 +231,12 @@ test "each meeting that's left out has its reason" {
     (5, :overlaps_itself),
     (6, :overlaps_itself),
   ])
+}
+
+test "a one-room series has no space if any one of its dates has none" {
+  bookings = [once("rival", 30, 33, 34), daily(once("many", 30, 9, 10), 3, one_room: true)]
+  expect reshuffle(Office { rooms: hall_and_nook(), bookings }, ample).obstacles.values()
+    == [:no_space, :no_space, :no_space]
 }
 
 test "a series that no room suits is told so, even if it also overlaps itself" {
