@@ -222,3 +222,35 @@ pub fn Calendar.overlaps_itself(self, booking: Size) -> Bool {
 
   false
 }
+
+// The harm, from an organizer's side: no meeting is printed with a date that I canceled, or that's
+// after the last one that I gave.
+pub proof fn no_meeting_on_an_unwanted_date(calendar: Calendar, mine: Size) {
+  require mine < calendar.meetings.size
+  claim if calendar.booking(mine).repeat is some(repeat) {
+    not repeat.canceled.has(calendar.meetings[mine].start.date())
+      and if repeat.until is some(until) {
+        time.epoch_day(calendar.meetings[mine].start.date()) <= time.epoch_day(until)
+      }
+  }
+
+  meeting = calendar.meetings[mine]
+  time.date_round_trip_from_day(meeting.start.day())
+  prove is_on(meeting, meeting.booking, meeting.start.day())
+  prove meets_as_booked(meeting.booking, calendar.booking(mine), calendar.meetings)
+  prove is_booked_on(calendar.booking(mine), meeting.start.day())
+}
+
+// And a meeting that I booked just once is there, at the times that I gave.
+pub proof fn no_single_meeting_is_lost(calendar: Calendar, mine: Size) {
+  require mine < calendar.office.bookings.size and calendar.office.bookings[mine].repeat is none
+  claim any meeting in calendar.meetings {
+    meeting.booking == mine
+      and meeting.start == calendar.office.bookings[mine].start
+      and meeting.end == calendar.office.bookings[mine].end
+  }
+
+  booking = calendar.office.bookings[mine]
+  prove meets_as_booked(mine, booking, calendar.meetings)
+  prove is_booked_on(booking, booking.start.day())
+}
