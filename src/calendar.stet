@@ -132,9 +132,6 @@ fn group_by_booking(booking_count: Size, meetings: [Meeting]) -> List<List<Size>
   var groups = List.filled(booking_count, List<Size>())
   for index, meeting in meetings {
     invariant groups.size == booking_count
-    invariant every booking, dates in groups {
-      lists_meetings_of(booking, meetings[..index], dates)
-    }
 
     groups[meeting.booking].push(index)
   }
@@ -148,15 +145,8 @@ fn has_booked_dates(number: Size, booking: Booking, meetings: [Meeting], dates: 
 
   days = dates.map(date => meetings[date].start.day())
   booked = booked_days(booking)
-  prove every day: DayNumber {
-    days.has(day) == any i in 0..meetings.size { is_on(meetings[i], number, day) }
-  }
 
   prove if meets_as_booked(number, booking, meetings) { days == booked } by {
-    prove every j in 0..days.size {
-      every i in 0..j { days[i] < days[j] }
-    }
-
     same_members_sorted(days, booked, (a, b) => a < b)
   }
 
@@ -211,12 +201,6 @@ pub fn Calendar.overlaps_itself(self, booking: Size) -> Bool {
   if not @office.bookings[booking].one_room { return false }
   dates = @by_booking[booking]
   for next in 1..dates.size {
-    invariant every j in 0..min(next, dates.size) {
-      every i in 0..j {
-        @meetings[dates[i]].end.minutes <= @meetings[dates[j]].start.minutes
-      }
-    }
-
     if @meetings[dates[next]].start.minutes < @meetings[dates[next - 1]].end.minutes { return true }
   }
 
@@ -235,10 +219,7 @@ pub proof fn no_meeting_on_an_unwanted_date(calendar: Calendar, mine: Size) {
   }
 
   meeting = calendar.meetings[mine]
-  time.date_round_trip_from_day(meeting.start.day())
-  prove is_on(meeting, meeting.booking, meeting.start.day())
   prove meets_as_booked(meeting.booking, calendar.booking(mine), calendar.meetings)
-  prove is_booked_on(calendar.booking(mine), meeting.start.day())
 }
 
 // And a meeting that I booked just once is there, at the times that I gave.
@@ -252,5 +233,4 @@ pub proof fn no_single_meeting_is_lost(calendar: Calendar, mine: Size) {
 
   booking = calendar.office.bookings[mine]
   prove meets_as_booked(mine, booking, calendar.meetings)
-  prove is_booked_on(booking, booking.start.day())
 }

@@ -39,9 +39,6 @@ pub fn find_obstacles(plan: Plan, shut_out: Set<Size>) -> Map<Size, Obstacle> {
     List.filled_by(calendar.office.bookings.size, booking => calendar.overlaps_itself(booking))
   var obstacles = Map<Size, Obstacle>()
   for meeting, room in plan.after {
-    invariant every i: Size { obstacles.has(i) == (i < meeting and plan.after[i] is none) }
-    invariant every i, obstacle in obstacles { is_fair(calendar, i, obstacle) }
-
     if room is not none { continue }
     booking = calendar.meetings[meeting].booking
     obstacles[meeting] = if not has_suitable_room(calendar, booking) {

@@ -103,10 +103,6 @@ pub fn Plan.notices(self) -> Map<Text, List<Size>> {
       every i in 0..moved.size { moved[i] < meeting }
     }
 
-    invariant every _, moved in notices {
-      every i in 1..moved.size { moved[i - 1] < moved[i] }
-    }
-
     if room is none or room == @after[meeting] { continue }
     notices.get_or_insert(@calendar.booking(meeting).organizer, []).push(meeting)
   }

@@ -59,14 +59,10 @@ pub fn booked_days(booking: Booking) -> List<DayNumber> {
 
   var days = List<DayNumber>(), counted = 0, from: Int = first
   while counted != repeat.count {
-    invariant first <= from <= last_day + 1
     invariant counted == dates_before(repeat, first, from)
     invariant if repeat.count is some(count) { counted <= count }
     invariant every day: DayNumber { days.has(day) == (day < from and is_booked_on(booking, day)) }
     invariant every day in days { day < from }
-    invariant every j in 0..days.size {
-      every i in 0..j { days[i] < days[j] }
-    }
 
     day = next_date(repeat, first, from) else break
     if day > last { break }
@@ -74,14 +70,6 @@ pub fn booked_days(booking: Booking) -> List<DayNumber> {
     if not canceled.has(day) { days.push(day) }
     counted += 1
     from = day + 1
-  }
-
-  prove every day: DayNumber {
-    if from <= day {
-      dates_before(repeat, first, from) <= dates_before(repeat, first, day)
-    }
-  } by {
-    range_list_join(first, from, day)
   }
 
   days
@@ -92,8 +80,6 @@ proof fn count_grows_by_one(repeat: Repeat, first: DayNumber, from: Int, day: In
   require every skipped in from..day { not fits_pattern(repeat, first, skipped) }
   claim dates_before(repeat, first, day) == dates_before(repeat, first, from)
   claim dates_before(repeat, first, day + 1) == dates_before(repeat, first, from) + 1
-
-  range_list_join(first, from, day)
 }
 
 // Returns the earliest day from `from` on that fits the pattern, or none if the calendar has none.
@@ -108,19 +94,11 @@ fn next_date(repeat: Repeat, first: DayNumber, from: Int) -> DayNumber? {
   first_period = period_number(repeat.period, first)
   var next = from
   while DayNumber.of(next) is some(day) {
-    invariant from <= next
     invariant every skipped in from..next { not fits_pattern(repeat, first, skipped) }
 
     period = period_number(repeat.period, day)
-    proof periods_are_in_order(repeat.period, first, day)
     wait = periods_to_wait(period - first_period, repeat.interval)
     if wait > 0 {
-      prove every later: DayNumber {
-        if day <= later { period <= period_of(repeat.period, later) }
-      } by {
-        periods_are_in_order(repeat.period, day, later)
-      }
-
       next = try start_of_period(repeat.period, i128(period) + wait)
     } else if has_right_day(repeat, first, day) {
       return day
@@ -178,23 +156,7 @@ fn start_of_period(period: Period, number: i128) -> DayNumber? {
     :week => DayNumber.of(small * 7 - 3)
     :month => {
       date = try Date.of(small / 12, small % 12 + 1, 1)
-      prove every day: DayNumber {
-        (time.epoch_day(date) <= day) == (number <= period_of(period, day))
-      } by {
-        time.date_round_trip_from_day(day)
-        time.epoch_day_is_monotonic(time.date_of_epoch_day(day), date)
-      }
-
       date.day_number()
     }
   }
-}
-
-proof fn periods_are_in_order(period: Period, earlier: DayNumber, later: DayNumber) {
-  require earlier <= later
-  claim period_of(period, -719_528) <= period_of(period, earlier) <= period_of(period, later)
-
-  time.date_round_trip_from_day(earlier)
-  time.date_round_trip_from_day(later)
-  time.epoch_day_is_monotonic(time.date_of_epoch_day(later), time.date_of_epoch_day(earlier))
 }

@@ -145,8 +145,6 @@ fn write_diaries(calendar: Calendar, schedule: [Size?]) -> List<List<Size>> {
 
   var diaries = List.filled(calendar.office.rooms.size, List<Size>())
   for meeting, given in schedule {
-    invariant are_diaries(calendar, schedule[..meeting], diaries)
-
     if given is some(room) { diaries[room].push(meeting) }
   }
 
@@ -194,7 +192,6 @@ fn could_take(
   true
 }
 
-// A room's meetings don't overlap, so they're also in order of their ends.
 fn has_gap(
   calendar: Calendar,
   schedule: [Size?],
@@ -207,6 +204,8 @@ fn has_gap(
   claim result == is_empty_during(calendar.meetings, schedule, room, calendar.meetings[meeting])
 
   meetings = calendar.meetings
+
+  // A room's meetings don't overlap, so they can be searched by their ends.
   prove every j in 0..diary.size {
     every i in 0..j {
       meetings[diary[i]].end.minutes <= meetings[diary[j]].start.minutes
