@@ -7,11 +7,11 @@
 
 ## Rules that must always hold
 1. No room holds two meetings at once.
-2. My meeting's time never changes.
+2. My meeting's time never changes. It's on each date that I booked, once, and on no other.
 3. If the old module gave me a room, I still have one, and any room that I'm given has the seats and the equipment that I asked for.
 4. If my series needs one room, it has the same room on every date.
 5. If my meeting moves, I'm on the list of organizers to tell, and otherwise I'm not. A meeting is listed as gained just when it had no room and now has one.
-6. I'm not moved out of a room that then stays free, and I'm not left without a room while a suitable one is free.
+6. I'm not moved out of a room that then stays free, and I'm not left without a room while a suitable one is free. For a one-room series, a room is free only if it's free on every date.
 
 ## Other rules that a user would notice
 - A meeting may start in a room at the minute that another ends.
@@ -21,8 +21,8 @@
 - `until` includes its date, and goes by when a meeting starts. A series that runs past the year 9999 is refused.
 - A one-room series whose meetings overlap each other gets no room.
 - Names, ids and equipment are compared exactly, so "Screen" isn't "screen". A blank name, one with a control character, a repeated room name or booking id, and an unknown field are all refused.
-- Shorter chains are tried first, and among those, the room whose clearing adds fewest meetings to the notices. A meeting that moves takes the smallest suitable room that's free.
+- Shorter chains are tried first, and among those, the room whose clearing adds fewest meetings to the notices. A meeting that moves takes the smallest suitable room that's free, and of those the one with least equipment.
 - A series that isn't marked `one_room` moves only on the dates that need it.
 - A meeting that the old module placed never gives up its place altogether, even to a larger one.
 - A gained meeting isn't a move, so its organizer is listed with the gain and not among those to tell.
-- If the old module's schedule is invalid, the command stops and doesn't try to mend it.
+- If the old module's schedule is invalid, or its dates or its lists of suitable rooms are wrong, the command stops and doesn't try to mend it.

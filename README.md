@@ -37,7 +37,7 @@ With no file, it reads standard input.
 | `--max-tries N` | How many relocations a search for one meeting may try, or for each date of a one-room series. It's 1,000 by default. |
 | `--json` | Prints `gained`, `notices` (each an `organizer` and what `moved`) and all the `meetings`. A meeting has its `booking`, `organizer`, `start`, `end`, `old_room`, `room` and `obstacle`, which is why it has no room. |
 
-It exits with 0 even if some meetings have no room, with 1 if a schedule is invalid, with 2 for bad input and with 3 if output was lost.
+It exits with 0 even if some meetings have no room, with 1 if a schedule or anything else from the old module fails its check, with 2 for bad input and with 3 if output was lost.
 
 The search isn't exhaustive, so it may not find the most gains or the fewest moves. If a meeting is listed with "no chain of moves was found", try raising the bounds. Any other reason means that it can't fit beside the meetings that now have rooms. An overbooked year, with 50 rooms and 107,000 meetings, takes about 6 seconds.
 
@@ -50,15 +50,24 @@ It's JSON with `rooms` and `bookings`, as in examples/office.json. First fit tak
 - `"one_room": true` keeps a series in the same room on every date.
 
 ## How sure it is
-These rules are **checked on every run**, before anything is printed. It's proved that the check lets nothing through that breaks them, and that it refuses no schedule that keeps them.
+These rules are **checked on every run**, before a report is printed. It's proved that the checks let nothing through that breaks them, and that they refuse nothing that keeps them.
+- The old module's meetings are in order of time, and are just those that were booked. Each booking has one on each of its dates up to the end of 9999, at its time of day and of its length, and none on any other date. The check works the dates out for itself, by the rules in NOTES.md.
+- The old module's list of rooms for each booking has just those with its seats and equipment.
 - In both schedules, no room holds two meetings at once, each room that's given has the seats and equipment asked for, and a one-room series has the same room on every date or no room on any.
 - Every meeting that the old module placed still has a room.
+- In the new schedule, nobody has been moved from a room that stays free, and nobody goes without while a suitable room is free. For a one-room series, that means free on all its dates, and one that overlaps itself goes without anyway.
 
 It's also **proved** that:
-- The new schedule has exactly the meetings that the old module returned, at the same times. Each is at its booking's time of day and has its length, which is checked on every run.
-- The gains are exactly the meetings that had no room and now have one. The notices are exactly the meetings that changed rooms, each under its own organizer.
+- The new schedule has exactly the meetings that the old module returned, at the same times.
+- The gains are exactly the meetings that had no room and now have one. The notices are exactly the meetings that changed rooms, each once and under its own organizer.
+- Just the meetings with no room get a reason. It's "no room has its seats and equipment" exactly when that's so, and otherwise "its dates overlap" exactly when a one-room series' dates do.
+- The report for people names every organizer who has to be told. The JSON report is encoded from a list of just those organizers, with an entry for each of their moves. Both proofs stop at the formatting: the rows under a name, an entry's fields and the wording of a reason are only tested.
 
 The rest is **only tested**:
-- The Go module, including which dates a series has, is compared with plain models.
-- Nothing is proved about the search. Tests on generated offices show that its schedules pass the check, that it misses no free room or simple chain within its bounds, that nobody is moved from a room that stays free, and that it only calls a meeting impossible when trying every arrangement agrees.
-- Reading the input and printing the reports have example tests, and a script checks the JSON for that overbooked year against the checked and proved rules above.
+- Nothing is proved about the Go module or the search, so it's only tested that their answers pass the checks. If one didn't, the command would stop with 1.
+- That the old module takes the first free room, and refuses a series that runs past 9999. It's compared with plain models.
+- What the search gains. Tests on generated offices show that it misses no simple chain within its bounds, and that it only says rooms "can't be spared" when trying every arrangement agrees. Examples cover who goes first, which chain and room are chosen, the later rounds and the bounds.
+- The rest of both reports, including that the one for people names nobody else as needing to be told. That one is read back line by line on generated offices.
+- Reading the input, which has example tests.
+
+A script also runs the built program on that overbooked year. It checks the times, both schedules' rooms, the gains and the notices in the JSON, and that the report for people has the same rows.
