@@ -193,6 +193,28 @@ test "a meeting that goes back to its old room lets another go back too" {
   expect board.schedule() == first_fit
 }
 
+// `x` and `y` trade rooms so that `first` can have A. Then `second` pushes `first` out of A.
+test "two meetings that traded rooms go back together once nobody needs the trade" {
+  rooms = [
+    keyed_room("A", ["x", "y", "dawn", "first", "second"]),
+    keyed_room("B", ["x", "y"]),
+    room("C", 2, ["first", "far"]),  // It is larger than A, so `first` tries it later.
+    keyed_room("D", ["far", "last"]),
+    keyed_room("Spare", ["dawn", "last"]),
+  ]
+  bookings = [
+    keyholder("x", 10, 12),
+    keyholder("y", 11, 13),
+    keyholder("dawn", 8, 9),
+    keyholder("far"),
+    keyholder("last"),
+    keyholder("first"),
+  ]
+  expect new_rooms(rooms, bookings) == "dawn:A far:C last:D first:A x:B y:A"
+  expect new_rooms(rooms, bookings + [keyholder("second", 8, 10)])
+    == "dawn:Spare second:A far:D last:Spare first:C x:A y:B"
+}
+
 test "a wrong answer from the old module is refused" {
   office = Office {
     rooms: hall_and_nook(),
