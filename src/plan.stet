@@ -1,5 +1,6 @@
 // An old schedule and a new one for the same meetings, and the differences between them.
 import ./calendar { Calendar }
+import ./moves { NeedlessMove, check_moves, every_move_is_needed }
 import ./schedule { Fault, Schedule, booking_of, is_valid, validate }
 import ./vacancy { Waste, check_vacancies, wastes_no_room }
 
@@ -11,6 +12,7 @@ pub type Plan {
   claim is_valid(@calendar, @before) and is_valid(@calendar, @after)
   claim nobody_loses_a_room(@before, @after)
   claim wastes_no_room(@calendar, @before, @after)
+  claim every_move_is_needed(@calendar, @before, @after)
 
 spec fn nobody_loses_a_room(before: [Size?], after: [Size?]) -> Bool {
   before.size == after.size and every i in 0..before.size {
@@ -23,6 +25,7 @@ pub type BadPlan =
   | new_schedule(Fault)
   | lost_room(label: Text)
   | wasteful(Waste)
+  | disruptive(NeedlessMove)
 
 pub BadPlan is Shown {
   fn text(self) -> LogLine {
@@ -31,6 +34,7 @@ pub BadPlan is Shown {
       :new_schedule(fault) => "the new schedule is invalid: {fault}"
       :lost_room(label) => "the new schedule leaves {label} without the room that it had"
       :wasteful(waste) => "the new schedule is invalid: {waste}"
+      :disruptive(needless) => "the new schedule is invalid: {needless}"
     }
   }
 }
@@ -41,7 +45,8 @@ pub fn Plan.new(take calendar: Calendar, take before: Schedule, take after: Sche
     == (is_valid(old calendar, old before)
       and is_valid(old calendar, old after)
       and nobody_loses_a_room(old before, old after)
-      and wastes_no_room(old calendar, old before, old after))
+      and wastes_no_room(old calendar, old before, old after)
+      and every_move_is_needed(old calendar, old before, old after))
   claim if succeeds {
     result.calendar == old calendar and result.before == old before and result.after == old after
   }
@@ -55,6 +60,7 @@ pub fn Plan.new(take calendar: Calendar, take before: Schedule, take after: Sche
   }
 
   check_vacancies(calendar, before, after) catch waste { fail BadPlan.wasteful(waste) }
+  check_moves(calendar, before, after) catch needless { fail BadPlan.disruptive(needless) }
   Plan { calendar, before, after }
 }
 

@@ -1,6 +1,7 @@
 // The check that a new schedule wastes no room: nobody waits while a suitable room is free, and
 // nobody is moved from a room that stays free. It shares nothing with the search's board.
 import ./calendar { Calendar, are_apart }
+import ./diary { are_diaries, is_diary, write_diaries }
 import ./roombook { Meeting }
 import ./schedule { booking_of, is_valid }
 import ./suitable { meets_needs }
@@ -69,22 +70,6 @@ spec fn is_empty_during(
   }
 }
 
-// A diary has the meetings that are in a room, in order of time.
-spec fn is_diary(schedule: [Size?], room: Int, diary: [Size]) -> Bool {
-  (every held in diary { held < schedule.size and schedule[held] == room })
-    and (every i in 0..schedule.size {
-      if schedule[i] == room { diary.has(i) }
-    })
-    and every j in 0..diary.size {
-      every i in 0..j { diary[i] < diary[j] }
-    }
-}
-
-spec fn are_diaries(calendar: Calendar, schedule: [Size?], diaries: [List<Size>]) -> Bool {
-  diaries.size == calendar.office.rooms.size
-    and every room, diary in diaries { is_diary(schedule, room, diary) }
-}
-
 // A case holds the label of the meeting.
 pub type Waste = needless_wait(Text) | needless_move(Text)
 
@@ -137,18 +122,6 @@ proof fn tied_dates_fare_alike(
   require a < b < after.size and are_tied(calendar, a, b)
   claim waits_needlessly(calendar, after, a) == waits_needlessly(calendar, after, b)
   claim moved_needlessly(calendar, before, after, a) == moved_needlessly(calendar, before, after, b)
-}
-
-fn write_diaries(calendar: Calendar, schedule: [Size?]) -> List<List<Size>> {
-  proved require is_valid(calendar, schedule)
-  claim are_diaries(calendar, schedule, result)
-
-  var diaries = List.filled(calendar.office.rooms.size, List<Size>())
-  for meeting, given in schedule {
-    if given is some(room) { diaries[room].push(meeting) }
-  }
-
-  diaries
 }
 
 fn has_free_room(

@@ -1,0 +1,171 @@
+// The check that every move serves a gain. Looking at one meeting at a time isn't enough, since two
+// that have traded rooms for nothing each find their old one taken.
+import ./calendar { Calendar, are_apart }
+import ./diary { are_diaries, overlapping, write_diaries }
+import ./schedule { Schedule, booking_of, is_valid }
+
+// No moves can be taken back, alone or together, without breaking a rule.
+pub spec fn every_move_is_needed(calendar: Calendar, before: [Size?], after: [Size?]) -> Bool {
+  opaque
+  every other: Schedule {
+    if is_retreat(calendar, before, after, other) { other == after }
+  }
+}
+
+// A valid schedule in which each meeting is in its new room, or else back in its old one.
+spec fn is_retreat(calendar: Calendar, before: [Size?], after: [Size?], other: [Size?]) -> Bool {
+  before.size == after.size
+    and other.size == after.size
+    and is_valid(calendar, other)
+    and every i in 0..after.size {
+      other[i] == after[i] or (before[i] is not none and other[i] == before[i])
+    }
+}
+
+pub data NeedlessMove { label: Text }
+
+pub NeedlessMove is Shown {
+  fn text(self) -> LogLine { "{@label} was moved, though no gain depends on that" }
+}
+
+pub fn check_moves(calendar: Calendar, before: [Size?], after: [Size?]) {
+  proved require is_valid(calendar, before) and is_valid(calendar, after)
+  claim succeeds == every_move_is_needed(calendar, before, after)
+
+  is_held = find_held(calendar, before, after)
+  proof rest_can_go_back(calendar, before, after, is_held)
+  for meeting, room in before {
+    if room != after[meeting] and not is_held[meeting] {
+      fail NeedlessMove { label: calendar.label(meeting) }
+    }
+  }
+}
+
+// If `holder` stays in its new room, `held` has to stay in its own. Either it's been pushed out, or
+// they're dates of a one-room series, which are linked through its first.
+spec fn holds(calendar: Calendar, before: [Size?], after: [Size?], holder: Int, held: Int) -> Bool {
+  require before.size == calendar.meetings.size and after.size == before.size
+  require 0 <= holder < after.size and 0 <= held < after.size
+
+  booking = calendar.meetings[holder].booking
+  (after[holder] is not none
+      and before[held] == after[holder]
+      and not are_apart(calendar.meetings[holder], calendar.meetings[held]))
+    or (booking_of(calendar, holder).one_room
+      and calendar.meetings[held].booking == booking
+      and (calendar.by_booking[booking].first() == holder
+        or calendar.by_booking[booking].first() == held))
+}
+
+spec fn cannot_go_back(calendar: Calendar, before: [Size?], after: [Size?], meeting: Int) -> Bool {
+  opaque
+  0 <= meeting < after.size and every other: Schedule {
+    if is_retreat(calendar, before, after, other) { other[meeting] == after[meeting] }
+  }
+}
+
+// The meetings that had no room are held, and so is each that a held one holds.
+spec fn has_all_held(calendar: Calendar, before: [Size?], after: [Size?], is_held: [Bool]) -> Bool {
+  require before.size == calendar.meetings.size and after.size == before.size
+
+  is_held.size == after.size and every i in 0..after.size {
+    (if before[i] is none { is_held[i] }) and every j in 0..after.size {
+      if is_held[i] and holds(calendar, before, after, i, j) { is_held[j] }
+    }
+  }
+}
+
+fn find_held(calendar: Calendar, before: [Size?], after: [Size?]) -> List<Bool> {
+  proved require is_valid(calendar, before) and is_valid(calendar, after)
+  claim has_all_held(calendar, before, after, result)
+  claim every i, is_held in result {
+    if is_held { cannot_go_back(calendar, before, after, i) }
+  }
+
+  old_diaries = write_diaries(calendar, before)
+  var is_held = List.filled(before.size, false), found = List<Size>()
+  for meeting, room in before {
+    invariant every i in found { i < before.size and before[i] is none }
+    invariant every i in 0..meeting {
+      if before[i] is none { found.has(i) }
+    }
+
+    if room is none { found.push(meeting) }
+  }
+
+  while found.pop() is some(meeting) {
+    invariant is_held.size == after.size
+    invariant every i in found {
+      i < after.size and cannot_go_back(calendar, before, after, i)
+    }
+
+    invariant every i in 0..after.size {
+      if is_held[i] { cannot_go_back(calendar, before, after, i) }
+    }
+
+    invariant every i in 0..after.size {
+      if before[i] is none { is_held[i] or found.has(i) }
+    }
+
+    invariant every i in 0..after.size {
+      every j in 0..after.size {
+        if is_held[i] and holds(calendar, before, after, i, j) { is_held[j] or found.has(j) }
+      }
+    }
+
+    if is_held[meeting] { continue }
+    is_held[meeting] = true
+    proof holding_passes_on(calendar, before, after, meeting)
+    found.append(held_by(calendar, before, after, old_diaries, meeting))
+  }
+
+  is_held
+}
+
+fn held_by(
+  calendar: Calendar,
+  before: [Size?],
+  after: [Size?],
+  old_diaries: [List<Size>],
+  holder: Size,
+) -> List<Size> {
+  proved require is_valid(calendar, before) and is_valid(calendar, after)
+  proved require are_diaries(calendar, before, old_diaries) and holder < after.size
+  claim every i: Size {
+    result.has(i) == (i < after.size and holds(calendar, before, after, holder, i))
+  }
+
+  var held = List<Size>()
+  if after[holder] is some(room) {
+    held.extend(overlapping(calendar, before, old_diaries[room], room, holder))
+  }
+
+  if calendar.booking(holder).one_room {
+    dates = calendar.by_booking[calendar.meetings[holder].booking]
+    if dates[0] == holder { held.extend(dates) } else { held.push(dates[0]) }
+  }
+
+  held
+}
+
+proof fn holding_passes_on(calendar: Calendar, before: [Size?], after: [Size?], holder: Size) {
+  require is_valid(calendar, before) and is_valid(calendar, after)
+  require holder < after.size and cannot_go_back(calendar, before, after, holder)
+  claim every held in 0..after.size {
+    if holds(calendar, before, after, holder, held) {
+      cannot_go_back(calendar, before, after, held)
+    }
+  }
+}
+
+spec fn with_rest_back(before: [Size?], after: [Size?], is_held: [Bool]) -> [Size?] {
+  require before.size == after.size and is_held.size == after.size
+
+  range_list(0, after.size).map(i => if is_held[i] { after[i] } else { before[i] })
+}
+
+proof fn rest_can_go_back(calendar: Calendar, before: [Size?], after: [Size?], is_held: [Bool]) {
+  require is_valid(calendar, before) and is_valid(calendar, after)
+  require has_all_held(calendar, before, after, is_held)
+  claim is_retreat(calendar, before, after, with_rest_back(before, after, is_held))
+}
