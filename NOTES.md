@@ -12,6 +12,7 @@
 4. If my series needs one room, it has the same room on every date.
 5. If my meeting moves, I'm on the list of organizers to tell, and otherwise I'm not. A meeting is listed as gained just when it had no room and now has one.
 6. I'm not moved out of a room that then stays free, and I'm not left without a room while a suitable one is free. For a one-room series, a room is free only if it's free on every date.
+7. I'm only moved if a gain depends on it: no meetings could go back to their old rooms, alone or together, while the rest stay where they are.
 
 ## Other rules that a user would notice
 - A meeting may start in a room at the minute that another ends.

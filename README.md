@@ -56,6 +56,7 @@ These rules are **checked on every run**, before a report is printed. It's prove
 - In both schedules, no room holds two meetings at once, each room that's given has the seats and equipment asked for, and a one-room series has the same room on every date or no room on any.
 - Every meeting that the old module placed still has a room.
 - In the new schedule, nobody has been moved from a room that stays free, and nobody goes without while a suitable room is free. For a one-room series, that means free on all its dates, and one that overlaps itself goes without anyway.
+- No moves could be taken back, alone or together, while every other meeting keeps its new room. So two meetings never trade rooms for nothing.
 
 It's also **proved** that:
 - The new schedule has exactly the meetings that the old module returned, at the same times.

@@ -1,5 +1,5 @@
 // Asks the old module for its schedule, and then makes space for the meetings that it left out.
-import ./board { Board, PartyId }
+import ./board { Board, Party, PartyId }
 import ./calendar { Calendar }
 import ./obstacle { Obstacle, explains, find_obstacles }
 import ./office { Office }
@@ -85,20 +85,32 @@ fn place_waiting(edit board: Board, take waiting: List<PartyId>, bounds: Bounds)
   }
 }
 
-// A later chain may clear the room that an earlier one took from a party. It then goes back, so
-// that its organizer needn't be told, and that may in turn clear another's old room.
+type Move { party: PartyId, from: Size, to: Size? }
+
+// A later chain may take away the reason for an earlier one's moves. Those parties go back, so that
+// their organizers needn't be told. They go together, since they may be in each other's old rooms.
 fn undo_needless_moves(edit board: Board) {
+  var returning = List<Move>()
+  for party: PartyId, Party { old_room, room, .. } in board.parties {
+    if old_room is some(from) and room != from { returning.push(Move { party, from, to: room }) }
+  }
+
+  for move in returning { board.move(move.party, none) }
+
+  // Whoever finds their old room taken keeps the new one, which may in turn be another's old room.
   loop {
-    var has_moved = false
-    for index in 0..board.parties.size {
-      party = PartyId.at(board.parties, index)
-      old_room = board.parties[party].old_room else continue
-      if board.parties[party].room != old_room and board.is_free(old_room, party) {
-        board.move(party, old_room)
-        has_moved = true
+    var still_returning = List<Move>()
+    for move in returning {
+      if board.is_free(move.from, move.party) {
+        still_returning.push(move)
+      } else {
+        board.move(move.party, move.to)
       }
     }
 
-    if not has_moved { return }
+    if still_returning.size == returning.size { break }
+    returning = still_returning
   }
+
+  for move in returning { board.move(move.party, move.from) }
 }
