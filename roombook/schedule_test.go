@@ -3,6 +3,7 @@ package roombook
 import (
 	"slices"
 	"testing"
+	"time"
 )
 
 func TestSuitableFiltersBySeatsAndEquipment(t *testing.T) {
@@ -55,5 +56,15 @@ func TestScheduleTakesTheFirstFreeRoom(t *testing.T) {
 		if err != nil || !slices.Equal(got, c.want) {
 			t.Errorf("%s: got %v and error %v, want %v", c.name, got, err, c.want)
 		}
+	}
+}
+
+func TestALongMeetingTakesNoMoreMemoryThanAShortOne(t *testing.T) {
+	allocations := func(end time.Time) float64 {
+		bookings := []Booking{{Attendees: 1, Start: day("2027-01-11"), End: end}}
+		return testing.AllocsPerRun(1, func() { Schedule([]Room{{Seats: 4}}, bookings) })
+	}
+	if short, long := allocations(day("2027-01-12")), allocations(day("9027-01-12")); long > short {
+		t.Errorf("a day took %.0f allocations, and 7,000 years took %.0f", short, long)
 	}
 }
