@@ -45,10 +45,6 @@ func Suitable(rooms []Room, booking Booking) []int {
 // It returns every meeting, placed or not, in order of start and then of booking.
 func Schedule(rooms []Room, bookings []Booking) ([]Meeting, error) {
 	diaries := make([]diary, len(rooms))
-	for room := range diaries {
-		diaries[room] = diary{}
-	}
-
 	var meetings []Meeting
 	for index, booking := range bookings {
 		spans, err := Expand(booking)
@@ -89,29 +85,4 @@ func takeFirstFree(diaries []diary, suitable []int, spans []Span) int {
 		}
 	}
 	return NoRoom
-}
-
-// A diary holds the times for which one room is taken, on a page for each day that they touch.
-type diary map[int64][]Span
-
-// pages returns the first and last page of a span.
-func pages(span Span) (first, last int64) {
-	return span.Start.Unix() / secondsPerDay, span.End.Unix() / secondsPerDay
-}
-
-func (d diary) add(span Span) {
-	for page, last := pages(span); page <= last; page++ {
-		d[page] = append(d[page], span)
-	}
-}
-
-func (d diary) isBusy(span Span) bool {
-	for page, last := pages(span); page <= last; page++ {
-		for _, taken := range d[page] {
-			if taken.Start.Before(span.End) && span.Start.Before(taken.End) {
-				return true
-			}
-		}
-	}
-	return false
 }
