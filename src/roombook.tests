@@ -108,3 +108,17 @@ test "a series that runs off the calendar is refused by its id" {
     reason: "it runs past the year 9999",
   }
 }
+
+test "a series isn't refused for a canceled date that would have ended in the year 10000" {
+  start = WallTime.read("9999-12-30T23:00") else panic("that's a time")
+  last = start.date().plus_days(1) else panic("that's a date")
+  repeat = Repeat { period: :day, until: last, canceled: [last] }
+  booking = Booking {
+    ..once("a", 1, 0, 1),
+    start,
+    end: WallTime { minutes: start.minutes + 60 },
+    repeat,
+  }
+
+  expect Roombook.schedule(Office { rooms: [], bookings: [booking] }).meetings.size == 1
+}
