@@ -1,7 +1,7 @@
 // These tests call the real Go module, and compare it with plain models.
 import time
 import ./helpers { crowded_office, daily, hour, once }
-import ./office { Booking, Period, Repeat, Weekday }
+import ./office { Booking, Period, Positive, Repeat, Weekday }
 import ./recurrence { booked_days }
 
 fn is_series_date(repeat: Repeat, first: time.Date, date: time.Date) -> Bool {
@@ -121,4 +121,27 @@ test "a series isn't refused for a canceled date that would have ended in the ye
   }
 
   expect Roombook.schedule(Office { rooms: [], bookings: [booking] }).meetings.size == 1
+}
+
+test "a series is refused just when one of its meetings doesn't fit in the calendar" {
+  last = time.Date.parse("9999-12-31") else panic("that's a date")
+  days_left = each(2, 7, 61)
+  start = WallTime { minutes: (last.day_number() - days_left) * 24 * 60 + 23 * 60 }
+  length = each(59, 60, 25 * 60)
+  count: Positive? = each(none, 2, 3)
+  whole = Repeat { period: each(Period.all), count, until: if count is none { last } else { none } }
+  canceled =
+    List.filled_by(each(0, 1, 2), back => last.plus_days(-back) else panic("that's a date"))
+  first = Booking { ..once("a", 1, 0, 1), start, end: WallTime { minutes: start.minutes + length } }
+  booking = Booking { ..first, repeat: Repeat { ..whole, canceled } }
+
+  days = booked_days(booking)
+  has_every_date = count is none or booked_days(Booking { ..first, repeat: whole }).size == count
+  ends_in_time = days.all(day => day + (23 * 60 + length) / (24 * 60) <= last.day_number())
+  office = Office { rooms: [], bookings: [booking] }
+  if has_every_date and ends_in_time {
+    expect Roombook.schedule(office).meetings.map(meeting => meeting.start.day()) == days
+  } else {
+    expect Roombook.schedule(office) fails BadSeries { .. }
+  }
 }
