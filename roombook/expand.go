@@ -76,12 +76,12 @@ func Expand(booking Booking) ([]Span, error) {
 				return spans, nil
 			}
 
-			days := int((date.Unix() - first.Unix()) / secondsPerDay)
-			span := Span{booking.Start.AddDate(0, 0, days), booking.End.AddDate(0, 0, days)}
-			if span.End.Year() > lastYear {
-				return nil, ErrTooLate
-			}
 			if !canceled[date.Unix()] {
+				days := int((date.Unix() - first.Unix()) / secondsPerDay)
+				span := Span{booking.Start.AddDate(0, 0, days), booking.End.AddDate(0, 0, days)}
+				if span.End.Year() > lastYear {
+					return nil, ErrTooLate
+				}
 				spans = append(spans, span)
 			}
 			if counted++; counted == repeat.Count {
