@@ -106,6 +106,18 @@ test "an invalid schedule exits with 1 and prints no report" with scenarios {
   })
 }
 
+test "a list with a room that doesn't exist exits with 1" with scenarios {
+  var answer = Roombook.schedule(Office.read(example))
+  answer.suitable[3].push(3)
+
+  with_tool(() => {
+    Roombook.schedule.answer_next(answer)
+    expect run_command("office.json") == invalid_old_schedule(
+      "the rooms that are listed for training aren't just those that suit it"
+    )
+  })
+}
+
 test "output that nobody reads exits with 3" with scenarios {
   with_tool(() => {
     process = start_command("office.json")
