@@ -1,3 +1,4 @@
+import ./calendar { BadMeeting }
 import ./helpers { crowded_office, daily, expand, hour, once, room }
 import ./office { Booking, Name, Room }
 import ./roombook { Meeting }
@@ -234,6 +235,36 @@ test "a wrong answer from the old module is refused" {
   // With this list, `few` would have nowhere to go.
   Roombook.schedule.answer_next(Answer { ..right, suitable: [[0], [0]] })
   expect reshuffle(office, ample) fails BadFilter.wrong_rooms("few")
+}
+
+test "whatever the old module answers, a wrong part of it is refused by its check" (drawn: Answer) {
+  office = Office { rooms: hall_and_nook(), bookings: [once("many", 30, 9, 10)] }
+  right = Roombook.schedule(office)
+
+  Roombook.schedule.answer_next(Answer { ..right, meetings: drawn.meetings })
+  meetings_pass = drawn.meetings == right.meetings
+  expect refuser(office) == if meetings_pass { "nobody" } else { "calendar" }
+
+  Roombook.schedule.answer_next(Answer { ..right, suitable: drawn.suitable })
+  lists_pass = drawn.suitable is [rooms] and Set.of(rooms).keys() == [0]
+  expect refuser(office) == if lists_pass { "nobody" } else { "filter" }
+
+  Roombook.schedule.answer_next(Answer { ..right, first_fit: drawn.first_fit })
+  rooms_pass = drawn.first_fit == [0] or drawn.first_fit == [none]
+  expect refuser(office) == if rooms_pass { "nobody" } else { "schedule" }
+}
+
+fn refuser(office: Office) -> Text {
+  _ = reshuffle(office, ample) catch e {
+    return match e {
+      BadMeeting(_) => "calendar"
+      BadFilter(_) => "filter"
+      BadPlan(:old_schedule(_)) => "schedule"
+      else => "{e}"
+    }
+  }
+
+  "nobody"
 }
 
 test "each meeting that's left out has its reason" {
