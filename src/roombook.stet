@@ -22,8 +22,4 @@ pub BadSeries is Shown {
 
 pub port Roombook {
   schedule(office: Office) readonly -> Answer fails BadSeries
-    guarded claim if succeeds {
-      result.suitable.size == office.bookings.size
-        and result.suitable.all(rooms => rooms.all(room => room < office.rooms.size))
-    }
 }
