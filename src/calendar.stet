@@ -130,11 +130,7 @@ fn group_by_booking(booking_count: Size, meetings: [Meeting]) -> List<List<Size>
   claim every booking, dates in result { lists_meetings_of(booking, meetings, dates) }
 
   var groups = List.filled(booking_count, List<Size>())
-  for index, meeting in meetings {
-    invariant groups.size == booking_count
-
-    groups[meeting.booking].push(index)
-  }
+  for index, meeting in meetings { groups[meeting.booking].push(index) }
 
   groups
 }
