@@ -37,9 +37,9 @@ With no file, it reads standard input.
 | `--max-tries N` | How many relocations a search for one meeting may try, or for each date of a one-room series. It's 1,000 by default. |
 | `--json` | Prints `gained`, `notices` (each an `organizer` and what `moved`) and all the `meetings`. A meeting has its `booking`, `organizer`, `start`, `end`, `old_room`, `room` and `obstacle`, which is why it has no room. |
 
-It exits with 0 even if some meetings have no room, with 1 if a schedule or anything else from the old module fails its check, with 2 for bad input and with 3 if output was lost.
+It exits with 0 even if some meetings have no room, with 1 if a schedule or anything else from the old module fails its check, with 2 for bad input and with 3 if output was lost. It exits with 101 if the old module crashes, runs out of memory or returns a value that can't be a time or an index.
 
-The search isn't exhaustive, so it may not find the most gains or the fewest moves. If a meeting is listed with "no chain of moves was found", try raising the bounds. Any other reason means that it can't fit beside the meetings that now have rooms. An overbooked year, with 50 rooms and 107,000 meetings, takes about 6 seconds.
+The search isn't exhaustive, so it may not find the most gains or the fewest moves. If a meeting is listed with "no chain of moves was found", try raising the bounds. Any other reason means that it can't fit beside the meetings that now have rooms. An overbooked year, with 50 rooms and 105,000 meetings, takes about 5 seconds. Every date of every series is held in memory, at about 500 bytes each, so give a series an end that's within reach.
 
 ## Input
 It's JSON with `rooms` and `bookings`, as in examples/office.json. First fit takes both in the order given.
@@ -62,13 +62,13 @@ It's also **proved** that:
 - The new schedule has exactly the meetings that the old module returned, at the same times.
 - The gains are exactly the meetings that had no room and now have one. The notices are exactly the meetings that changed rooms, each once and under its own organizer.
 - Just the meetings with no room get a reason. It's "no room has its seats and equipment" exactly when that's so, and otherwise "its dates overlap" exactly when a one-room series' dates do.
-- The report for people names every organizer who has to be told. The JSON report is encoded from a list of just those organizers, with an entry for each of their moves. Both proofs stop at the formatting: the rows under a name, an entry's fields and the wording of a reason are only tested.
+- The report for people names every organizer who has to be told. The list that's built for the JSON report has just those organizers, with an entry for each of their moves. Both proofs stop there: the rows under a name, an entry's fields, encoding that list and the wording of a reason are only tested.
 
 The rest is **only tested**:
 - Nothing is proved about the Go module or the search, so it's only tested that their answers pass the checks. If one didn't, the command would stop with 1.
 - That the old module takes the first free room, and refuses a series that runs past 9999. It's compared with plain models.
 - What the search gains. Tests on generated offices show that it misses no simple chain within its bounds, and that it only says rooms "can't be spared" when trying every arrangement agrees. Examples cover who goes first, which chain and room are chosen, the later rounds and the bounds.
-- The rest of both reports, including that the one for people names nobody else as needing to be told. That one is read back line by line on generated offices.
+- The rest of both reports, including that they print the plan's gains, times and rooms, and that the one for people names nobody else as needing to be told. That one is read back line by line on generated offices.
 - Reading the input, which has example tests.
 
-A script also runs the built program on that overbooked year. It checks the times, both schedules' rooms, the gains and the notices in the JSON, and that the report for people has the same rows.
+A script also runs the built program on that overbooked year. It checks the times, both schedules' rooms, the gains and the notices in the JSON, and that the report for people has the same rows. Another stretches offices' hours to centuries, and checks that they get the same rooms without taking long.
