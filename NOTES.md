@@ -1,11 +1,7 @@
 # Notes
 
 ## Open questions about the spec
-- **Does the old module know about one-room series?** The spec doesn't say. Here it does: it takes the first room that's free on every date, or places none of them. If it scattered such a series, rules 3 and 4 couldn't always both hold.
-- **May a one-room series get only some of its dates?** Here it can't. It has one room on every date, or it waits.
-- **Who goes first when two unplaced meetings want the same space?** Here it's the one that brings more people, counting a one-room series once for each date. On a tie, it's the earlier booking in the file.
 - **How far ahead should a series be planned?** Here it's to its end, and nothing caps that. One daily series until 9999 takes 1.5 GB, so a dozen or so would use up most machines' memory. A one-room series that can't be placed also gets tries for each date, which took 20 seconds for one of 2,080 dates among 20 rooms. The alternatives are to refuse a series beyond some date, or to plan only up to it.
-- **How hard should the search try?** Here it keeps the first chain that works, within bounds that the spec doesn't give. On the overbooked year in test/large.py the defaults gain 5,505 meetings, and `--max-chain 6 --max-tries 10000` gains 35 more in about a quarter more time. It also doesn't look for a third room for a gained or moved meeting just so that someone else can go back. The alternatives are higher defaults, or an exact search with no bound on its time.
 - **Should a booking with no dates be refused?** Here it's accepted and isn't in the report, as when a series for Fridays runs from a Monday until the Wednesday, or every date is canceled. The first is probably a mistake that its organizer would want to hear of.
 
 ## Rules that must always hold
@@ -23,8 +19,12 @@
 - A monthly series skips a month that's too short for its day, and that month doesn't count toward `count`. A date in `except` does count, and one that isn't a date of the series is ignored.
 - Weeks begin on Monday. If `weekdays` leaves out the day of `start`, the series begins on the next day that it lists in a week when it meets. The `interval` counts from the week of `start`, so a series for every other Monday that starts on a Sunday first meets eight days later.
 - `until` includes its date, and goes by when a meeting starts. A series is refused if a meeting that isn't canceled would end after the year 9999.
+- The old module honors one-room series: it takes the first room that's free on every date.
+- A one-room series gets all of its dates or none, in both schedules.
 - A one-room series whose meetings overlap each other gets no room.
 - Names, ids and equipment are compared exactly, so "Screen" isn't "screen". A blank name, one with a control character, a repeated room name or booking id, and an unknown field are all refused.
+- Of the meetings that wait for a room, the one that brings more people goes first, counting a one-room series once for each date. On a tie, it's the earlier booking in the file.
+- The search needn't be exhaustive. It keeps the first chain that works within its bounds, whose defaults are those in README.md.
 - Shorter chains are tried first, and among those, the room whose clearing adds fewest meetings to the notices. A meeting that moves takes the smallest suitable room that's free, and of those the one with least equipment.
 - Each date of a series that isn't marked `one_room` moves or stays by itself, so the series may end up in several rooms.
 - A meeting that the old module placed never gives up its place altogether, even to a larger one.
