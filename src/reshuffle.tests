@@ -1,6 +1,6 @@
 import ./calendar { BadMeeting }
 import ./helpers { crowded_office, daily, expand, hour, once, room }
-import ./office { Booking, Name, Room }
+import ./office { Booking, Name, Repeat, Room }
 import ./roombook { Meeting }
 import ./suitable { BadFilter }
 
@@ -214,6 +214,44 @@ test "two meetings that traded rooms go back together once nobody needs the trad
   expect new_rooms(rooms, bookings) == "dawn:A far:C last:D first:A x:B y:A"
   expect new_rooms(rooms, bookings + [keyholder("second", 8, 10)])
     == "dawn:Spare second:A far:D last:Spare first:C x:A y:B"
+}
+
+// The workshop is gained by pushing the review out of Ash. Then the demo's chain empties Birch.
+fn workshop_day() -> List<Booking> {
+  [
+    once("review", 3, 11, 13),
+    once("catch-up", 3, 10, 12),
+    once("workshop", 10, 11, 13),
+    once("planning", 10, 9, 11),
+    once("demo", 10, 10, 11),
+  ]
+}
+
+fn ash_birch_and_nook() -> List<Room> { [room("Ash", 12), room("Birch", 12), room("Nook", 4)] }
+
+test "a meeting stays if the gained one in its way can have another room" {
+  expect new_rooms(ash_birch_and_nook(), workshop_day())
+    == "planning:Ash catch-up:Nook demo:Birch review:Ash workshop:Birch"
+}
+
+test "a meeting stays if the moved one in its way can have another room" {
+  bookings = [
+    once("review", 3, 11, 13),
+    once("catch-up", 3, 10, 12),
+    once("interview", 3, 9, 11),
+    once("pairing", 3, 9, 11),
+    once("workshop", 10, 11, 13),
+    once("lunch-talk", 6, 12, 14),
+  ]
+  expect new_rooms([room("Ash", 8), room("Birch", 12), room("Nook", 4)], bookings)
+    == "interview:Birch pairing:Nook catch-up:Ash review:Nook workshop:Birch lunch-talk:Ash"
+}
+
+test "a one-room series stays if the one in its way can have another room on every date" {
+  repeat = Repeat { period: :week, count: 2 }
+  bookings = workshop_day().map(booking => Booking { ..booking, repeat, one_room: true })
+  each_week = "planning:Ash catch-up:Nook demo:Birch review:Ash workshop:Birch"
+  expect new_rooms(ash_birch_and_nook(), bookings) == "{each_week} {each_week}"
 }
 
 test "a wrong answer from the old module is refused" {
