@@ -2,6 +2,7 @@
 import ./calendar { Calendar }
 import ./moves { NeedlessMove, check_moves, every_move_is_needed }
 import ./schedule { Fault, Schedule, booking_of, is_valid, validate }
+import ./sparing { AvoidableMove, check_sparing, no_move_can_be_spared }
 import ./vacancy { Waste, check_vacancies, wastes_no_room }
 
 pub type Plan {
@@ -13,6 +14,7 @@ pub type Plan {
   claim nobody_loses_a_room(@before, @after)
   claim wastes_no_room(@calendar, @before, @after)
   claim every_move_is_needed(@calendar, @before, @after)
+  claim no_move_can_be_spared(@calendar, @before, @after)
 
 spec fn nobody_loses_a_room(before: [Size?], after: [Size?]) -> Bool {
   before.size == after.size and every i in 0..before.size {
@@ -26,6 +28,7 @@ pub type BadPlan =
   | lost_room(label: Text)
   | wasteful(Waste)
   | disruptive(NeedlessMove)
+  | unsparing(AvoidableMove)
 
 pub BadPlan is Shown {
   fn text(self) -> LogLine {
@@ -35,6 +38,7 @@ pub BadPlan is Shown {
       :lost_room(label) => "the new schedule leaves {label} without the room that it had"
       :wasteful(waste) => "the new schedule is invalid: {waste}"
       :disruptive(needless) => "the new schedule is invalid: {needless}"
+      :unsparing(avoidable) => "the new schedule is invalid: {avoidable}"
     }
   }
 }
@@ -46,7 +50,8 @@ pub fn Plan.new(take calendar: Calendar, take before: Schedule, take after: Sche
       and is_valid(old calendar, old after)
       and nobody_loses_a_room(old before, old after)
       and wastes_no_room(old calendar, old before, old after)
-      and every_move_is_needed(old calendar, old before, old after))
+      and every_move_is_needed(old calendar, old before, old after)
+      and no_move_can_be_spared(old calendar, old before, old after))
   claim if succeeds {
     result.calendar == old calendar and result.before == old before and result.after == old after
   }
@@ -61,6 +66,7 @@ pub fn Plan.new(take calendar: Calendar, take before: Schedule, take after: Sche
 
   check_vacancies(calendar, before, after) catch waste { fail BadPlan.wasteful(waste) }
   check_moves(calendar, before, after) catch needless { fail BadPlan.disruptive(needless) }
+  check_sparing(calendar, before, after) catch avoidable { fail BadPlan.unsparing(avoidable) }
   Plan { calendar, before, after }
 }
 

@@ -436,6 +436,43 @@ test "nobody is moved out of a room that then stays free" {
   }
 }
 
+// Returns the meetings that a schedule has in a room while this one's party would need it.
+fn model_in_way(plan: Plan, schedule: [Size?], room: Size, meeting: Size) -> List<Size> {
+  (meetings, party) = (plan.calendar.meetings, model_party(plan, meeting))
+  List
+    .filled_by(meetings.size, other => Size(other))
+    .filter(
+      other => schedule[other] == room
+        and party.any(member => model_overlap(meetings[member], meetings[other]))
+    )
+}
+
+fn model_can_be_spared(plan: Plan, meeting: Size) -> Bool {
+  old_room = plan.before[meeting] else return false
+  if plan.after[meeting] == old_room { return false }
+  in_way = model_in_way(plan, plan.after, old_room, meeting)
+  other = in_way.first() else return true
+  if not in_way.all(each => model_party(plan, other).has(each)) { return false }
+
+  var gone_back = copy plan.after
+  for member in model_party(plan, meeting) { gone_back[member] = old_room }
+  for number, room in plan.calendar.office.rooms {
+    is_free = model_in_way(plan, gone_back, number, other).is_empty()
+    if is_free and model_suits(room, plan.calendar.booking(other)) { return true }
+  }
+
+  false
+}
+
+// These are rare too.
+test "nobody is moved when the one meeting in their way could have another room" {
+  bounds = each(Bounds { max_chain: 1, max_tries: 2 }, Bounds { max_chain: 4, max_tries: 100 })
+  for seed in 100..200 {
+    plan = reshuffle(crowded_office(u64(seed), 16, 40), bounds).plan
+    for meeting in 0..plan.after.size { expect not model_can_be_spared(plan, meeting) }
+  }
+}
+
 // Tries every way to give rooms to the wanted meetings, of which the first few have been given one.
 fn model_can_fit(plan: Plan, wanted: [Size], edit given: List<Size>) -> Bool {
   meeting = wanted.get(given.size) else return true

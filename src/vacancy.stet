@@ -49,7 +49,8 @@ spec fn is_free(calendar: Calendar, schedule: [Size?], room: Int, meeting: Int) 
   }
 }
 
-spec fn are_tied(calendar: Calendar, a: Int, b: Int) -> Bool {
+// Whether two meetings have to be in the same room.
+pub spec fn are_tied(calendar: Calendar, a: Int, b: Int) -> Bool {
   require 0 <= a < calendar.meetings.size and 0 <= b < calendar.meetings.size
 
   a == b
