@@ -12,6 +12,7 @@
 5. If my meeting moves, I'm on the list of organizers to tell, and otherwise I'm not. A meeting is listed as gained just when it had no room and now has one.
 6. I'm not moved out of a room that then stays free, and I'm not left without a room while a suitable one is free. For a one-room series, a room is free only if it's free on every date.
 7. I'm only moved if a gain depends on it: no meetings could go back to their old rooms, alone or together, while the rest stay where they are.
+8. I'm not moved when the one meeting in my way could have another suitable room that's free, or that would be once I had gone back. That holds whether it was gained or moved, and whatever the bounds. A one-room series counts as one meeting on either side, and needs its room on every date.
 
 ## Other rules that a user would notice
 - A meeting may start in a room at the minute that another ends.
@@ -26,6 +27,7 @@
 - Of the meetings that wait for a room, the one that brings more people goes first, counting a one-room series once for each date. On a tie, it's the earlier booking in the file.
 - The search needn't be exhaustive. It keeps the first chain that works within its bounds, whose defaults are those in README.md.
 - Shorter chains are tried first, and among those, the room whose clearing adds fewest meetings to the notices. A meeting that moves takes the smallest suitable room that's free, and of those the one with least equipment.
+- A meeting that gives way so that another can stay chooses its room in the same way, unless its own old room ends up free. No gain is given up to spare a move.
 - Each date of a series that isn't marked `one_room` moves or stays by itself, so the series may end up in several rooms.
 - A meeting that the old module placed never gives up its place altogether, even to a larger one.
 - A gained meeting isn't a move, so its organizer is listed with the gain and not among those to tell.

@@ -39,6 +39,8 @@ With no file, it reads standard input.
 
 It exits with 0 even if some meetings have no room, with 1 if a schedule or anything else from the old module fails its check, with 2 for bad input and with 3 if output was lost. It exits with 101 if the old module crashes, runs out of memory or returns a value that can't be a time or an index.
 
+Nobody is moved if just one meeting is in the way in their old room, and it could have another room instead. Where several meetings would have to give way, nothing is promised, even if there are free rooms for them all.
+
 The search isn't exhaustive, so it may not find the most gains or the fewest moves. If a meeting is listed with "no chain of moves was found", try raising the bounds. Any other reason means that it can't fit beside the meetings that now have rooms. An overbooked year, with 50 rooms and 105,000 meetings, takes about 5 seconds. Every date of every series is held in memory, at about 500 bytes each, so give a series an end that's within reach.
 
 ## Input
@@ -57,6 +59,7 @@ These rules are **checked on every run**, before a report is printed. It's prove
 - Every meeting that the old module placed still has a room.
 - In the new schedule, nobody has been moved from a room that stays free, and nobody goes without while a suitable room is free. For a one-room series, that means free on all its dates, and one that overlaps itself goes without anyway.
 - No moves could be taken back, alone or together, while every other meeting keeps its new room. So two meetings never trade rooms for nothing.
+- Nobody has been moved when the one meeting in their way could have another suitable room that's free, or that would be once they had gone back. A one-room series counts as one meeting on either side.
 
 It's also **proved** that:
 - The new schedule has exactly the meetings that the old module returned, at the same times.
@@ -67,7 +70,7 @@ It's also **proved** that:
 The rest is **only tested**:
 - Nothing is proved about the Go module or the search, so it's only tested that their answers pass the checks. If one didn't, the command would stop with 1.
 - That the old module takes the first free room, and refuses a series that runs past 9999. It's compared with plain models.
-- What the search gains. Tests on generated offices show that it misses no simple chain within its bounds, and that it only says rooms "can't be spared" when trying every arrangement agrees. Examples cover who goes first, which chain and room are chosen, the later rounds and the bounds.
+- What the search gains. Tests on generated offices show that it misses no simple chain within its bounds, and that it only says rooms "can't be spared" when trying every arrangement agrees. Examples cover who goes first, which chain and room are chosen, where a meeting that gives way goes, the later rounds and the bounds.
 - The rest of both reports, including that they print the plan's gains, times and rooms, and that the one for people names nobody else as needing to be told. That one is read back line by line on generated offices.
 - Reading the input, which has example tests.
 

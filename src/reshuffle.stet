@@ -66,7 +66,8 @@ fn waiting_list(calendar: Calendar, board: Board) -> List<PartyId> {
 }
 
 // One party's chain can open a way for another that had failed, so this goes round until nobody
-// gains.
+// gains. Moves are only spared after that, so that sparing one can't cost a gain. It frees rooms
+// too, so those who still wait then get another round.
 fn place_waiting(edit board: Board, take waiting: List<PartyId>, bounds: Bounds) {
   loop {
     var has_gained = false, still_waiting = List<PartyId>()
@@ -79,10 +80,40 @@ fn place_waiting(edit board: Board, take waiting: List<PartyId>, bounds: Bounds)
       }
     }
 
-    if not has_gained { return }
     waiting = still_waiting
+    if has_gained { undo_needless_moves(edit board) } else if not spare_moves(edit board) { return }
+  }
+}
+
+// Spares each move that it can, and returns true if there were any. One may open the way for
+// another. This ends because whoever gives way was gained or moved already, so the moves get fewer.
+fn spare_moves(edit board: Board) -> Bool {
+  var has_spared = false
+  loop {
+    var has_changed = false
+    for number in 0..board.parties.size {
+      if spare_move(edit board, PartyId.at(board.parties, number)) { has_changed = true }
+    }
+
+    if not has_changed { return has_spared }
+    has_spared = true
     undo_needless_moves(edit board)
   }
+}
+
+// Sends a moved party back if just one other is in its way, and that one can have another room.
+fn spare_move(edit board: Board, party: PartyId) -> Bool {
+  Party { old_room: some(from), room: some(to), .. } = board.parties[party] else return false
+  if to == from { return false }
+  [other] = board.blockers(from, party) else return false
+  other_room = board.rooms_for(other).first_where(
+    room => board.is_free(room, other) or (room == to and board.blockers(to, other) == [party])
+  ) else return false
+
+  board.move(party, none)
+  board.move(other, other_room)
+  board.move(party, from)
+  true
 }
 
 type Move { party: PartyId, from: Size, to: Size? }

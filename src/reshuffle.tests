@@ -254,6 +254,51 @@ test "a one-room series stays if the one in its way can have another room on eve
   expect new_rooms(ash_birch_and_nook(), bookings) == "{each_week} {each_week}"
 }
 
+// Runs just the step that spares moves, on rooms that a search might have given.
+fn after_sparing(office: Office, first_fit: List<Size?>, searched: List<Size?>) -> List<Size?> {
+  calendar = expand(office)
+  validate(calendar, first_fit)
+  var board = Board(calendar, first_fit)
+  for number in 0..searched.size { board.move(PartyId.at(board.parties, number), none) }
+  for number, room in searched { board.move(PartyId.at(board.parties, number), room) }
+  _ = spare_moves(edit board)
+  board.schedule()
+}
+
+test "the one that gives way takes the smallest room that's free or about to be" {
+  rooms = [room("Hall", 30), room("Studio", 20), room("Lab", 10, ["screen"]), room("Den", 10)]
+  office = Office { rooms, bookings: [once("few", 3, 9, 10), once("new", 10, 9, 10)] }
+  expect after_sparing(office, [0, none], [each(1, 2, 3), 0]) == [0, 3]
+}
+
+// `new` can only give way to `a` once `b` has gone back, and that frees the room that `c` had.
+test "sparing one move lets others be spared or taken back" {
+  rooms = [
+    keyed_room("A", ["a", "new"]),
+    keyed_room("B", ["b", "other"]),
+    keyed_room("C", ["c", "a"]),
+    keyed_room("D", ["b", "new"]),
+    keyed_room("Spare", ["other"]),
+    keyed_room("Attic", ["c"]),
+  ]
+  office = Office { rooms, bookings: ["a", "b", "c", "new", "other"].map(id => keyholder(id)) }
+  expect after_sparing(office, [0, 1, 2, none, none], [2, 3, 5, 0, 1]) == [0, 1, 2, 3, 4]
+}
+
+test "a room that's freed by sparing a move goes to a meeting that's still waiting" {
+  rooms = [room("Ash", 12, ["screen"]), room("Birch", 12), room("Nook", 4)]
+  bookings = [once("few", 3, 9, 10), once("new", 10, 9, 11), once("talk", 10, 10, 11, ["screen"])]
+  calendar = expand(Office { rooms, bookings })
+  first_fit: List<Size?> = [0, none, none]
+  validate(calendar, first_fit)
+
+  var board = Board(calendar, first_fit)
+  board.move(PartyId.at(board.parties, 0), 2)
+  board.move(PartyId.at(board.parties, 1), 0)
+  place_waiting(edit board, waiting_list(calendar, board), Bounds { max_chain: 0, max_tries: 0 })
+  expect board.schedule() == [0, 1, 0]
+}
+
 test "a wrong answer from the old module is refused" {
   office = Office {
     rooms: hall_and_nook(),
