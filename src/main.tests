@@ -68,6 +68,41 @@ test "bad input exits with 2 and prints no report" with scenarios {
   })
 }
 
+// Runs the command on an office with one room, a single meeting and a series from Monday
+// 2027-01-11.
+fn run_series(id: Str, repeat: Str) -> CommandResult {
+  input = `{"rooms": [{"name": "Ash", "seats": 12}], "bookings": [`
+    + `{"id": "demo", "organizer": "eve", "attendees": 10,`
+    + ` "start": "2027-01-11T10:00", "end": "2027-01-11T11:00"},`
+    + ` {"id": "ID", "organizer": "ann", "attendees": 4, "repeat": REPEAT,`
+    + ` "start": "2027-01-11T09:00", "end": "2027-01-11T10:00"}]}`
+  run_command("", input: input.replace("ID", id).replace("REPEAT", repeat))
+}
+
+fn all_placed(meetings: Str, count: Str) -> CommandResult {
+  CommandResult {
+    stdout: "Both schedules are valid. Of {meetings}, first fit placed {count} and the reshuffle "
+      + "places {count}.\n\nMeetings gained: 0\n\nOrganizers to tell: 0\n\nStill without a room: 0\n",
+  }
+}
+
+test "a series may have 1,000 meetings and no more, not counting canceled dates" with scenarios {
+  one_too_many = `{"every": "day", "until": "2029-10-07", "except": ["2027-01-10"]}`
+  endless =
+    `{"every": "week", "weekdays": ["mon", "tue", "wed", "thu", "fri"],` + ` "until": "9999-12-31"}`
+  too_long = CommandResult {
+    exit_code: 2,
+    stderr: "reshuffle: booking standup has more than 1,000 meetings, the limit for a series\n",
+  }
+
+  with_tool(() => {
+    expect run_series("standup", `{"every": "day", "count": 1001, "except": ["2027-12-25"]}`)
+      == all_placed("1,001 meetings", "1,001")  // One of them is the demo.
+    expect run_series("standup", one_too_many) == too_long
+    expect run_series("standup", endless) == too_long
+  })
+}
+
 fn invalid_old_schedule(reason: Str) -> CommandResult {
   CommandResult { exit_code: 1, stderr: "reshuffle: the old schedule is invalid: {reason}\n" }
 }
