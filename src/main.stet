@@ -5,9 +5,10 @@ import ./calendar { BadMeeting }
 import ./json_report
 import ./office { Office }
 import ./plan { BadPlan }
+import ./recurrence { meeting_count }
 import ./report
 import ./reshuffle { reshuffle }
-import ./roombook { BadSeries }
+import ./roombook { BadSeries, Roombook }
 import ./search { Bounds, ChainLength, Tries }
 import ./suitable { BadFilter }
 
@@ -37,6 +38,11 @@ fn main() -> u8 {
         and (written == report.as_text(planned).bytes
           or written == json_report.as_json(planned).bytes)
     }
+  }
+
+  // No series is expanded, and so held in memory, if it's longer than the limit.
+  claim before Roombook.schedule(asked) {
+    every booking in asked.bookings { meeting_count(booking) <= 1000 }
   }
 
   options = cli.read<Options>("reshuffle") catch e { return cli.report(e) }

@@ -1,3 +1,6 @@
+import ./helpers { once }
+import ./roombook { Roombook }
+
 const valid = `{"rooms": [{"name": "Hall", "seats": 30}, {"name": "Nook", "seats": 4}],`
   + ` "bookings": [{"id": "sync", "organizer": "ann", "attendees": 3, "one_room": true,`
   + ` "start": "2027-01-11T09:00", "end": "2027-01-11T10:00",`
@@ -45,4 +48,49 @@ test "damaged input is read or refused, without a panic" (position: u16, new_byt
   index = Int(position) % input.size
   if new_byte is some(byte) { input[index] = byte } else { input.truncate(index) }
   _ = Office.read(input) catch _ { return }
+}
+
+// Returns the dates of a series as the old module has them, which knows of no limit.
+fn expanded(booking: Booking) -> List<time.Date> {
+  Roombook.schedule(Office { rooms: [], bookings: [booking] }).meetings
+    .map(meeting => meeting.start.date())
+}
+
+fn refusal_of(booking: Booking) -> Text {
+  office = Office { rooms: [], bookings: [once("single", 1, 9, 10), booking] }
+  _ = Office.read(json.encode(office)) catch e { return "{e}" }
+  "accepted"
+}
+
+type Few = Int where 1 <= it <= 3
+type Days = Int where 0 <= it <= 40
+
+test "a series is refused for its length just when it has more than 1,000 meetings" (
+  period: Period,
+  interval: Few,
+  weekdays: List<Weekday>,
+  delay: Days,
+  canceled: List<Days>,
+) {
+  first = once("long", 1, 24 * delay + 23, 24 * delay + 25)
+  ample = Repeat {
+    period,
+    interval,
+    weekdays: if period is :week { weekdays } else { [] },
+    count: 1100,
+  }
+
+  dates = expanded(Booking { ..first, repeat: ample })
+  except = canceled.filter_map(days => first.start.date().plus_days(days))
+  size = each(1000, 1001)
+  count = size + dates.count(date => except.has(date))
+  repeat = each(
+    Repeat { ..ample, canceled: except, count },
+    Repeat { ..ample, canceled: except, count: none, until: dates[count - 1] },
+  )
+
+  booking = Booking { ..first, repeat }
+  expect expanded(booking).size == size
+  too_long = "booking long has more than 1,000 meetings, the limit for a series"
+  expect refusal_of(booking) == if size > 1000 { too_long } else { "accepted" }
 }

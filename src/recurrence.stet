@@ -15,6 +15,13 @@ pub spec fn is_booked_on(booking: Booking, day: DayNumber) -> Bool {
     and every date in repeat.canceled { time.epoch_day(date) != day }
 }
 
+pub spec fn meeting_count(booking: Booking) -> Int { meetings_before(booking, last_day + 1) }
+
+spec fn meetings_before(booking: Booking, day: Int) -> Int {
+  range_list(booking.start.day(), day)
+    .count(earlier => DayNumber.of(earlier) is some(date) and is_booked_on(booking, date))
+}
+
 // Whether a series would meet on a day, if it never ended and nothing were canceled.
 spec fn fits_pattern(repeat: Repeat, first: DayNumber, day: Int) -> Bool {
   first <= day
