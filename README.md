@@ -41,7 +41,7 @@ It exits with 0 even if some meetings have no room, with 1 if a schedule or anyt
 
 Nobody is moved if just one meeting is in the way in their old room, and it could have another room instead. Where several meetings would have to give way, nothing is promised, even if there are free rooms for them all.
 
-The search isn't exhaustive, so it may not find the most gains or the fewest moves. If a meeting is listed with "no chain of moves was found", try raising the bounds. Any other reason means that it can't fit beside the meetings that now have rooms. An overbooked year, with 50 rooms and 105,000 meetings, takes about 5 seconds. Every date of every series is held in memory, at about 500 bytes each, so give a series an end that's within reach.
+The search isn't exhaustive, so it may not find the most gains or the fewest moves. If a meeting is listed with "no chain of moves was found", try raising the bounds. Any other reason means that it can't fit beside the meetings that now have rooms. An overbooked year, with 50 rooms and 105,000 meetings, takes about 5 seconds. Every meeting is held in memory, at about 500 bytes each.
 
 ## Input
 It's JSON with `rooms` and `bookings`, as in examples/office.json. First fit takes both in the order given.
@@ -49,6 +49,7 @@ It's JSON with `rooms` and `bookings`, as in examples/office.json. First fit tak
 - A room has a `name`, `seats` and any `equipment`.
 - A booking has an `id`, an `organizer`, `attendees`, any `equipment`, and a `start` and an `end` such as `2027-01-11T09:00`, by the building's wall clock.
 - A series adds `repeat`, with `every` (`day`, `week` or `month`) and either a `count` or a last date, `until`. It may have an `interval`, `weekdays` (`mon` to `sun`) and dates to leave out, `except`.
+- A series may have at most 1,000 meetings, however it ends, and its canceled dates don't count toward that. A longer one is bad input, so "until 9999-12-31" can't stand for "no end".
 - `"one_room": true` keeps a series in the same room on every date.
 
 ## How sure it is
@@ -62,6 +63,7 @@ These rules are **checked on every run**, before a report is printed. It's prove
 - Nobody has been moved when the one meeting in their way could have another suitable room that's free, or that would be once they had gone back. A one-room series counts as one meeting on either side.
 
 It's also **proved** that:
+- No series with more than 1,000 meetings is given to the old module, and the check on a series' length refuses no other. That counts the meetings up to the end of 9999.
 - The new schedule has exactly the meetings that the old module returned, at the same times.
 - The gains are exactly the meetings that had no room and now have one. The notices are exactly the meetings that changed rooms, each once and under its own organizer.
 - Just the meetings with no room get a reason. It's "no room has its seats and equipment" exactly when that's so, and otherwise "its dates overlap" exactly when a one-room series' dates do.
@@ -74,4 +76,4 @@ The rest is **only tested**:
 - The rest of both reports, including that they print the plan's gains, times and rooms, and that the one for people names nobody else as needing to be told. That one is read back line by line on generated offices.
 - Reading the input, which has example tests.
 
-A script also runs the built program on that overbooked year. It checks the times, both schedules' rooms, the gains and the notices in the JSON, and that the report for people has the same rows. Another stretches offices' hours to centuries, and checks that they get the same rooms without taking long.
+A script also runs the built program on that overbooked year. It checks the times, both schedules' rooms, the gains and the notices in the JSON, and that the report for people has the same rows. Another stretches offices' hours to centuries, and checks that they get the same rooms without taking long. A third checks that up to a hundred endless series are refused quickly.

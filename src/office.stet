@@ -1,7 +1,10 @@
 // The input: an office's rooms, and the bookings that ask for them.
 import json { Json }
 import time
+import ./recurrence { booked_days, meeting_count }
 import ./wall_time { WallTime }
+
+const max_meetings = 1000  // in one series, not counting canceled dates
 
 // A name is printed in the report, where a control character could forge a line.
 pub type Name = Text where is_printable(it), "can't be blank or have a control character"
@@ -44,7 +47,11 @@ Repeat is Json {
 
 Office is Json
 
-pub type InputError = repeated_room(Text) | repeated_booking(Text) | ends_before_start(Text)
+pub type InputError =
+  | repeated_room(Text)
+  | repeated_booking(Text)
+  | ends_before_start(Text)
+  | too_long(Text)
 
 pub InputError is Shown {
   fn text(self) -> LogLine {
@@ -52,12 +59,17 @@ pub InputError is Shown {
       :repeated_room(name) => "two rooms are named {name}"
       :repeated_booking(id) => "two bookings have the id {id}"
       :ends_before_start(id) => "booking {id} repeats until a date before its start"
+      :too_long(id) => "booking {id} has more than 1,000 meetings, the limit for a series"
     }
   }
 }
 
 // An unknown field is refused, since a misspelled `one_room` would otherwise scatter a series.
 pub fn Office.read(source: [u8]) -> Office {
+  claim if succeeds {
+    every booking in result.bookings { meeting_count(booking) <= 1000 }
+  }
+
   office = json.decode_strict<Office>(source)
 
   var names = Set<Text>(), ids = Set<Text>()
@@ -72,9 +84,20 @@ pub fn Office.read(source: [u8]) -> Office {
         and until < booking.start.date() {
       fail InputError.ends_before_start(booking.id)
     }
+
+    check_dates(booking)
   }
 
   office
+}
+
+// This only looks as far as the first meeting past the limit, since a series may have millions.
+fn check_dates(booking: Booking) {
+  claim succeeds == (meeting_count(booking) <= 1000)
+
+  if booked_days(booking, most: max_meetings + 1).size > max_meetings {
+    fail InputError.too_long(booking.id)
+  }
 }
 
 fn is_printable(text: Str) -> Bool {

@@ -52,9 +52,13 @@ spec fn dates_before(repeat: Repeat, first: DayNumber, day: Int) -> Int {
   range_list(first, day).count(earlier => fits_pattern(repeat, first, earlier))
 }
 
-// Lists the days on which a booking's meetings start.
-pub fn booked_days(booking: Booking) -> List<DayNumber> {
-  claim every day: DayNumber { result.has(day) == is_booked_on(booking, day) }
+// Lists the days on which a booking's meetings start, and stops once it has `most` of them.
+pub fn booked_days(booking: Booking, most: Positive = Int.max_value()) -> List<DayNumber> {
+  claim result.size == min(meeting_count(booking), most)
+  claim if result.size < most {
+    every day: DayNumber { result.has(day) == is_booked_on(booking, day) }
+  }
+
   claim every j in 0..result.size {
     every i in 0..j { result[i] < result[j] }
   }
@@ -65,7 +69,8 @@ pub fn booked_days(booking: Booking) -> List<DayNumber> {
   canceled = Set.of(repeat.canceled.map(date => date.day_number()))
 
   var days = List<DayNumber>(), counted = 0, from: Int = first
-  while counted != repeat.count {
+  while counted != repeat.count and days.size < most {
+    invariant days.size == meetings_before(booking, from) and days.size <= most
     invariant counted == dates_before(repeat, first, from)
     invariant if repeat.count is some(count) { counted <= count }
     invariant every day: DayNumber { days.has(day) == (day < from and is_booked_on(booking, day)) }
@@ -76,10 +81,28 @@ pub fn booked_days(booking: Booking) -> List<DayNumber> {
     proof count_grows_by_one(repeat, first, from, day)
     if not canceled.has(day) { days.push(day) }
     counted += 1
+    proof meetings_grow(booking, from, day)
     from = day + 1
   }
 
+  proof meetings_grow(booking, from, last_day + 1)
+  prove if days.size < most {
+    every day: DayNumber {
+      if day >= from { not is_booked_on(booking, day) }
+    }
+  }
+
   days
+}
+
+proof fn meetings_grow(booking: Booking, from: Int, to: Int) {
+  require booking.start.day() <= from <= to
+  claim meetings_before(booking, from) <= meetings_before(booking, to)
+  claim if (every day: DayNumber {
+    if from <= day < to { not is_booked_on(booking, day) }
+  }) {
+    meetings_before(booking, from) == meetings_before(booking, to)
+  }
 }
 
 proof fn count_grows_by_one(repeat: Repeat, first: DayNumber, from: Int, day: Int) {

@@ -11,12 +11,21 @@ code=0
 test "$code" = 2
 grep -q 'no such file or folder' err
 
-# Two weekly series that never end, so that each room's diary has over 400,000 meetings.
-times='"start": "2027-01-01T09:00", "end": "2027-01-01T10:00"'
-forever='"repeat": {"every": "week", "until": "9999-12-31"}'
-timeout 60 "$PROGRAM" > out <<END
-{"rooms": [{"name": "Hall", "seats": 30}, {"name": "Nook", "seats": 4}], "bookings": [
-  {"id": "few", "organizer": "ann", "attendees": 3, "one_room": true, $times, $forever},
-  {"id": "many", "organizer": "bo", "attendees": 30, $times, $forever}]}
+# Weekly series of the greatest length, two for each of 416 minutes of the day, so that each room's
+# diary has over 400,000 meetings.
+clock() { printf '2027-01-01T%02d:%02d' $(($1 / 60)) $(($1 % 60)); }
+longest='"repeat": {"every": "week", "count": 1000}'
+comma=
+for n in $(seq 416); do
+  times="\"start\": \"$(clock "$n")\", \"end\": \"$(clock $((n + 1)))\""
+  cat <<END
+$comma{"id": "few$n", "organizer": "ann", "attendees": 3, "one_room": true, $times, $longest},
+{"id": "many$n", "organizer": "bo", "attendees": 30, $times, $longest}
 END
-grep -q 'first fit placed 416,012 and the reshuffle places 832,024' out
+  comma=,
+done > bookings
+timeout 60 "$PROGRAM" > out <<END
+{"rooms": [{"name": "Hall", "seats": 30}, {"name": "Nook", "seats": 4}],
+ "bookings": [$(cat bookings)]}
+END
+grep -q 'first fit placed 416,000 and the reshuffle places 832,000' out
