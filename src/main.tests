@@ -89,7 +89,7 @@ fn all_placed(meetings: Str, count: Str) -> CommandResult {
 test "a series may have 1,000 meetings and no more, not counting canceled dates" with scenarios {
   one_too_many = `{"every": "day", "until": "2029-10-07", "except": ["2027-01-10"]}`
   endless =
-    `{"every": "week", "weekdays": ["mon", "tue", "wed", "thu", "fri"],` + ` "until": "9999-12-31"}`
+    `{"every": "week", "weekdays": ["mon", "tue", "wed", "thu", "fri"], "until": "9999-12-31"}`
   too_long = CommandResult {
     exit_code: 2,
     stderr: "reshuffle: booking standup has more than 1,000 meetings, the limit for a series\n",
@@ -100,6 +100,17 @@ test "a series may have 1,000 meetings and no more, not counting canceled dates"
       == all_placed("1,001 meetings", "1,001")  // One of them is the demo.
     expect run_series("standup", one_too_many) == too_long
     expect run_series("standup", endless) == too_long
+  })
+}
+
+test "a series with no date is refused, and one whose dates are all canceled isn't" with scenarios {
+  no_friday = `{"every": "week", "weekdays": ["fri"], "until": "2027-01-13"}`
+  canceled =
+    `{"every": "week", "weekdays": ["fri"], "until": "2027-01-15", "except": ["2027-01-15"]}`
+  with_tool(() => {
+    expect run_series("retro", canceled) == all_placed("1 meeting", "1")
+    expect run_series("retro", no_friday)
+      == CommandResult { exit_code: 2, stderr: "reshuffle: booking retro has no dates\n" }
   })
 }
 
