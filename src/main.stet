@@ -5,7 +5,7 @@ import ./calendar { BadMeeting }
 import ./json_report
 import ./office { Office }
 import ./plan { BadPlan }
-import ./recurrence { meeting_count }
+import ./recurrence { is_dateless, meeting_count }
 import ./report
 import ./reshuffle { reshuffle }
 import ./roombook { BadSeries, Roombook }
@@ -40,9 +40,10 @@ fn main() -> u8 {
     }
   }
 
-  // No series is expanded, and so held in memory, if it's longer than the limit.
+  // No series is expanded, and so held in memory, if it's longer than the limit. Nor is one
+  // with no date, which no report would mention.
   claim before Roombook.schedule(asked) {
-    every booking in asked.bookings { meeting_count(booking) <= 1000 }
+    every booking in asked.bookings { meeting_count(booking) <= 1000 and not is_dateless(booking) }
   }
 
   options = cli.read<Options>("reshuffle") catch e { return cli.report(e) }

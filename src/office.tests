@@ -1,5 +1,5 @@
 import ./helpers { once }
-import ./roombook { Roombook }
+import ./roombook { BadSeries, Roombook }
 
 const valid = `{"rooms": [{"name": "Hall", "seats": 30}, {"name": "Nook", "seats": 4}],`
   + ` "bookings": [{"id": "sync", "organizer": "ann", "attendees": 3, "one_room": true,`
@@ -93,4 +93,26 @@ test "a series is refused for its length just when it has more than 1,000 meetin
   expect expanded(booking).size == size
   too_long = "booking long has more than 1,000 meetings, the limit for a series"
   expect refusal_of(booking) == if size > 1000 { too_long } else { "accepted" }
+}
+
+test "a series is refused for having no dates just when it has none, even a canceled one" {
+  first = once("short", 1, 24 * each(0..7) + 23, 24 * 7 + 1)
+  weekdays: List<Weekday> = each([], [:mon], [:fri], [:wed, :sun])
+  period = if weekdays.is_empty() { each(Period.all) } else { :week }
+  (interval, is_canceled) = (each(1, 2, Int.max_value()), each(false, true))
+  for days in 0..15 {
+    until = first.start.date().plus_days(days) else panic("that's a date")
+    whole = Repeat { period, interval, weekdays, until }
+    canceled = if is_canceled { first.start.date().through(until) } else { [] }
+    has_date = not expanded(Booking { ..first, repeat: whole }).is_empty()
+    expect refusal_of(Booking { ..first, repeat: Repeat { ..whole, canceled } })
+      == if has_date { "accepted" } else { "booking short has no dates" }
+  }
+}
+
+test "a series whose only dates are after 9999 is refused for that, and not for having none" {
+  repeat = Repeat { period: :week, interval: Int.max_value(), weekdays: [:mon], count: 1 }
+  booking = Booking { ..once("late", 1, 33, 34), repeat }
+  expect refusal_of(booking) == "accepted"
+  expect expanded(booking) fails BadSeries { id: "late", reason: "it runs past the year 9999" }
 }

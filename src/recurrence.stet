@@ -22,6 +22,14 @@ spec fn meetings_before(booking: Booking, day: Int) -> Int {
     .count(earlier => DayNumber.of(earlier) is some(date) and is_booked_on(booking, date))
 }
 
+// Whether a series ends before it has had any date, even a canceled one. One that ends by its count
+// never does, though its dates may be after the year 9999.
+pub spec fn is_dateless(booking: Booking) -> Bool {
+  booking.repeat is some(repeat) and repeat.until is some(until) and every day: DayNumber {
+    if day <= time.epoch_day(until) { not fits_pattern(repeat, booking.start.day(), day) }
+  }
+}
+
 // Whether a series would meet on a day, if it never ended and nothing were canceled.
 spec fn fits_pattern(repeat: Repeat, first: DayNumber, day: Int) -> Bool {
   first <= day
