@@ -50,6 +50,7 @@ It's JSON with `rooms` and `bookings`, as in examples/office.json. First fit tak
 - A booking has an `id`, an `organizer`, `attendees`, any `equipment`, and a `start` and an `end` such as `2027-01-11T09:00`, by the building's wall clock.
 - A series adds `repeat`, with `every` (`day`, `week` or `month`) and either a `count` or a last date, `until`. It may have an `interval`, `weekdays` (`mon` to `sun`) and dates to leave out, `except`.
 - A series may have at most 1,000 meetings, however it ends, and its canceled dates don't count toward that. A longer one is bad input, so "until 9999-12-31" can't stand for "no end".
+- A series with no date at all is bad input too, such as Fridays from a Monday until that Wednesday. One whose dates are all canceled is accepted, and has no meetings.
 - `"one_room": true` keeps a series in the same room on every date.
 
 ## How sure it is
@@ -63,7 +64,7 @@ These rules are **checked on every run**, before a report is printed. It's prove
 - Nobody has been moved when the one meeting in their way could have another suitable room that's free, or that would be once they had gone back. A one-room series counts as one meeting on either side.
 
 It's also **proved** that:
-- No series with more than 1,000 meetings is given to the old module, and the check on a series' length refuses no other. That counts the meetings up to the end of 9999.
+- No series is given to the old module if it has more than 1,000 meetings by the end of 9999, or if its `until` comes before its first date. The check on a series' number of dates refuses no other. Its messages, and that nothing else in the input's reading refuses a good series, are only tested.
 - The new schedule has exactly the meetings that the old module returned, at the same times.
 - The gains are exactly the meetings that had no room and now have one. The notices are exactly the meetings that changed rooms, each once and under its own organizer.
 - Just the meetings with no room get a reason. It's "no room has its seats and equipment" exactly when that's so, and otherwise "its dates overlap" exactly when a one-room series' dates do.
@@ -74,6 +75,6 @@ The rest is **only tested**:
 - That the old module takes the first free room, and refuses a series that runs past 9999. It's compared with plain models.
 - What the search gains. Tests on generated offices show that it misses no simple chain within its bounds, and that it only says rooms "can't be spared" when trying every arrangement agrees. Examples cover who goes first, which chain and room are chosen, where a meeting that gives way goes, the later rounds and the bounds.
 - The rest of both reports, including that they print the plan's gains, times and rooms, and that the one for people names nobody else as needing to be told. That one is read back line by line on generated offices.
-- Reading the input, which has example tests.
+- The rest of reading the input, which has example tests.
 
 A script also runs the built program on that overbooked year. It checks the times, both schedules' rooms, the gains and the notices in the JSON, and that the report for people has the same rows. Another stretches offices' hours to centuries, and checks that they get the same rooms without taking long. A third checks that up to a hundred endless series are refused quickly.

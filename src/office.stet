@@ -1,7 +1,7 @@
 // The input: an office's rooms, and the bookings that ask for them.
 import json { Json }
 import time
-import ./recurrence { booked_days, meeting_count }
+import ./recurrence { booked_days, ends_before_first_date, is_dateless, meeting_count }
 import ./wall_time { WallTime }
 
 const max_meetings = 1000  // in one series, not counting canceled dates
@@ -51,6 +51,7 @@ pub type InputError =
   | repeated_room(Text)
   | repeated_booking(Text)
   | ends_before_start(Text)
+  | no_dates(Text)
   | too_long(Text)
 
 pub InputError is Shown {
@@ -58,7 +59,9 @@ pub InputError is Shown {
     match self {
       :repeated_room(name) => "two rooms are named {name}"
       :repeated_booking(id) => "two bookings have the id {id}"
-      :ends_before_start(id) => "booking {id} repeats until a date before its start"
+      :ends_before_start(id) =>
+        "booking {id} repeats until a date before its start, so it has no dates"
+      :no_dates(id) => "booking {id} has no dates"
       :too_long(id) => "booking {id} has more than 1,000 meetings, the limit for a series"
     }
   }
@@ -67,7 +70,7 @@ pub InputError is Shown {
 // An unknown field is refused, since a misspelled `one_room` would otherwise scatter a series.
 pub fn Office.read(source: [u8]) -> Office {
   claim if succeeds {
-    every booking in result.bookings { meeting_count(booking) <= 1000 }
+    every booking in result.bookings { meeting_count(booking) <= 1000 and not is_dateless(booking) }
   }
 
   office = json.decode_strict<Office>(source)
@@ -93,8 +96,9 @@ pub fn Office.read(source: [u8]) -> Office {
 
 // This only looks as far as the first meeting past the limit, since a series may have millions.
 fn check_dates(booking: Booking) {
-  claim succeeds == (meeting_count(booking) <= 1000)
+  claim succeeds == (meeting_count(booking) <= 1000 and not is_dateless(booking))
 
+  if ends_before_first_date(booking) { fail InputError.no_dates(booking.id) }
   if booked_days(booking, most: max_meetings + 1).size > max_meetings {
     fail InputError.too_long(booking.id)
   }

@@ -31,7 +31,7 @@ test "each mistake in the input is named" {
   expect refusal("Nook", "Hall") == "two rooms are named Hall"
   expect refusal("talk", "sync") == "two bookings have the id sync"
   expect refusal(`"count": 4`, `"until": "2027-01-10"`)
-    == "booking sync repeats until a date before its start"
+    == "booking sync repeats until a date before its start, so it has no dates"
   expect refusal("one_room", "oneroom").contains("oneroom")
   expect refusal("11T10:00", "11T09:00").contains("must end after it starts")
   expect refusal("11T10:00", "11T10:00Z").contains("must be a date and a time")

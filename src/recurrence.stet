@@ -60,6 +60,15 @@ spec fn dates_before(repeat: Repeat, first: DayNumber, day: Int) -> Int {
   range_list(first, day).count(earlier => fits_pattern(repeat, first, earlier))
 }
 
+pub fn ends_before_first_date(booking: Booking) -> Bool {
+  claim result == is_dateless(booking)
+
+  repeat = booking.repeat else return false
+  until = repeat.until else return false
+  first_date = next_date(repeat, booking.start.day(), booking.start.day()) else return true
+  until.day_number() < first_date
+}
+
 // Lists the days on which a booking's meetings start, and stops once it has `most` of them.
 pub fn booked_days(booking: Booking, most: Positive = Int.max_value()) -> List<DayNumber> {
   claim result.size == min(meeting_count(booking), most)
