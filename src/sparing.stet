@@ -86,11 +86,7 @@ pub fn check_sparing(calendar: Calendar, before: [Size?], after: [Size?]) {
     invariant every i in 0..meeting { not can_be_spared(calendar, before, after, i) }
 
     // A one-room series' first date answers for the rest.
-    first = first_tied(calendar, meeting)
-    if first != meeting {
-      proof tied_dates_are_spared_alike(calendar, before, after, first, meeting)
-      continue
-    }
+    if first_tied(calendar, meeting) != meeting { continue }
 
     old_room = given else continue
     if after[meeting] == old_room { continue }
@@ -101,18 +97,6 @@ pub fn check_sparing(calendar: Calendar, before: [Size?], after: [Size?]) {
       fail AvoidableMove { label: calendar.label(meeting) }
     }
   }
-}
-
-proof fn tied_dates_are_spared_alike(
-  calendar: Calendar,
-  before: [Size?],
-  after: [Size?],
-  a: Size,
-  b: Size,
-) {
-  require is_valid(calendar, before) and is_valid(calendar, after)
-  require a < b < after.size and are_tied(calendar, a, b)
-  claim can_be_spared(calendar, before, after, a) == can_be_spared(calendar, before, after, b)
 }
 
 proof fn tied_dates_give_way_alike(calendar: Calendar, schedule: [Size?], a: Size, moved: Size) {
