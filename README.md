@@ -73,7 +73,7 @@ It's also **proved** that:
 The rest is **only tested**:
 - Nothing is proved about the Go module or the search, so it's only tested that their answers pass the checks. If one didn't, the command would stop with 1.
 - That the old module takes the first free room, and refuses a series that runs past 9999. It's compared with plain models.
-- What the search gains. Tests on generated offices show that it misses no simple chain within its bounds, and that it only says rooms "can't be spared" when trying every arrangement agrees. Examples cover who goes first, which chain and room are chosen, where a meeting that gives way goes, the later rounds and the bounds.
+- What the search gains. Tests on generated offices show that it misses no simple chain within its bounds, that sparing moves costs no gain, and that it only says rooms "can't be spared" when trying every arrangement agrees. Examples cover who goes first, which chain and room are chosen, where a meeting that gives way goes, the later rounds and the bounds.
 - The rest of both reports, including that they print the plan's gains, times and rooms, and that the one for people names nobody else as needing to be told. That one is read back line by line on generated offices.
 - The rest of reading the input, which has example tests.
 

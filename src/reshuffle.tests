@@ -299,6 +299,22 @@ test "a room that's freed by sparing a move goes to a meeting that's still waiti
   expect board.schedule() == [0, 1, 0]
 }
 
+test "whoever gets a room from a search that spares no moves has one in the plan" {
+  bounds = Bounds { max_chain: each(1, 4), max_tries: 100 }
+  for seed in 0..100 {
+    plan = reshuffle(crowded_office(u64(seed), 16, 50), bounds).plan
+    var board = Board(plan.calendar, plan.before)
+    loop {
+      waiting = waiting_list(plan.calendar, board)
+      for party in waiting { _ = make_space(edit board, party, bounds) }
+      if waiting_list(plan.calendar, board) == waiting { break }
+      undo_needless_moves(edit board)
+    }
+
+    for meeting, room in board.schedule() { expect room is none or plan.after[meeting] is not none }
+  }
+}
+
 test "a wrong answer from the old module is refused" {
   office = Office {
     rooms: hall_and_nook(),
