@@ -1,18 +1,28 @@
 # Notes
 
 ## Open questions about the spec
-None.
+1. An overnight meeting is announced for 22:00 to 02:00, and is then cut to 00:30 to 02:00. It asks for no more than was announced, but it now starts on another date, so it matches no entry. The program follows the rule for matching: the entry was canceled, and the meeting is new, so a larger one may get its room. Should rule 10 cover it?
 
 ## Rules that must always hold
+A meeting's *announced room* is first fit's, or with `--from`, that of its entry in REPORT. Its *old room* is first fit's too, or with `--from`, the one that it kept in step 1 or 2 below. A displaced meeting has no old room, so in rules 6 to 8 it counts as gained.
+
 1. No room holds two meetings at once.
 2. My meeting's time never changes. It's on each date that I booked, once, and on no other.
-3. If the old module gave me a room, I still have one, and any room that I'm given has the seats and the equipment that I asked for.
+3. If I have an old room, I still have a room, and any room that I'm given has the seats and the equipment that I asked for.
 4. If my series needs one room, it has the same room on every date.
-5. If my meeting moves, I'm on the list of organizers to tell, and otherwise I'm not. A meeting is listed as gained just when it had no room and now has one.
-6. I'm not moved out of a room that then stays free, and I'm not left without a room while a suitable one is free. For a one-room series, a room is free only if it's free on every date.
+5. I'm on the list of organizers to tell just when a meeting of mine no longer has its announced room, even if it's left with none. A meeting is listed as gained just when it had no announced room and now has one.
+6. I'm not moved out of an old room that then stays free, and I'm not left without a room while a suitable one is free. If I was displaced, I get the room that I asked for if it suits me and ends up free. For a one-room series, a room is free only if it's free on every date.
 7. I'm only moved if a gain depends on it: no meetings could go back to their old rooms, alone or together, while the rest stay where they are.
 8. I'm not moved when the one meeting in my way could have another suitable room that's free, or that would be once I had gone back. That holds whether it was gained or moved, and whatever the bounds. A one-room series counts as one meeting on either side, and needs its room on every date.
 9. If my booking is accepted, all of its dates are planned. A series is refused if it has no date at all, even a canceled one, or more than 1,000 meetings. No other is refused for its number of dates.
+10. If I ask for no more than was announced, and my room still exists and suits me, I still have a room, whatever others book.
+11. If every announced meeting is canceled or passes step 1, and nothing is gained, nobody moves.
+12. With `--from`, rooms are given in this order, and what first fit would choose gives no claim to one. A meeting matches the entry with its booking's id that starts on the same date, and an entry that matches nothing was canceled.
+    - Step 1. A meeting keeps its announced room if it lies within its announced hours, and that room still exists and suits it. A one-room series does so only if all of its dates do, in one room.
+    - Step 2. Each other meeting with an announced room keeps it if it suits and is still free. They take turns in the order that waiting meetings do. A one-room series counts here if any of its dates has an announced room, and asks for the earliest such date's room on all of them.
+    - Step 3. Those that step 2 turned away are *displaced*, and wait ahead of all others, whatever their size.
+    - Step 4. New meetings, and those that had no room, wait behind them.
+13. A REPORT is refused if it can't be read, lacks `meetings` or an entry's `booking`, `start`, `end` or `room`, has a name or times that would be refused in the bookings, has two entries for one booking on one date, or has two that overlap in one room, even canceled ones. Nothing else in it is read.
 
 ## Other rules that a user would notice
 - A meeting may start in a room at the minute that another ends.
@@ -24,12 +34,14 @@ None.
 - A one-room series gets all of its dates or none, in both schedules.
 - A one-room series whose meetings overlap each other gets no room.
 - Names, ids and equipment are compared exactly, so "Screen" isn't "screen". A blank name, one with a control character, a repeated room name or booking id, and an unknown field are all refused.
-- Of the meetings that wait for a room, the one that brings more people goes first, counting a one-room series once for each date. On a tie, it's the earlier booking in the file.
+- Of the meetings that wait for a room, the one that brings more people goes first, counting a one-room series once for each date. On a tie, it's the earlier booking in the file. The displaced go in that order among themselves, both as they wait and when two ask for a room that ends up free.
 - The search needn't be exhaustive. It keeps the first chain that works within its bounds, whose defaults are those in README.md.
-- Shorter chains are tried first, and among those, the room whose clearing adds fewest meetings to the notices. A meeting that moves takes the smallest suitable room that's free, and of those the one with least equipment.
+- Shorter chains are tried first, and among those, the room whose clearing adds fewest meetings to the notices, which counts just the dates that are in their announced room. A meeting that moves takes the smallest suitable room that's free, and of those the one with least equipment.
 - A meeting that gives way so that another can stay chooses its room in the same way, unless its own old room ends up free. No gain is given up to spare a move.
+- A displaced meeting is placed like any other that waits. It only goes to the room that it asked for once nothing more can be gained and no move can be spared.
 - Each date of a series that isn't marked `one_room` moves or stays by itself, so the series may end up in several rooms.
-- A meeting that the old module placed never gives up its place altogether, even to a larger one.
+- A meeting that has an old room never gives up its place altogether, even to a larger one.
 - A gained meeting isn't a move, so its organizer is listed with the gain and not among those to tell.
-- If several bookings are bad, the message names any one of them.
-- If the old module's schedule is invalid, or its dates or its lists of suitable rooms are wrong, the command stops and doesn't try to mend it.
+- If a booking's organizer has changed since REPORT, it's the new one who is told.
+- If several bookings or entries are bad, the message names any one of them.
+- If the old module's schedule is invalid, or its dates or its lists of suitable rooms are wrong, the command stops and doesn't try to mend it. With `--from`, its choice of rooms is neither used nor checked.
