@@ -55,7 +55,7 @@ fn entry(outcome: Outcome, meeting: Size) -> Entry {
     organizer: booking.organizer,
     start: plan.calendar.meetings[meeting].start,
     end: plan.calendar.meetings[meeting].end,
-    old_room: plan.before[meeting].map(room => rooms[room].name),
+    old_room: plan.baseline.told[meeting].map(room => plan.baseline.room_names[room]),
     room: plan.after[meeting].map(room => rooms[room].name),
     obstacle: obstacles.get(meeting),
   }

@@ -1,20 +1,36 @@
-// An old schedule and a new one for the same meetings, and the differences between them.
+// The schedules before and after the search, and how the new one differs from what people know.
+import ./baseline { Baseline }
 import ./calendar { Calendar }
 import ./moves { NeedlessMove, check_moves, every_move_is_needed }
-import ./schedule { Fault, Schedule, booking_of, is_valid, validate }
+import ./schedule {
+  Fault, Schedule, booking_of, is_valid, is_valid_request, validate, validate_request,
+}
 import ./sparing { AvoidableMove, check_sparing, no_move_can_be_spared }
 import ./vacancy { Waste, check_vacancies, wastes_no_room }
 
 pub type Plan {
   pub readonly calendar: Calendar,
-  pub readonly before: Schedule,
+  pub readonly baseline: Baseline,
+  pub readonly before: Schedule,  // the rooms that were kept, which the search started from
   pub readonly after: Schedule,
 }
   claim is_valid(@calendar, @before) and is_valid(@calendar, @after)
+  claim is_valid_request(@calendar, @baseline.asked) and starts_from(@baseline, @before)
   claim nobody_loses_a_room(@before, @after)
-  claim wastes_no_room(@calendar, @before, @after)
+  claim wastes_no_room(@calendar, @baseline.asked, @after)
   claim every_move_is_needed(@calendar, @before, @after)
   claim no_move_can_be_spared(@calendar, @before, @after)
+
+// A meeting starts in any room that it was promised, and in none but the one that it asked for.
+spec fn starts_from(baseline: Baseline, before: [Size?]) -> Bool {
+  baseline.told.size == before.size
+    and baseline.promised.size == before.size
+    and baseline.asked.size == before.size
+    and every i in 0..before.size {
+      (baseline.promised[i] is none or before[i] == baseline.promised[i])
+        and (before[i] is none or before[i] == baseline.asked[i])
+    }
+}
 
 spec fn nobody_loses_a_room(before: [Size?], after: [Size?]) -> Bool {
   before.size == after.size and every i in 0..before.size {
@@ -25,6 +41,7 @@ spec fn nobody_loses_a_room(before: [Size?], after: [Size?]) -> Bool {
 pub type BadPlan =
   | old_schedule(Fault)
   | new_schedule(Fault)
+  | wrong_start(label: Text)
   | lost_room(label: Text)
   | wasteful(Waste)
   | disruptive(NeedlessMove)
@@ -35,6 +52,7 @@ pub BadPlan is Shown {
     match self {
       :old_schedule(fault) => "the old schedule is invalid: {fault}"
       :new_schedule(fault) => "the new schedule is invalid: {fault}"
+      :wrong_start(label) => "{label} didn't start in the room that it had a claim to"
       :lost_room(label) => "the new schedule leaves {label} without the room that it had"
       :wasteful(waste) => "the new schedule is invalid: {waste}"
       :disruptive(needless) => "the new schedule is invalid: {needless}"
@@ -44,56 +62,85 @@ pub BadPlan is Shown {
 }
 
 // Validates both schedules. This is the only way to make a Plan, so a search needn't be trusted.
-pub fn Plan.new(take calendar: Calendar, take before: Schedule, take after: Schedule) -> Plan {
+pub fn Plan.new(
+  take calendar: Calendar,
+  take baseline: Baseline,
+  take before: Schedule,
+  take after: Schedule,
+) -> Plan {
   claim succeeds
     == (is_valid(old calendar, old before)
       and is_valid(old calendar, old after)
+      and is_valid_request(old calendar, (old baseline).asked)
+      and starts_from(old baseline, old before)
       and nobody_loses_a_room(old before, old after)
-      and wastes_no_room(old calendar, old before, old after)
+      and wastes_no_room(old calendar, (old baseline).asked, old after)
       and every_move_is_needed(old calendar, old before, old after)
       and no_move_can_be_spared(old calendar, old before, old after))
   claim if succeeds {
-    result.calendar == old calendar and result.before == old before and result.after == old after
+    result.calendar == old calendar
+      and result.baseline == old baseline
+      and result.before == old before
+      and result.after == old after
   }
 
   validate(calendar, before) catch fault { fail BadPlan.old_schedule(fault) }
   validate(calendar, after) catch fault { fail BadPlan.new_schedule(fault) }
+  validate_request(calendar, baseline.asked) catch fault { fail BadPlan.old_schedule(fault) }
+  check_start(calendar, baseline, before)
   for meeting, room in before {
     if room is not none and after[meeting] is none {
       fail BadPlan.lost_room(calendar.label(meeting))
     }
   }
 
-  check_vacancies(calendar, before, after) catch waste { fail BadPlan.wasteful(waste) }
+  check_vacancies(calendar, baseline.asked, after) catch waste { fail BadPlan.wasteful(waste) }
   check_moves(calendar, before, after) catch needless { fail BadPlan.disruptive(needless) }
   check_sparing(calendar, before, after) catch avoidable { fail BadPlan.unsparing(avoidable) }
-  Plan { calendar, before, after }
+  Plan { calendar, baseline, before, after }
 }
 
-// Lists the meetings that had no room and now have one, in order of time.
+fn check_start(calendar: Calendar, baseline: Baseline, before: [Size?]) {
+  proved require before.size == calendar.meetings.size and baseline.asked.size == before.size
+  claim succeeds == starts_from(baseline, before)
+
+  Baseline { told, promised, asked, .. } = baseline
+  if told.size != before.size or promised.size != before.size {
+    fail BadPlan.old_schedule(:wrong_size)
+  }
+
+  for meeting, room in before {
+    if (promised[meeting] is not none and room != promised[meeting])
+        or (room is not none and room != asked[meeting]) {
+      fail BadPlan.wrong_start(calendar.label(meeting))
+    }
+  }
+}
+
+// Lists the meetings that had no announced room and now have one, in order of time.
 pub fn Plan.gained(self) -> List<Size> {
   claim every i: Size {
-    result.has(i) == (i < @after.size and @before[i] is none and @after[i] is not none)
+    result.has(i) == (i < @after.size and @baseline.told[i] is none and @after[i] is not none)
   }
 
   claim every i in 1..result.size { result[i - 1] < result[i] }
 
   var gained = List<Size>()
   for meeting, room in @after {
-    if room is not none and @before[meeting] is none { gained.push(meeting) }
+    if room is not none and @baseline.told[meeting] is none { gained.push(meeting) }
   }
 
   gained
 }
 
 spec fn Plan.is_move_of(self, organizer: Text, meeting: Size) -> Bool {
-  meeting < @before.size
-    and @before[meeting] is not none
-    and @before[meeting] != @after[meeting]
+  meeting < @after.size
+    and @baseline.told[meeting] is not none
+    and @baseline.told[meeting] != @after[meeting]
     and booking_of(@calendar, meeting).organizer == organizer
 }
 
-// Returns each organizer who has to be told of a move, with their meetings that moved.
+// Returns each organizer who has to be told, with their meetings that lost the announced room.
 pub fn Plan.notices(self) -> Map<Text, List<Size>> {
   claim every organizer: Text, i: Size {
     (result.get(organizer) is some(moved) and moved.has(i)) == @is_move_of(organizer, i)
@@ -105,7 +152,7 @@ pub fn Plan.notices(self) -> Map<Text, List<Size>> {
   }
 
   var notices = Map<Text, List<Size>>()
-  for meeting, room in @before {
+  for meeting, room in @baseline.told {
     invariant every organizer: Text, i: Size {
       (notices.get(organizer) is some(moved) and moved.has(i))
         == (i < meeting and @is_move_of(organizer, i))
@@ -136,7 +183,7 @@ pub proof fn nobody_finds_their_room_taken(plan: Plan, mine: Size, other: Size, 
 
 // And from an organizer's side: if nobody tells me anything, I can go to the room that I had.
 pub proof fn no_news_means_the_same_room(plan: Plan, mine: Size) {
-  require mine < plan.before.size and plan.before[mine] is not none
+  require mine < plan.after.size and plan.baseline.told[mine] is not none
   claim plan.notices().has(booking_of(plan.calendar, mine).organizer)
-    or plan.after[mine] == plan.before[mine]
+    or plan.after[mine] == plan.baseline.told[mine]
 }

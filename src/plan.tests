@@ -5,13 +5,15 @@ const hall = 0
 const nook = 1
 
 // In order of time, the meetings are: few, many, and few again.
-fn plan_of(before: Schedule, after: Schedule) -> Plan {
-  office = Office {
+fn sample() -> Calendar {
+  expand(Office {
     rooms: [room("Hall", 30), room("Nook", 4)],
     bookings: [daily(once("few", 3, 9, 10), 2), once("many", 30, 9, 10)],
-  }
+  })
+}
 
-  Plan(expand(office), before, after)
+fn plan_of(before: Schedule, after: Schedule) -> Plan {
+  Plan(sample(), Baseline.of_first_fit(sample(), before), before, after)
 }
 
 test "a plan lists what was gained, and only the dates that moved" {
@@ -33,5 +35,34 @@ test "a fault in either schedule is refused, and so is a lost room" {
 test "a plan that wastes a room is refused" {
   expect plan_of([hall, none, hall], [nook, none, hall]) fails :wasteful(
     :needless_move("few@2027-01-11T09:00")
+  )
+}
+
+// `few` was announced in the hall, and so was `many`, which asks to keep it for longer.
+fn contested() -> Baseline {
+  Baseline { ..Baseline.of_first_fit(sample(), [hall, hall, hall]), promised: [hall, none, hall] }
+}
+
+test "the gains and notices go by what was announced, and not by what was kept" {
+  plan = Plan(sample(), contested(), [hall, none, hall], [nook, hall, hall])
+  expect plan.gained() == [] and plan.notices().values() == [[0]]
+  expect Plan(sample(), contested(), [hall, none, hall], [hall, none, hall]).notices().keys()
+    == ["many-lead"]
+}
+
+test "a plan has to start with each promised room, and with no room that wasn't asked for" {
+  stolen: Schedule = [each(none, some(Size(nook))), hall, hall]
+  expect Plan(sample(), contested(), stolen, stolen) fails :wrong_start("few@2027-01-11T09:00")
+
+  unasked = Baseline.of_first_fit(sample(), [nook, none, hall])
+  expect Plan(sample(), unasked, [nook, hall, hall], [nook, hall, hall]) fails :wrong_start(
+    "many@2027-01-11T09:00"
+  )
+}
+
+test "a displaced meeting has to get the room that it asked for if that's free" {
+  displaced = Baseline { ..contested(), promised: [hall, none, none] }
+  expect Plan(sample(), displaced, [hall, none, none], [hall, none, nook]) fails :wasteful(
+    :needless_move("few@2027-01-12T09:00")
   )
 }

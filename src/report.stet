@@ -15,7 +15,7 @@ pub fn as_text(outcome: Outcome) -> Text {
 
 fn summary(plan: Plan) -> Text {
   "Both schedules are valid. Of {plan.after.size.with_noun("meeting", "meetings")}, "
-    + "first fit placed {placed(plan.before)} and the reshuffle places {placed(plan.after)}.\n"
+    + "first fit placed {placed(plan.baseline.told)} and the reshuffle places {placed(plan.after)}.\n"
 }
 
 fn gains(plan: Plan) -> Text {
@@ -48,7 +48,7 @@ fn to_tell(plan: Plan) -> Text {
 
 fn moves(plan: Plan, moved: [Size]) -> Text {
   columns("    ", moved.map(meeting => row(plan, meeting, [
-    "{room_name(plan, plan.before[meeting])} -> {room_name(plan, plan.after[meeting])}",
+    "{room_name(plan, plan.baseline.told[meeting])} -> {room_name(plan, plan.after[meeting])}",
   ])))
 }
 
@@ -64,7 +64,7 @@ fn left_out(outcome: Outcome) -> Text {
 fn placed(schedule: [Size?]) -> Text { schedule.count(room => room is not none).with_commas() }
 
 fn room_name(plan: Plan, room: Size?) -> Text {
-  plan.calendar.office.rooms[room else panic("a gained or moved meeting has a room")].name
+  plan.baseline.room_names[room else return "no room"]
 }
 
 fn row(plan: Plan, meeting: Size, take details: List<Text>) -> List<Text> {

@@ -1,4 +1,5 @@
 // Asks the old module for its schedule, and then makes space for the meetings that it left out.
+import ./baseline { Baseline, is_first_fit }
 import ./board { Board, Party, PartyId }
 import ./calendar { Calendar }
 import ./obstacle { Obstacle, explains, find_obstacles }
@@ -22,17 +23,19 @@ pub fn reshuffle(take office: Office, bounds: Bounds) -> Outcome {
         asked == old office
           and result.plan.calendar.meetings == answer.meetings
           and result.plan.before == answer.first_fit
+          and is_first_fit(result.plan.baseline, answer.first_fit)
       }
   }
 
   Answer { meetings, suitable, first_fit } = Roombook.schedule(office)
   calendar = Calendar(office, meetings, suitable)
+  baseline = Baseline.of_first_fit(calendar, first_fit)
   validate(calendar, first_fit) catch fault { fail BadPlan.old_schedule(fault) }
 
   var board = Board(calendar, first_fit)
   place_waiting(edit board, waiting_list(calendar, board), bounds)
   shut_out = shut_out_meetings(calendar, board)
-  plan = Plan(calendar, first_fit, board.schedule())
+  plan = Plan(calendar, baseline, first_fit, board.schedule())
   obstacles = find_obstacles(plan, shut_out)
   Outcome { plan, obstacles }
 }

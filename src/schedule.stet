@@ -14,6 +14,13 @@ pub spec fn is_valid(calendar: Calendar, schedule: [Size?]) -> Bool {
     and series_are_together(calendar, schedule)
 }
 
+// Meetings ask for rooms by the same rules, except that two may ask for the same one.
+pub spec fn is_valid_request(calendar: Calendar, asked: [Size?]) -> Bool {
+  asked.size == calendar.meetings.size
+    and rooms_are_suitable(calendar, asked)
+    and series_are_together(calendar, asked)
+}
+
 // Each of these three rules is about as many meetings as the schedule covers.
 spec fn rooms_are_suitable(calendar: Calendar, schedule: [Size?]) -> Bool {
   require schedule.size <= calendar.meetings.size
@@ -78,6 +85,14 @@ pub fn validate(calendar: Calendar, schedule: [Size?]) {
   check_suitable(calendar, schedule)
   check_unshared(calendar, schedule)
   check_together(calendar, schedule)
+}
+
+pub fn validate_request(calendar: Calendar, asked: [Size?]) {
+  claim succeeds == is_valid_request(calendar, asked)
+
+  if asked.size != calendar.meetings.size { fail Fault.wrong_size }
+  check_suitable(calendar, asked)
+  check_together(calendar, asked)
 }
 
 fn check_suitable(calendar: Calendar, schedule: [Size?]) {

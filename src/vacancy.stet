@@ -1,16 +1,17 @@
 // The check that a new schedule wastes no room: nobody waits while a suitable room is free, and
-// nobody is moved from a room that stays free. It shares nothing with the search's board.
+// nobody is moved from a room that they asked to keep and that stays free. It shares nothing with
+// the search's board.
 import ./calendar { Calendar, are_apart }
 import ./diary { are_diaries, is_diary, write_diaries }
 import ./roombook { Meeting }
-import ./schedule { booking_of, is_valid }
+import ./schedule { booking_of, is_valid, is_valid_request }
 import ./suitable { meets_needs }
 
-pub spec fn wastes_no_room(calendar: Calendar, before: [Size?], after: [Size?]) -> Bool {
-  before.size == calendar.meetings.size
+pub spec fn wastes_no_room(calendar: Calendar, asked: [Size?], after: [Size?]) -> Bool {
+  asked.size == calendar.meetings.size
     and after.size == calendar.meetings.size
     and every i in 0..after.size {
-      not waits_needlessly(calendar, after, i) and not moved_needlessly(calendar, before, after, i)
+      not waits_needlessly(calendar, after, i) and not moved_needlessly(calendar, asked, after, i)
     }
 }
 
@@ -24,16 +25,11 @@ spec fn waits_needlessly(calendar: Calendar, after: [Size?], meeting: Int) -> Bo
     }
 }
 
-spec fn moved_needlessly(
-  calendar: Calendar,
-  before: [Size?],
-  after: [Size?],
-  meeting: Int,
-) -> Bool {
+spec fn moved_needlessly(calendar: Calendar, asked: [Size?], after: [Size?], meeting: Int) -> Bool {
   require 0 <= meeting < after.size and after.size == calendar.meetings.size
-  require before.size == after.size
+  require asked.size == after.size
 
-  before[meeting] is some(room)
+  asked[meeting] is some(room)
     and after[meeting] != room
     and is_free(calendar, after, room, meeting)
 }
@@ -83,20 +79,20 @@ pub Waste is Shown {
   }
 }
 
-pub fn check_vacancies(calendar: Calendar, before: [Size?], after: [Size?]) {
-  proved require is_valid(calendar, before) and is_valid(calendar, after)
-  claim succeeds == wastes_no_room(calendar, before, after)
+pub fn check_vacancies(calendar: Calendar, asked: [Size?], after: [Size?]) {
+  proved require is_valid_request(calendar, asked) and is_valid(calendar, after)
+  claim succeeds == wastes_no_room(calendar, asked, after)
 
   diaries = write_diaries(calendar, after)
   for meeting, room in after {
     invariant every i in 0..meeting {
-      not waits_needlessly(calendar, after, i) and not moved_needlessly(calendar, before, after, i)
+      not waits_needlessly(calendar, after, i) and not moved_needlessly(calendar, asked, after, i)
     }
 
     // A one-room series' first date answers for the rest.
     booking = calendar.meetings[meeting].booking
     if calendar.booking(meeting).one_room and calendar.by_booking[booking][0] != meeting {
-      proof tied_dates_fare_alike(calendar, before, after, calendar.by_booking[booking][0], meeting)
+      proof tied_dates_fare_alike(calendar, asked, after, calendar.by_booking[booking][0], meeting)
       continue
     }
 
@@ -104,9 +100,9 @@ pub fn check_vacancies(calendar: Calendar, before: [Size?], after: [Size?]) {
       fail Waste.needless_wait(calendar.label(meeting))
     }
 
-    if before[meeting] is some(old_room)
-        and room != old_room
-        and could_take(calendar, after, diaries[old_room], old_room, meeting) {
+    if asked[meeting] is some(wanted)
+        and room != wanted
+        and could_take(calendar, after, diaries[wanted], wanted, meeting) {
       fail Waste.needless_move(calendar.label(meeting))
     }
   }
@@ -114,15 +110,15 @@ pub fn check_vacancies(calendar: Calendar, before: [Size?], after: [Size?]) {
 
 proof fn tied_dates_fare_alike(
   calendar: Calendar,
-  before: [Size?],
+  asked: [Size?],
   after: [Size?],
   a: Size,
   b: Size,
 ) {
-  require is_valid(calendar, before) and is_valid(calendar, after)
+  require is_valid_request(calendar, asked) and is_valid(calendar, after)
   require a < b < after.size and are_tied(calendar, a, b)
   claim waits_needlessly(calendar, after, a) == waits_needlessly(calendar, after, b)
-  claim moved_needlessly(calendar, before, after, a) == moved_needlessly(calendar, before, after, b)
+  claim moved_needlessly(calendar, asked, after, a) == moved_needlessly(calendar, asked, after, b)
 }
 
 fn has_free_room(
