@@ -1,5 +1,6 @@
 // Ways to build offices for the other tests.
 import random
+import ./announced { Announced, Place }
 import ./calendar { Calendar }
 import ./office { Booking, Name, Office, Positive, Repeat, Room }
 import ./roombook { Roombook }
@@ -61,4 +62,18 @@ fn some_equipment(edit rng: random.Rng, odds: Positive) -> List<Name> {
 pub fn expand(office: Office) -> Calendar {
   answer = Roombook.schedule(office)
   Calendar(office, answer.meetings, answer.suitable)
+}
+
+// Each entry has a booking's id, the hours of its start and its end, and a room.
+pub fn announce(entries: [(Str, Int, Int, Str)]) -> Announced {
+  var announced = Announced { places: Map() }
+  for (id, from, to, name) in entries {
+    announced.places[(Text(id), hour(from).day())] = Place {
+      room: name,
+      start: hour(from),
+      end: hour(to),
+    }
+  }
+
+  announced
 }
