@@ -1,6 +1,7 @@
 // The search's working copy of a schedule, in which it's quick to see who is in a room and to move
 // them.
 import sorted { SortedMap }
+import ./baseline { Baseline }
 import ./calendar { Calendar }
 import ./schedule { Schedule, is_valid }
 
@@ -9,8 +10,10 @@ pub type PartyId = index of Board.parties
 // Meetings that move as one: all of a one-room series, or else a single meeting.
 pub data Party {
   booking: Size,
-  meetings: List<Size>,  // in order of time
-  old_room: Size?,
+  meetings: List<Size>,         // in order of time
+  was_announced: Bool = false,  // whether any of its meetings has an announced room
+  asked_room: Size?,
+  old_room: Size?,  // the one that it kept, which it only leaves for a gain
   room: Size?,
 }
 
@@ -24,8 +27,9 @@ pub type Board {
   diaries: List<SortedMap<Int, Slot>>,  // for each room, the slots that are taken, by their ends
 }
 
-pub fn Board.new(calendar: Calendar, schedule: [Size?]) -> Board {
-  proved require is_valid(calendar, schedule)
+// Starts with just the rooms that were promised.
+pub fn Board.new(calendar: Calendar, baseline: Baseline) -> Board {
+  proved require is_valid(calendar, baseline.promised)
 
   rooms = calendar.office.rooms
   var board = Board {
@@ -39,12 +43,14 @@ pub fn Board.new(calendar: Calendar, schedule: [Size?]) -> Board {
 
   var series = Map<Size, PartyId>()
   for index, meeting in calendar.meetings {
-    room = schedule[index]
-    party = series.get(meeting.booking) else board.add_party(meeting.booking, room)
+    room = baseline.promised[index]
+    party =
+      series.get(meeting.booking) else board.add_party(meeting.booking, baseline.asked[index], room)
     if calendar.booking(index).one_room { series[meeting.booking] = party }
 
     slot = Slot { start: meeting.start.minutes, end: meeting.end.minutes, party }
     board.parties[party].meetings.push(index)
+    if baseline.told[index] is not none { board.parties[party].was_announced = true }
     board.slots.push(slot)
     if room is some(taken) { _ = board.diaries[taken].put(slot.end, slot) }
   }
@@ -52,8 +58,8 @@ pub fn Board.new(calendar: Calendar, schedule: [Size?]) -> Board {
   board
 }
 
-fn Board.add_party(edit self, booking: Size, room: Size?) -> PartyId {
-  @parties.push(Party { booking, meetings: [], old_room: room, room })
+fn Board.add_party(edit self, booking: Size, asked_room: Size?, room: Size?) -> PartyId {
+  @parties.push(Party { booking, meetings: [], asked_room, old_room: room, room })
   PartyId.at(@parties, @parties.size - 1)
 }
 
@@ -134,4 +140,12 @@ pub fn Board.move(edit self, party: PartyId, to: Size?) {
     if from is some(room) { _ = @diaries[room].remove(slot.end) }
     if to is some(room) { _ = @diaries[room].put(slot.end, slot) }
   }
+}
+
+// Lets a party that has no room keep the one that it asks for, if that's free.
+pub fn Board.keep_asked_room(edit self, party: PartyId) {
+  room = @parties[party].asked_room else return
+  if not @is_free(room, party) { return }
+  @move(party, room)
+  @parties[party].old_room = room
 }

@@ -10,8 +10,9 @@ fn board_of(bookings: List<Booking>) -> Board {
   office = Office { rooms: [room("Hall", 30), room("Nook", 4)], bookings }
   answer = Roombook.schedule(office)
   calendar = Calendar(office, answer.meetings, answer.suitable)
-  validate(calendar, answer.first_fit)
-  Board(calendar, answer.first_fit)
+  baseline = Baseline.of_first_fit(calendar, answer.first_fit)
+  validate(calendar, baseline.promised)
+  Board(calendar, baseline)
 }
 
 fn Board.party(self, number: Size) -> PartyId { PartyId.at(@parties, number) }

@@ -1,4 +1,6 @@
-// Asks the old module for its schedule, and then makes space for the meetings that it left out.
+// Starts from the old module's schedule or an announced one, and makes space for the meetings that
+// it leaves out.
+import ./announced { Announced }
 import ./baseline { Baseline, is_first_fit }
 import ./board { Board, Party, PartyId }
 import ./calendar { Calendar }
@@ -15,27 +17,37 @@ pub type Outcome {
 }
   claim explains(@plan, @obstacles)
 
-pub fn reshuffle(take office: Office, bounds: Bounds) -> Outcome {
-  // The plan has the old module's meetings at the old module's times, and starts from its rooms.
+pub fn reshuffle(take office: Office, bounds: Bounds, announced: Announced? = none) -> Outcome {
+  // The plan has the old module's meetings at the old module's times. It starts from the old
+  // module's rooms, unless others were announced.
   claim if succeeds {
     result.plan.calendar.office == old office
       and any Roombook.schedule(asked) returned answer {
         asked == old office
           and result.plan.calendar.meetings == answer.meetings
-          and result.plan.before == answer.first_fit
-          and is_first_fit(result.plan.baseline, answer.first_fit)
+          and if announced is none {
+            result.plan.before == answer.first_fit
+              and is_first_fit(result.plan.baseline, answer.first_fit)
+          }
       }
   }
 
   Answer { meetings, suitable, first_fit } = Roombook.schedule(office)
   calendar = Calendar(office, meetings, suitable)
-  baseline = Baseline.of_first_fit(calendar, first_fit)
-  validate(calendar, first_fit) catch fault { fail BadPlan.old_schedule(fault) }
+  baseline = match announced {
+    some(schedule) => Baseline.of_announced(calendar, schedule)
+    none => Baseline.of_first_fit(calendar, first_fit)
+  }
 
-  var board = Board(calendar, first_fit)
+  validate(calendar, baseline.promised) catch fault { fail BadPlan.old_schedule(fault) }
+
+  var board = Board(calendar, baseline)
+  for party in waiting_list(calendar, board) { board.keep_asked_room(party) }
+  before = board.schedule()
+
   place_waiting(edit board, waiting_list(calendar, board), bounds)
   shut_out = shut_out_meetings(calendar, board)
-  plan = Plan(calendar, baseline, first_fit, board.schedule())
+  plan = Plan(calendar, baseline, before, board.schedule())
   obstacles = find_obstacles(plan, shut_out)
   Outcome { plan, obstacles }
 }
@@ -49,8 +61,8 @@ fn shut_out_meetings(calendar: Calendar, board: Board) -> Set<Size> {
   meetings
 }
 
-// Lists the parties that could use a room and have none. Those that bring most people come first,
-// and then the earlier bookings.
+// Lists the parties that could use a room and have none. The displaced come first, then those that
+// bring most people, and then the earlier bookings.
 fn waiting_list(calendar: Calendar, board: Board) -> List<PartyId> {
   var waiting = List<PartyId>()
   for id: PartyId, party in board.parties {
@@ -62,6 +74,7 @@ fn waiting_list(calendar: Calendar, board: Board) -> List<PartyId> {
   waiting.sorted_by(id => {
     party = board.parties[id]
     (
+      not party.was_announced,
       -(i128(calendar.office.bookings[party.booking].attendees) * party.meetings.size),
       party.booking,
     )
@@ -70,8 +83,10 @@ fn waiting_list(calendar: Calendar, board: Board) -> List<PartyId> {
 
 // One party's chain can open a way for another that had failed, so this goes round until nobody
 // gains. Moves are only spared after that, so that sparing one can't cost a gain. It frees rooms
-// too, so those who still wait then get another round.
+// too, so those who still wait then get another round. The same goes for sending the displaced
+// back, which comes last because they count as gained.
 fn place_waiting(edit board: Board, take waiting: List<PartyId>, bounds: Bounds) {
+  displaced = waiting.filter(party => board.parties[party].was_announced)
   loop {
     var has_gained = false, still_waiting = List<PartyId>()
     for party in waiting {
@@ -84,8 +99,27 @@ fn place_waiting(edit board: Board, take waiting: List<PartyId>, bounds: Bounds)
     }
 
     waiting = still_waiting
-    if has_gained { undo_needless_moves(edit board) } else if not spare_moves(edit board) { return }
+    if not has_gained {
+      if spare_moves(edit board) { continue }
+      if not return_displaced(edit board, displaced) { return }
+    }
+
+    undo_needless_moves(edit board)
   }
+}
+
+// Moves each party to the room that it asked for if that's free, and returns true if any moved.
+// Only a gain or a spared move can take one out again, so the rounds still end.
+fn return_displaced(edit board: Board, displaced: [PartyId]) -> Bool {
+  var has_returned = false
+  for party in displaced {
+    Party { asked_room: some(asked), room: some(given), .. } = board.parties[party] else continue
+    if given == asked or not board.is_free(asked, party) { continue }
+    board.move(party, asked)
+    has_returned = true
+  }
+
+  has_returned
 }
 
 // Spares each move that it can, and returns true if there were any. One may open the way for

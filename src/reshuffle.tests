@@ -1,5 +1,5 @@
 import ./calendar { BadMeeting }
-import ./helpers { crowded_office, daily, expand, hour, once, room }
+import ./helpers { announce, crowded_office, daily, expand, hour, once, room }
 import ./office { Booking, Name, Repeat, Room }
 import ./roombook { Meeting }
 import ./suitable { BadFilter }
@@ -7,8 +7,13 @@ import ./suitable { BadFilter }
 const ample = Bounds { max_chain: 4, max_tries: 1_000_000 }
 
 // Returns each meeting's id and new room, in order of time.
-fn new_rooms(rooms: List<Room>, bookings: List<Booking>, bounds: Bounds = ample) -> Text {
-  plan = reshuffle(Office { rooms, bookings }, bounds).plan
+fn new_rooms(
+  rooms: List<Room>,
+  bookings: List<Booking>,
+  bounds: Bounds = ample,
+  from: Announced? = none,
+) -> Text {
+  plan = reshuffle(Office { rooms, bookings }, bounds, from).plan
   List
     .filled_by(plan.after.size, meeting => {
       name = plan.after[meeting].map(room => rooms[room].name) else "-"
@@ -187,7 +192,7 @@ test "a meeting that goes back to its old room lets another go back too" {
   first_fit: List<Size?> = [0, 1]
   validate(calendar, first_fit)
 
-  var board = Board(calendar, first_fit)
+  var board = Board(calendar, Baseline.of_first_fit(calendar, first_fit))
   board.move(PartyId.at(board.parties, 0), 2)
   board.move(PartyId.at(board.parties, 1), 0)
   undo_needless_moves(edit board)
@@ -258,7 +263,7 @@ test "a one-room series stays if the one in its way can have another room on eve
 fn after_sparing(office: Office, first_fit: List<Size?>, searched: List<Size?>) -> List<Size?> {
   calendar = expand(office)
   validate(calendar, first_fit)
-  var board = Board(calendar, first_fit)
+  var board = Board(calendar, Baseline.of_first_fit(calendar, first_fit))
   for number in 0..searched.size { board.move(PartyId.at(board.parties, number), none) }
   for number, room in searched { board.move(PartyId.at(board.parties, number), room) }
   _ = spare_moves(edit board)
@@ -292,7 +297,7 @@ test "a room that's freed by sparing a move goes to a meeting that's still waiti
   first_fit: List<Size?> = [0, none, none]
   validate(calendar, first_fit)
 
-  var board = Board(calendar, first_fit)
+  var board = Board(calendar, Baseline.of_first_fit(calendar, first_fit))
   board.move(PartyId.at(board.parties, 0), 2)
   board.move(PartyId.at(board.parties, 1), 0)
   place_waiting(edit board, waiting_list(calendar, board), Bounds { max_chain: 0, max_tries: 0 })
@@ -303,7 +308,7 @@ test "whoever gets a room from a search that spares no moves has one in the plan
   bounds = Bounds { max_chain: each(1, 4), max_tries: 100 }
   for seed in 0..100 {
     plan = reshuffle(crowded_office(u64(seed), 16, 50), bounds).plan
-    var board = Board(plan.calendar, plan.before)
+    var board = Board(plan.calendar, Baseline.of_first_fit(plan.calendar, plan.before))
     loop {
       waiting = waiting_list(plan.calendar, board)
       for party in waiting { _ = make_space(edit board, party, bounds) }
@@ -395,6 +400,54 @@ test "a series that no room suits is told so, even if it also overlaps itself" {
   bookings = [daily(once("horde", 31, 15, 40), 2, one_room: true)]
   expect reshuffle(Office { rooms: hall_and_nook(), bookings }, ample).obstacles.values()
     == [:no_suitable_room, :no_suitable_room]
+}
+
+test "an announced room is kept, whatever first fit would choose and however large a newcomer is" {
+  bookings = [once("many", 30, 9, 10), once("five", 5, 9, 10), once("few", 3, 11, 12)]
+  from = announce([("five", 9, 10, "Hall"), ("few", 11, 12, "Nook")])
+  expect new_rooms(hall_and_nook(), bookings, from: from) == "many:- five:Hall few:Nook"
+}
+
+test "a meeting within its hours keeps its room before a larger one that has grown longer" {
+  from = announce([("many", 9, 10, "Hall"), ("five", 10, 11, "Hall")])
+  expect new_rooms(hall_and_nook(), [once("many", 30, 9, 11), once("five", 5, 10, 11)], from: from)
+    == "many:- five:Hall"
+}
+
+test "of two that grow into each other, the larger keeps the room, and on a tie the earlier" {
+  from = announce([("a", 9, 10, "Hall"), ("b", 11, 12, "Hall")])
+  (a, b) = (once("a", 20, 9, 11), once("b", 20, 10, 12))
+  expect new_rooms(hall_and_nook(), [a, once("b", 21, 10, 12)], from: from) == "a:- b:Hall"
+  expect new_rooms(hall_and_nook(), [a, b], from: from) == "a:Hall b:-"
+  expect new_rooms(hall_and_nook(), [b, a], from: from) == "a:- b:Hall"
+}
+
+test "the displaced wait ahead of a larger newcomer, and by size among themselves" {
+  from = announce([("five", 9, 10, each("Nook", "Attic")), ("six", 9, 10, "Cellar")])
+  bookings: List<Booking> = [once("many", 30, 9, 10), once("five", 5, 9, 10)]
+  expect new_rooms(hall_and_nook(), bookings, from: from) == "many:- five:Hall"
+  expect new_rooms(hall_and_nook(), bookings + [once("six", 6, 9, 10)], from: from)
+    == "many:- five:- six:Hall"
+}
+
+// `long` is turned away from A by `early`, and takes B. Then `new` pushes `early` out of A.
+test "a displaced meeting gets the room that it asked for if that ends up free" {
+  rooms = [
+    keyed_room("A", ["long", "early", "new"]),
+    keyed_room("B", ["long"]),
+    keyed_room("Spare", ["early"]),
+  ]
+  from = announce([("early", 8, 10, "A"), ("long", 10, 11, "A")])
+  bookings: List<Booking> = [keyholder("early", 8, 10), keyholder("long")]
+  expect new_rooms(rooms, bookings, from: from) == "early:A long:B"
+  expect new_rooms(rooms, bookings + [keyholder("new", 8, 9)], from: from)
+    == "early:Spare new:A long:A"
+}
+
+test "first fit's rooms aren't looked at when others were announced" {
+  office = Office { rooms: hall_and_nook(), bookings: [once("few", 3, 9, 10)] }
+  Roombook.schedule.answer_next(Answer { ..Roombook.schedule(office), first_fit: [7, 7] })
+  expect reshuffle(office, ample, announce([("few", 9, 10, "Hall")])).plan.after == [0]
 }
 
 // The rest is a plain model, which works on a bare schedule and shares no code with the search.
