@@ -1,6 +1,7 @@
-// reshuffle [--json] [--max-chain N] [--max-tries N] [FILE]
+// reshuffle [--from REPORT] [--json] [--max-chain N] [--max-tries N] [FILE]
 import cli
 import io
+import ./announced { Announced }
 import ./calendar { BadMeeting }
 import ./json_report
 import ./office { Office }
@@ -15,12 +16,13 @@ import ./suitable { BadFilter }
 // Makes space for unplaced meetings by moving others between rooms.
 data Options {
   file: cli.File?,             // the rooms and bookings, as JSON (default: standard input)
+  from: cli.File?,             // start from the rooms in an earlier run's JSON, not from first fit
   json: Bool,                  // print JSON, with both schedules in full
   max_chain: ChainLength = 4,  // allow chains of up to N relocations
   max_tries: Tries = 1000,     // give up on a meeting after trying N relocations
 }
 
-Options is cli.Cli { file as "FILE" }
+Options is cli.Cli { file as "FILE", from as "--from REPORT" }
 
 const invalid_schedule: u8 = 1
 const bad_input: u8 = 2
@@ -30,11 +32,14 @@ fn read_office(file: cli.File?) -> Office {
   Office.read(io.reader_or_stdin(file?.path()).read_all())
 }
 
+fn read_announced(file: cli.File) -> Announced { Announced.read(io.read(file.path())) }
+
 fn main() -> u8 {
   // The report that's written is the whole of one, for a reshuffle of the office that was read.
   claim before io.write_stdout(written) {
-    any reshuffle(asked, _) returned planned {
+    any reshuffle(asked, _, told) returned planned {
       (read_office returned asked)
+        and (if told is some(schedule) { read_announced returned schedule })
         and (written == report.as_text(planned).bytes
           or written == json_report.as_json(planned).bytes)
     }
@@ -49,8 +54,18 @@ fn main() -> u8 {
   options = cli.read<Options>("reshuffle") catch e { return cli.report(e) }
   office = read_office(options.file) catch e { return io.report(bad_input, "reshuffle: {e}") }
 
+  var announced: Announced? = none
+  if options.from is some(file) {
+    announced = read_announced(file) catch e {
+      return match e {
+        io.Error(unreadable) => io.report(bad_input, "reshuffle: {unreadable}")
+        else => io.report(bad_input, "reshuffle: {file}: {e}")
+      }
+    }
+  }
+
   bounds = Bounds { max_chain: options.max_chain, max_tries: options.max_tries }
-  outcome = reshuffle(office, bounds) catch e {
+  outcome = reshuffle(office, bounds, announced) catch e {
     return match e {
       BadSeries(series) => io.report(bad_input, "reshuffle: {series}")
       BadMeeting(fault) =>

@@ -14,8 +14,13 @@ pub fn as_text(outcome: Outcome) -> Text {
 }
 
 fn summary(plan: Plan) -> Text {
-  "Both schedules are valid. Of {plan.after.size.with_noun("meeting", "meetings")}, "
-    + "first fit placed {placed(plan.baseline.told)} and the reshuffle places {placed(plan.after)}.\n"
+  (meetings, had) = (plan.after.size.with_noun("meeting", "meetings"), placed(plan.baseline.told))
+  opening = match plan.baseline.source {
+    :first_fit => "Both schedules are valid. Of {meetings}, first fit placed {had}"
+    :report => "The new schedule is valid. Of {meetings}, {had} had a room"
+  }
+
+  "{opening} and the reshuffle places {placed(plan.after)}.\n"
 }
 
 fn gains(plan: Plan) -> Text {
