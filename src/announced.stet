@@ -37,7 +37,7 @@ pub BadReport is Shown {
 }
 
 pub fn Announced.read(source: [u8]) -> Announced {
-  entries = json.decode<Report>(source).meetings
+  entries = json.decode_strict<Report>(source, ignores_unknown_names: true).meetings
   var places = Map<(Text, DayNumber), Place?>()
   for Entry { booking, start, end, room } in entries {
     key: (Text, DayNumber) = (booking, start.day())

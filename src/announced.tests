@@ -36,6 +36,7 @@ test "a missing field is named, even a missing room" {
 test "names and times are refused as they are in the bookings" {
   expect refusal(each("sync", "Hall"), each("", " ", `a\nb`))
     .contains("blank or have a control character")
+  expect refusal(each("sync", "Hall"), `\ud800`).contains("surrogate")
   expect refusal("12T02:00", each("12T00:00", "11T23:59")).contains("must end after it starts")
   expect refusal("12T02:00", each("12T02:00Z", "32T02:00")).contains("must be a date and a time")
 }
