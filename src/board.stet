@@ -15,6 +15,7 @@ pub data Party {
   asked_room: Size?,
   old_room: Size?,  // the one that it kept, which it only leaves for a gain
   room: Size?,
+  upset: Int = 0,  // how many meetings would be added to the notices if it left that room
 }
 
 // A time for which a party needs a room, in minutes.
@@ -23,6 +24,7 @@ pub data Slot { start: Int, end: Int, party: PartyId }
 pub type Board {
   pub readonly parties: List<Party>,
   slots: List<Slot>,                    // for each meeting
+  told: Schedule,                       // for each meeting, its announced room
   choices: List<List<Size>>,            // for each booking, its suitable rooms, smallest first
   diaries: List<SortedMap<Int, Slot>>,  // for each room, the slots that are taken, by their ends
 }
@@ -35,6 +37,7 @@ pub fn Board.new(calendar: Calendar, baseline: Baseline) -> Board {
   var board = Board {
     parties: [],
     slots: [],
+    told: baseline.told,
     choices: calendar.suitable.map(
       list => list.sorted_by(room => (rooms[room].seats, rooms[room].equipment.size))
     ),
@@ -51,6 +54,7 @@ pub fn Board.new(calendar: Calendar, baseline: Baseline) -> Board {
     slot = Slot { start: meeting.start.minutes, end: meeting.end.minutes, party }
     board.parties[party].meetings.push(index)
     if baseline.told[index] is not none { board.parties[party].was_announced = true }
+    if room is not none and room == baseline.told[index] { board.parties[party].upset += 1 }
     board.slots.push(slot)
     if room is some(taken) { _ = board.diaries[taken].put(slot.end, slot) }
   }
@@ -135,11 +139,17 @@ fn Board.reaches_empty_room(self, party: PartyId, minute: Int) -> Bool {
 // Takes a party out of its room, if it has one, and puts it in another, which has to be free.
 pub fn Board.move(edit self, party: PartyId, to: Size?) {
   from = replace(edit @parties[party].room, to)
+  var upset = 0
   for meeting in @parties[party].meetings {
     slot = @slots[meeting]
     if from is some(room) { _ = @diaries[room].remove(slot.end) }
-    if to is some(room) { _ = @diaries[room].put(slot.end, slot) }
+    if to is some(room) {
+      _ = @diaries[room].put(slot.end, slot)
+      if @told[meeting] == room { upset += 1 }
+    }
   }
+
+  @parties[party].upset = upset
 }
 
 // Lets a party that has no room keep the one that it asks for, if that's free.

@@ -444,6 +444,19 @@ test "a displaced meeting gets the room that it asked for if that ends up free" 
     == "early:Spare new:A long:A"
 }
 
+// The series keeps East on three dates, but only its first was announced there.
+test "only the dates that are in their announced room count against clearing it" {
+  rooms = [room("West", 30), room("East", 30), room("Nook", 4)]
+  bookings = [
+    daily(once("pair", 3, 9, 10), 2, one_room: true),
+    daily(once("grown", 3, 9, 10), 3, one_room: true),
+    once("many", 30, 9, 10),
+  ]
+  from = announce([("pair", 9, 10, "West"), ("pair", 33, 34, "West"), ("grown", 9, 10, "East")])
+  expect new_rooms(rooms, bookings, from: from)
+    == "pair:West grown:Nook many:East pair:West grown:Nook grown:Nook"
+}
+
 test "first fit's rooms aren't looked at when others were announced" {
   office = Office { rooms: hall_and_nook(), bookings: [once("few", 3, 9, 10)] }
   Roombook.schedule.answer_next(Answer { ..Roombook.schedule(office), first_fit: [7, 7] })

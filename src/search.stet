@@ -55,14 +55,8 @@ fn Search.rooms_to_clear(self, board: Board, party: PartyId) -> List<(Size, List
     if not blockers.any(blocker => @chain.has(blocker)) { rooms.push((room, blockers)) }
   }
 
-  rooms.sort_by_int(((_, blockers)) => blockers.sum(blocker => upset(board, blocker)))
+  rooms.sort_by_int(((_, blockers)) => blockers.sum(blocker => board.parties[blocker].upset))
   rooms
-}
-
-// Counts the meetings that moving a party would add to the notices.
-fn upset(board: Board, id: PartyId) -> Int {
-  party = board.parties[id]
-  if party.room == party.old_room { party.meetings.size } else { 0 }
 }
 
 fn Search.try_room(
