@@ -77,3 +77,40 @@ pub fn announce(entries: [(Str, Int, Int, Str)]) -> Announced {
 
   announced
 }
+
+// Returns an office after a busy day. Rooms close and shrink, and bookings are made, canceled,
+// reordered and changed in every way.
+pub fn changed_office(seed: u64, office: Office) -> Office {
+  var rng = random.new(seed), rooms = List<Room>(), bookings = List<Booking>()
+  for old_room in office.rooms {
+    match rng.below(12) {
+      0 => {}
+      1 => rooms.push(Room { ..old_room, seats: 2 })
+      else => rooms.push(old_room)
+    }
+  }
+
+  for old_booking in office.bookings {
+    var booking = old_booking
+    match rng.below(16) {
+      0 => continue
+      1 => booking.attendees = 1 + rng.below(4)
+      2 => booking.equipment = some_equipment(edit rng, 2)
+      3 | 4 => booking.start = WallTime { minutes: booking.start.minutes + 30 - 30 * rng.below(4) }
+      5 | 6 => booking.end = WallTime { minutes: booking.end.minutes - 30 + 30 * rng.below(5) }
+      7 => booking.end = WallTime { minutes: booking.end.minutes + 24 * 60 }
+      8 | 9 => booking = daily(booking, 1 + rng.below(3), one_room: rng.below(3) > 0)
+      else => {}
+    }
+
+    bookings.push(booking)
+  }
+
+  for booking in crowded_office(seed, 0, office.bookings.size / 4).bookings {
+    bookings.push(Booking { ..booking, id: "new-{booking.id}" })
+  }
+
+  rng.shuffle(edit rooms)
+  rng.shuffle(edit bookings)
+  Office { rooms, bookings }
+}

@@ -1,11 +1,13 @@
 // These tests read the report back, and compare it with what the two schedules say.
-import ./helpers { crowded_office, daily, once, room }
+import ./announced { Announced }
+import ./json_report
+import ./helpers { changed_office, crowded_office, daily, once, room }
 import ./office { Office }
 import ./reshuffle { reshuffle }
 import ./search { Bounds }
 
-fn outcome_of(office: Office) -> Outcome {
-  reshuffle(office, Bounds { max_chain: 2, max_tries: 100 })
+fn outcome_of(office: Office, from: Announced? = none) -> Outcome {
+  reshuffle(office, Bounds { max_chain: 2, max_tries: 100 }, from)
 }
 
 // Keeps a line's indent, and drops the padding between its columns.
@@ -13,30 +15,45 @@ fn unpadded(line: Str) -> Text {
   " ".repeat(line.size - line.trim_start().size) + line.words().list().join(" ")
 }
 
-fn expected_lines(outcome: Outcome) -> List<Text> {
+fn expected_lines(outcome: Outcome, is_announced: Bool) -> List<Text> {
   Outcome { plan, obstacles } = outcome
   rooms = plan.calendar.office.rooms
-  var gains = List<Text>(), moves = Map<Text, List<Text>>(), waits = List<Text>()
+  var gains = List<Text>(), moves = Map<Text, List<Text>>(), waits = List<Text>(), had = 0
   for index, meeting in plan.calendar.meetings {
     booking = plan.calendar.office.bookings[meeting.booking]
     (start, end) = ("{meeting.start}".replace("T", " "), "{meeting.end}".replace("T", " "))
     span = if start[..10] == end[..10] { "{start}-{end[11..]}" } else { "{start} to {end}" }
     what = "{span} {booking.id}"
-    match (plan.before[index], plan.after[index]) {
-      (_, none) => waits.push("  {what} {booking.organizer} {obstacles[index].message}")
-      (none, some(to)) => gains.push("  {what} {booking.organizer} {rooms[to].name}")
-      (some(from), some(to)) => if from != to {
-        moves.get_or_insert(booking.organizer, [])
-          .push("    {what} {rooms[from].name} -> {rooms[to].name}")
-      }
+    from = if is_announced {
+      plan.baseline.told[index].map(room => plan.baseline.room_names[room])
+    } else {
+      plan.before[index].map(room => Text(rooms[room].name))
+    }
+
+    to = plan.after[index].map(room => Text(rooms[room].name))
+    if to is none {
+      waits.push("  {what} {booking.organizer} {obstacles[index].message}")
+    }
+
+    if from is some(name) {
+      had += 1
+      if from == to { continue }
+      moves.get_or_insert(booking.organizer, []).push("    {what} {name} -> {to else "no room"}")
+    } else if to is some(name) {
+      gains.push("  {what} {booking.organizer} {name}")
     }
   }
 
   total = plan.after.size
-  var lines: List<Text> = [
+  opening = if is_announced {
+    "The new schedule is valid. Of {total.with_commas()} meetings, {had.with_commas()} had a room"
+  } else {
     "Both schedules are valid. Of {total.with_commas()} meetings, first fit placed "
-      + "{(total - waits.size - gains.size).with_commas()} and the reshuffle places "
-      + "{(total - waits.size).with_commas()}.",
+      + (total - waits.size - gains.size).with_commas()
+  }
+
+  var lines: List<Text> = [
+    "{opening} and the reshuffle places {(total - waits.size).with_commas()}.",
   ]
   lines += ["", "Meetings gained: {gains.size.with_commas()}"]
   lines += gains
@@ -50,14 +67,21 @@ fn expected_lines(outcome: Outcome) -> List<Text> {
   lines + waits
 }
 
-fn expect_full_report(outcome: Outcome) {
-  expect as_text(outcome).lines().map(line => unpadded(line)) == expected_lines(outcome)
+fn expect_full_report(outcome: Outcome, is_announced: Bool = false) {
+  expect as_text(outcome).lines().map(line => unpadded(line))
+    == expected_lines(outcome, is_announced)
 }
 
 test "the report has each gain, each move under its organizer, and each meeting left out" (
   seed: u64,
 ) {
   expect_full_report(outcome_of(crowded_office(seed, 10, 30)))
+}
+
+test "from an announced schedule, it also has each closed room and each lost one" (seed: u64) {
+  office = crowded_office(seed, 10, 30)
+  told = Announced.read(json_report.as_json(outcome_of(office)))
+  expect_full_report(outcome_of(changed_office(seed, office), told), is_announced: true)
 }
 
 test "nothing is left out for an organizer with many moves, or when there are many to tell" {

@@ -1,5 +1,6 @@
 import ./calendar { BadMeeting }
-import ./helpers { announce, crowded_office, daily, expand, hour, once, room }
+import ./helpers { announce, changed_office, crowded_office, daily, expand, hour, once, room }
+import ./json_report
 import ./office { Booking, Name, Repeat, Room }
 import ./roombook { Meeting }
 import ./suitable { BadFilter }
@@ -638,4 +639,136 @@ test "a meeting is only called impossible if no rearrangement at all has space f
     var given = List<Size>()
     expect not model_can_fit(plan, wanted, edit given)
   }
+}
+
+// Runs the daily round on a crowded office, and returns yesterday's plan and today's.
+fn two_days(seed: u64, bounds: Bounds, change: fn(Office) -> Office) -> (Plan, Plan) {
+  office = crowded_office(seed, 6, 16)
+  yesterday = reshuffle(office, bounds)
+  told = Announced.read(json_report.as_json(yesterday))
+  (yesterday.plan, reshuffle(change(office), bounds, told).plan)
+}
+
+// Returns a meeting's hours and room as they were announced, or none if it had no room.
+fn model_entry(yesterday: Plan, today: Plan, meeting: Size) -> (Meeting, Text)? {
+  for index, entry in yesterday.calendar.meetings {
+    if yesterday.calendar.booking(index).id == today.calendar.booking(meeting).id
+        and entry.start.date() == today.calendar.meetings[meeting].start.date() {
+      return (entry, yesterday.calendar.office.rooms[try yesterday.after[index]].name)
+    }
+  }
+
+  none
+}
+
+// Returns the room that a meeting's party asks for, if that exists and suits it.
+fn model_asked(yesterday: Plan, today: Plan, meeting: Size) -> Size? {
+  (_, name) =
+    try model_party(today, meeting).filter_map(date => model_entry(yesterday, today, date)).first()
+  today.calendar.office.rooms.find_where(
+    room => room.name == name and model_suits(room, today.calendar.booking(meeting))
+  )
+}
+
+// Returns true if a room could hold a meeting's party beside whoever else a schedule has there.
+fn model_has_space(plan: Plan, schedule: [Size?], room: Size, meeting: Size) -> Bool {
+  (meetings, party) = (plan.calendar.meetings, model_party(plan, meeting))
+  model_in_way(plan, schedule, room, meeting).is_empty()
+    and party.all(a => party.all(b => a == b or not model_overlap(meetings[a], meetings[b])))
+}
+
+// Returns the rooms that are kept in steps 1 and 2, and the displaced meetings in their order.
+fn model_kept(yesterday: Plan, today: Plan) -> (List<Size?>, List<Size>) {
+  meetings = today.calendar.meetings
+  var kept = List<Size?>(), others = List<Size>(), displaced = List<Size>()
+  for meeting in 0..meetings.size {
+    (party, asked) = (model_party(today, meeting), model_asked(yesterday, today, meeting))
+    passes = party.all(
+      date => model_entry(yesterday, today, date) is some((entry, name))
+        and entry.start.minutes <= meetings[date].start.minutes
+        and meetings[date].end.minutes <= entry.end.minutes
+        and asked is some(room)
+        and today.calendar.office.rooms[room].name == name
+    )
+    kept.push(if passes { asked } else { none })
+    has_entry = party.any(date => model_entry(yesterday, today, date) is not none)
+    if has_entry and not passes and party[0] == meeting { others.push(meeting) }
+  }
+
+  others.sort_by(
+    meeting => (
+      -today.calendar.booking(meeting).attendees * model_party(today, meeting).size,
+      meetings[meeting].booking,
+    )
+  )
+  for meeting in others {
+    if model_asked(yesterday, today, meeting) is some(room)
+        and model_has_space(today, kept, room, meeting) {
+      for date in model_party(today, meeting) { kept[date] = room }
+    } else {
+      displaced.push(meeting)
+    }
+  }
+
+  (kept, displaced)
+}
+
+test "after any day's changes, rooms are kept as the steps say, and nothing is wasted" {
+  bounds = Bounds { ..ample, max_chain: each(0, 1, 3) }
+  for seed in 0..150 {
+    (yesterday, today) = two_days(u64(seed), bounds, office => changed_office(u64(seed), office))
+    (kept, displaced) = model_kept(yesterday, today)
+    expect today.before == kept
+    for meeting, room in today.after {
+      expect not model_can_be_spared(today, meeting)
+      if room is none {
+        expect kept[meeting] is none
+        expect not model_has_chain(today, today.after, meeting, bounds.max_chain, [])
+      }
+    }
+
+    for meeting in displaced {
+      asked = model_asked(yesterday, today, meeting) else continue
+      expect today.after[meeting] == asked
+        or not model_has_space(today, today.after, asked, meeting)
+    }
+
+    // The first displaced meeting that has a free room is placed, whoever else wants it.
+    first = displaced.first() else continue
+    for number, room in today.calendar.office.rooms {
+      if model_suits(room, today.calendar.booking(first))
+          and model_has_space(today, kept, number, first) {
+        expect today.after[first] is not none
+      }
+    }
+  }
+}
+
+test "after any day's changes, the gains and notices compare each meeting with its own entry" (
+  seed: u64,
+) {
+  (yesterday, today) = two_days(seed, ample, office => changed_office(seed, office))
+  var gained = List<Size>(), notices = Map<Text, List<Size>>()
+  for meeting, room in today.after {
+    had = model_entry(yesterday, today, meeting).map(((_, name)) => name)
+    has = room.map(number => Text(today.calendar.office.rooms[number].name))
+    expect today.baseline.told[meeting].map(number => today.baseline.room_names[number]) == had
+    if had == has { continue }
+    if had is none {
+      gained.push(meeting)
+    } else {
+      notices.get_or_insert(today.calendar.booking(meeting).organizer, []).push(meeting)
+    }
+  }
+
+  expect today.gained() == gained and today.notices() == notices
+}
+
+test "cancellations move nobody unless something is gained" (seed: u64, canceled: Short) {
+  (_, today) = two_days(seed, ample, office => Office {
+    ..office,
+    bookings: office.bookings[canceled..].reversed(),
+  })
+
+  expect today.notices().is_empty() or not today.gained().is_empty()
 }
