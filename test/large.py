@@ -1,6 +1,7 @@
 #!/usr/bin/env python3
 # Runs the built program, $PROGRAM, on a year of an overbooked office: 50 rooms, 100,000 meetings.
 # Then checks each rule on the JSON that it printed, and that the report for people says the same.
+# It does that again for the next day, from the first day's JSON, after many changes.
 import json
 import os
 import random
@@ -54,11 +55,6 @@ def run(*options):
     return subprocess.check_output(command, input=json.dumps(office), text=True, timeout=120)
 
 
-report = json.loads(run("--json"))
-meetings = report["meetings"]
-assert len(meetings) > 100_000 and len(report["gained"]) > 5_000
-
-
 def grouped(entries, field):
     groups = defaultdict(list)
     for entry in entries:
@@ -75,9 +71,14 @@ def booked_times(booking):
     ]
 
 
-rooms = {room["name"]: room for room in office["rooms"]}
-dates_of = grouped(meetings, "booking")
-for field in ("old_room", "room"):
+def suits(room, booking):
+    has_equipment = set(room["equipment"]) >= set(booking["equipment"])
+    return has_equipment and room["seats"] >= booking["attendees"]
+
+
+def check_schedule(meetings, field):
+    rooms = {room["name"]: room for room in office["rooms"]}
+    dates_of = grouped(meetings, "booking")
     for name, held in grouped(meetings, field).items():
         assert name is None or all(a["end"] <= b["start"] for a, b in zip(held, held[1:])), name
 
@@ -86,14 +87,8 @@ for field in ("old_room", "room"):
         assert [(date["start"], date["end"]) for date in dates] == booked_times(booking), booking
         names = {date[field] for date in dates}
         assert len(names) == 1 or not booking.get("one_room"), booking
-        for room in (rooms[name] for name in names if name):
-            assert room["seats"] >= booking["attendees"], booking
-            assert set(room["equipment"]) >= set(booking["equipment"]), booking
+        assert all(suits(rooms[name], booking) for name in names if name), booking
 
-assert all(meeting["room"] for meeting in meetings if meeting["old_room"])
-assert report["gained"] == [m for m in meetings if m["room"] and not m["old_room"]]
-moved = [m for m in meetings if m["old_room"] not in (None, m["room"])]
-assert {n["organizer"]: n["moved"] for n in report["notices"]} == grouped(moved, "organizer")
 
 REASONS = {
     "no_suitable_room": "no room has its seats and equipment",
@@ -111,13 +106,53 @@ def cells(section):
     return [re.split("  +", line.strip()) for line in section.splitlines()[1:]]
 
 
-_, gains, notices, waits = run().split("\n\n")
-assert cells(gains) == [row(m, m["organizer"], m["room"]) for m in report["gained"]]
-assert cells(notices) == [
-    line
-    for organizer, moves in sorted(grouped(moved, "organizer").items())
-    for line in [[organizer]] + [row(m, f"{m['old_room']} -> {m['room']}") for m in moves]
-]
-assert cells(waits) == [
-    row(m, m["organizer"], REASONS[m["obstacle"]]) for m in meetings if not m["room"]
-]
+def check_reports(report, text):
+    meetings = report["meetings"]
+    assert report["gained"] == [m for m in meetings if m["room"] and not m["old_room"]]
+    moved = [m for m in meetings if m["old_room"] not in (None, m["room"])]
+    assert {n["organizer"]: n["moved"] for n in report["notices"]} == grouped(moved, "organizer")
+
+    _, gains, notices, waits = text.split("\n\n")
+    assert cells(gains) == [row(m, m["organizer"], m["room"]) for m in report["gained"]]
+    assert cells(notices) == [
+        line
+        for organizer, moves in sorted(grouped(moved, "organizer").items())
+        for line in [[organizer]]
+        + [row(m, f"{m['old_room']} -> {m['room'] or 'no room'}") for m in moves]
+    ]
+    assert cells(waits) == [
+        row(m, m["organizer"], REASONS[m["obstacle"]]) for m in meetings if not m["room"]
+    ]
+
+
+printed = run("--json")
+report = json.loads(printed)
+meetings = report["meetings"]
+assert len(meetings) > 100_000 and len(report["gained"]) > 5_000
+check_schedule(meetings, "old_room")
+check_schedule(meetings, "room")
+assert all(meeting["room"] for meeting in meetings if meeting["old_room"])
+check_reports(report, run())
+
+# The next day, a room has closed, and bookings have been canceled, made, enlarged and lengthened.
+with open("told.json", "w") as told:
+    told.write(printed)
+entries = {(m["booking"], m["start"][:10]): m for m in meetings}
+del office["rooms"][0]
+office["bookings"][:500] = [make_booking(number) for number in range(18_000, 18_500)]
+for booking in office["bookings"][500:1000]:
+    booking["attendees"] += 2
+for booking in office["bookings"][1000:1500]:
+    later = datetime.fromisoformat(booking["end"]) + timedelta(minutes=30)
+    booking["end"] = later.isoformat(timespec="minutes")
+
+report = json.loads(run("--from", "told.json", "--json"))
+check_schedule(report["meetings"], "room")
+check_reports(report, run("--from", "told.json"))
+rooms = {room["name"]: room for room in office["rooms"]}
+bookings = {booking["id"]: booking for booking in office["bookings"]}
+for meeting in report["meetings"]:
+    entry = entries.get((meeting["booking"], meeting["start"][:10]), {"room": None})
+    assert meeting["old_room"] == entry["room"], meeting
+    if entry["room"] in rooms and meeting["end"] <= entry["end"]:
+        assert meeting["room"] or not suits(rooms[entry["room"]], bookings[entry["booking"]]), meeting

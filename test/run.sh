@@ -24,8 +24,14 @@ $comma{"id": "few$n", "organizer": "ann", "attendees": 3, "one_room": true, $tim
 END
   comma=,
 done > bookings
-timeout 60 "$PROGRAM" > out <<END
+cat > full.json <<END
 {"rooms": [{"name": "Hall", "seats": 30}, {"name": "Nook", "seats": 4}],
  "bookings": [$(cat bookings)]}
 END
+timeout 60 "$PROGRAM" full.json > out
 grep -q 'first fit placed 416,000 and the reshuffle places 832,000' out
+
+timeout 60 "$PROGRAM" --json full.json > told.json
+timeout 60 "$PROGRAM" --from told.json full.json > out
+grep -q '832,000 had a room and the reshuffle places 832,000' out
+grep -q 'Organizers to tell: 0' out
