@@ -1,9 +1,10 @@
 // What a reshuffle starts from: the rooms that people know of, and the claim that each meeting has.
 import ./announced { Announced, Place }
 import ./calendar { Calendar }
-import ./office { Room }
-import ./schedule { Schedule }
-import ./suitable { suits }
+import ./office { Room, have_distinct_names }
+import ./schedule { Schedule, booking_of }
+import ./suitable { meets_needs, suits }
+import ./vacancy { are_tied }
 
 pub type Source = first_fit | report
 
@@ -32,7 +33,63 @@ pub fn Baseline.of_first_fit(calendar: Calendar, first_fit: Schedule) -> Baselin
   }
 }
 
+// Where a meeting was announced: in the entry with its booking's id that starts on the same date.
+pub spec fn place_of(calendar: Calendar, announced: Announced, meeting: Int) -> Place? {
+  require 0 <= meeting < calendar.meetings.size
+
+  try announced.places.get(
+    (booking_of(calendar, meeting).id, calendar.meetings[meeting].start.day())
+  )
+}
+
+// Whether a meeting lies within hours for which a room was announced, and that room suits it.
+spec fn fits_as_announced(
+  calendar: Calendar,
+  announced: Announced,
+  meeting: Int,
+  room: Room,
+) -> Bool {
+  require 0 <= meeting < calendar.meetings.size
+
+  place_of(calendar, announced, meeting) is some(place)
+    and place.room == room.name
+    and place.start.minutes <= calendar.meetings[meeting].start.minutes
+    and calendar.meetings[meeting].end.minutes <= place.end.minutes
+    and meets_needs(room, booking_of(calendar, meeting))
+}
+
+// Step 1. For a one-room series, it has to be so on every date.
+pub spec fn asks_for_no_more(calendar: Calendar, announced: Announced, meeting: Int) -> Bool {
+  require 0 <= meeting < calendar.meetings.size
+
+  any room in calendar.office.rooms {
+    every date in 0..calendar.meetings.size {
+      if are_tied(calendar, meeting, date) { fits_as_announced(calendar, announced, date, room) }
+    }
+  }
+}
+
+// Whether `told` stands for a place's room, and is one of the office's just if that has its name.
+spec fn is_number_of(rooms: [Room], names: [Text], place: Place?, told: Size?) -> Bool {
+  some(Place { room: name, .. }) = place else return told is none
+  told is some(number)
+    and number < names.size
+    and names[number] == name
+    and every other, room in rooms { (other == number) == (room.name == name) }
+}
+
+// Each meeting has its own entry's room, which it's promised just if it passes step 1.
+pub spec fn follows(calendar: Calendar, announced: Announced, baseline: Baseline) -> Bool {
+  Baseline { room_names, told, promised, .. } = baseline
+  told.size == calendar.meetings.size and promised.size == told.size and every i in 0..told.size {
+    is_number_of(calendar.office.rooms, room_names, place_of(calendar, announced, i), told[i])
+      and promised[i] == if asks_for_no_more(calendar, announced, i) { told[i] } else { none }
+  }
+}
+
 pub fn Baseline.of_announced(calendar: Calendar, announced: Announced) -> Baseline {
+  claim if have_distinct_names(calendar.office.rooms) { follows(calendar, announced, result) }
+
   places =
     List.filled_by(calendar.meetings.size, meeting => match_entry(calendar, announced, meeting))
   (room_names, told) = number_rooms(calendar.office.rooms, places)
@@ -46,17 +103,44 @@ pub fn Baseline.of_announced(calendar: Calendar, announced: Announced) -> Baseli
 }
 
 fn match_entry(calendar: Calendar, announced: Announced, meeting: Size) -> Place? {
+  require meeting < calendar.meetings.size
+  claim result == place_of(calendar, announced, meeting)
+
   key = (Text(calendar.booking(meeting).id), calendar.meetings[meeting].start.day())
   try announced.places.get(key)
 }
 
 // Returns the names of the rooms and of any others that the places have, and each place's index.
 fn number_rooms(rooms: [Room], places: [Place?]) -> (List<Text>, Schedule) {
+  claim result.1.size == places.size
+  claim if have_distinct_names(rooms) {
+    every i, place in places { is_number_of(rooms, result.0, place, result.1[i]) }
+  }
+
   var names = rooms.map(room => Text(room.name)), numbers = Map<Text, Size>()
-  for number, name in names { numbers[name] = number }
+  for number, name in names {
+    invariant every known, at in numbers { at < number and names[at] == known }
+    invariant every i in 0..number { numbers.has(names[i]) }
+
+    numbers[name] = number
+  }
 
   var told = List<Size?>()
-  for place in places {
+  for meeting, place in places {
+    invariant told.size == meeting and names.size >= rooms.size
+    invariant every i, room in rooms { names[i] == room.name and numbers.has(room.name) }
+    invariant every known, at in numbers { at < names.size and names[at] == known }
+    invariant every i in rooms.size..names.size {
+      every room in rooms { room.name != names[i] }
+    }
+
+    invariant every i in 0..meeting {
+      match places[i] {
+        some(earlier) => told[i] is some(at) and at < names.size and names[at] == earlier.room
+        none => told[i] is none
+      }
+    }
+
     if place is some(Place { room, .. }) and not numbers.has(room) {
       numbers[room] = names.size
       names.push(room)

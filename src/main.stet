@@ -4,7 +4,7 @@ import io
 import ./announced { Announced }
 import ./calendar { BadMeeting }
 import ./json_report
-import ./office { Office }
+import ./office { Office, have_distinct_names }
 import ./plan { BadPlan }
 import ./recurrence { is_dateless, meeting_count }
 import ./report
@@ -50,6 +50,9 @@ fn main() -> u8 {
   claim before Roombook.schedule(asked) {
     every booking in asked.bookings { meeting_count(booking) <= 1000 and not is_dateless(booking) }
   }
+
+  // An announced room is known by its name, so no two rooms may share one.
+  claim before reshuffle(asked, _, _) { have_distinct_names(asked.rooms) }
 
   options = cli.read<Options>("reshuffle") catch e { return cli.report(e) }
   office = read_office(options.file) catch e { return io.report(bad_input, "reshuffle: {e}") }

@@ -169,3 +169,15 @@ proof fn rest_can_go_back(calendar: Calendar, before: [Size?], after: [Size?], i
   require has_all_held(calendar, before, after, is_held)
   claim is_retreat(calendar, before, after, with_rest_back(before, after, is_held))
 }
+
+pub proof fn no_gain_means_no_move(calendar: Calendar, before: Schedule, after: Schedule) {
+  require is_valid(calendar, before) and is_valid(calendar, after)
+  require every_move_is_needed(calendar, before, after)
+  require every i in 0..after.size {
+    if before[i] is none { after[i] is none }
+  }
+
+  claim after == before
+
+  prove is_retreat(calendar, before, after, before)
+}

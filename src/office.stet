@@ -67,11 +67,19 @@ pub InputError is Shown {
   }
 }
 
+pub spec fn have_distinct_names(rooms: [Room]) -> Bool {
+  every j in 0..rooms.size {
+    every i in 0..j { rooms[i].name != rooms[j].name }
+  }
+}
+
 // An unknown field is refused, since a misspelled `one_room` would otherwise scatter a series.
 pub fn Office.read(source: [u8]) -> Office {
   claim if succeeds {
     every booking in result.bookings { meeting_count(booking) <= 1000 and not is_dateless(booking) }
   }
+
+  claim if succeeds { have_distinct_names(result.rooms) }
 
   office = json.decode_strict<Office>(source)
 

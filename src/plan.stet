@@ -1,7 +1,8 @@
 // The schedules before and after the search, and how the new one differs from what people know.
-import ./baseline { Baseline }
+import ./announced { Announced }
+import ./baseline { Baseline, asks_for_no_more, follows, place_of }
 import ./calendar { Calendar }
-import ./moves { NeedlessMove, check_moves, every_move_is_needed }
+import ./moves { NeedlessMove, check_moves, every_move_is_needed, no_gain_means_no_move }
 import ./schedule {
   Fault, Schedule, booking_of, is_valid, is_valid_request, validate, validate_request,
 }
@@ -186,4 +187,39 @@ pub proof fn no_news_means_the_same_room(plan: Plan, mine: Size) {
   require mine < plan.after.size and plan.baseline.told[mine] is not none
   claim plan.notices().has(booking_of(plan.calendar, mine).organizer)
     or plan.after[mine] == plan.baseline.told[mine]
+}
+
+// If I ask for no more than was announced, and my room still exists and suits me, I have a room.
+pub proof fn nobody_is_booked_out(plan: Plan, announced: Announced, mine: Size) {
+  require follows(plan.calendar, announced, plan.baseline) and mine < plan.after.size
+  require asks_for_no_more(plan.calendar, announced, mine)
+  claim plan.after[mine] is not none
+}
+
+// I'm told of a meeting just when the name of its room isn't the one that was announced.
+pub proof fn news_means_another_room(plan: Plan, announced: Announced, mine: Size) {
+  require follows(plan.calendar, announced, plan.baseline) and mine < plan.after.size
+  claim (plan.notices().get(booking_of(plan.calendar, mine).organizer) is some(moved)
+      and moved.has(mine))
+    == (place_of(plan.calendar, announced, mine) is some(place)
+      and not (plan.after[mine] is some(room)
+        and plan.calendar.office.rooms[room].name == place.room))
+}
+
+// If every announced meeting is canceled or asks for no more, and nothing is gained, nobody moves.
+pub proof fn a_quiet_day_moves_nobody(plan: Plan, announced: Announced) {
+  require follows(plan.calendar, announced, plan.baseline)
+  require every i in 0..plan.after.size {
+    if place_of(plan.calendar, announced, i) is not none {
+      asks_for_no_more(plan.calendar, announced, i)
+    } else {
+      plan.after[i] is none
+    }
+  }
+
+  claim plan.after == plan.baseline.told
+
+  prove plan.before == plan.baseline.told
+
+  no_gain_means_no_move(plan.calendar, plan.before, plan.after)
 }

@@ -1,11 +1,11 @@
 // Starts from the old module's schedule or an announced one, and makes space for the meetings that
 // it leaves out.
 import ./announced { Announced }
-import ./baseline { Baseline, is_first_fit }
+import ./baseline { Baseline, follows, is_first_fit }
 import ./board { Board, Party, PartyId }
 import ./calendar { Calendar }
 import ./obstacle { Obstacle, explains, find_obstacles }
-import ./office { Office }
+import ./office { Office, have_distinct_names }
 import ./plan { BadPlan, Plan }
 import ./roombook { Answer, Roombook }
 import ./schedule { validate }
@@ -30,6 +30,10 @@ pub fn reshuffle(take office: Office, bounds: Bounds, announced: Announced? = no
               and is_first_fit(result.plan.baseline, answer.first_fit)
           }
       }
+  }
+
+  claim if succeeds and announced is some(schedule) and have_distinct_names((old office).rooms) {
+    follows(result.plan.calendar, schedule, result.plan.baseline)
   }
 
   Answer { meetings, suitable, first_fit } = Roombook.schedule(office)
