@@ -179,5 +179,6 @@ pub proof fn no_gain_means_no_move(calendar: Calendar, before: Schedule, after: 
 
   claim after == before
 
+  // With no gain in the way, every meeting could go back at once.
   prove is_retreat(calendar, before, after, before)
 }

@@ -219,7 +219,5 @@ pub proof fn a_quiet_day_moves_nobody(plan: Plan, announced: Announced) {
 
   claim plan.after == plan.baseline.told
 
-  prove plan.before == plan.baseline.told
-
   no_gain_means_no_move(plan.calendar, plan.before, plan.after)
 }

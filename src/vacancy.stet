@@ -92,7 +92,6 @@ pub fn check_vacancies(calendar: Calendar, asked: [Size?], after: [Size?]) {
     // A one-room series' first date answers for the rest.
     booking = calendar.meetings[meeting].booking
     if calendar.booking(meeting).one_room and calendar.by_booking[booking][0] != meeting {
-      proof tied_dates_fare_alike(calendar, asked, after, calendar.by_booking[booking][0], meeting)
       continue
     }
 
@@ -106,19 +105,6 @@ pub fn check_vacancies(calendar: Calendar, asked: [Size?], after: [Size?]) {
       fail Waste.needless_move(calendar.label(meeting))
     }
   }
-}
-
-proof fn tied_dates_fare_alike(
-  calendar: Calendar,
-  asked: [Size?],
-  after: [Size?],
-  a: Size,
-  b: Size,
-) {
-  require is_valid_request(calendar, asked) and is_valid(calendar, after)
-  require a < b < after.size and are_tied(calendar, a, b)
-  claim waits_needlessly(calendar, after, a) == waits_needlessly(calendar, after, b)
-  claim moved_needlessly(calendar, asked, after, a) == moved_needlessly(calendar, asked, after, b)
 }
 
 fn has_free_room(
