@@ -1,10 +1,11 @@
 # Notes
 
 ## Open questions about the spec
-1. An overnight meeting is announced for 22:00 to 02:00, and is then cut to 00:30 to 02:00. It asks for no more than was announced, but it now starts on another date, so it matches no entry. The program follows the rule for matching: the entry was canceled, and the meeting is new, so a larger one may get its room. Should rule 10 cover it?
+1. Each date of a series goes by its own start, but a one-room series has one room on every date (rule 4). So once its first date has started in its old room, its later dates can't move either, even months ahead. The program keeps both rules, and gives up those gains. Should the dates that are over stop counting toward rule 4?
+2. Rule 16 looks at one minute at a time. Say that a meeting waits from 10:00, and the one in its way began to need a room at 09:30, when its only other room holds a started meeting until 10:00. That room is empty at every minute of the wait, so the reason is "no chain of moves was found", though higher bounds wouldn't help. Should that be "can't be spared" too?
 
 ## Rules that must always hold
-A meeting's *announced room* is first fit's, or with `--from`, that of its entry in REPORT. Its *old room* is first fit's too, or with `--from`, the one that it kept in step 1 or 2 below. A displaced meeting has no old room, so in rules 6 to 8 it counts as gained.
+A meeting's *announced room* is first fit's, or with `--from`, that of its entry in REPORT. Its *old room* is first fit's too, or with `--from`, the one that it kept in step 1 or 2 below. A displaced meeting has no old room, so in rules 6 to 8 it counts as gained. With `--now TIME`, a meeting has *started* if its own start is at or before TIME, even if it's over. Without the option none has, and the computer's clock is never read.
 
 1. No room holds two meetings at once.
 2. My meeting's time never changes. It's on each date that I booked, once, and on no other.
@@ -15,14 +16,17 @@ A meeting's *announced room* is first fit's, or with `--from`, that of its entry
 7. I'm only moved if a gain depends on it: no meetings could go back to their old rooms, alone or together, while the rest stay where they are.
 8. I'm not moved when the one meeting in my way could have another suitable room that's free, or that would be once I had gone back. That holds whether it was gained or moved, and whatever the bounds. A one-room series counts as one meeting on either side, and needs its room on every date.
 9. If my booking is accepted, all of its dates are planned. A series is refused if it has no date at all, even a canceled one, or more than 1,000 meetings. No other is refused for its number of dates.
-10. If I ask for no more than was announced, and my room still exists and suits me, I still have a room, whatever others book.
+10. If I ask for no more than was announced for that date, and my room still exists and suits me, I still have a room, whatever others book.
 11. If every announced meeting is canceled or passes step 1, and nothing is gained, nobody moves.
-12. With `--from`, rooms are given in this order, and what first fit would choose gives no claim to one. A meeting matches the entry with its booking's id that starts on the same date, and an entry that matches nothing was canceled.
+12. With `--from`, rooms are given in this order, and what first fit would choose gives no claim to one. A meeting matches the entry with its booking's id that starts on the same date, and an entry that matches nothing was canceled. So an overnight meeting that's cut to start on another date is new, and has no claim to its former room.
     - Step 1. A meeting keeps its announced room if it lies within its announced hours, and that room still exists and suits it. A one-room series does so only if all of its dates do, in one room.
     - Step 2. Each other meeting with an announced room keeps it if it suits and is still free. They take turns in the order that waiting meetings do. A one-room series counts here if any of its dates has an announced room, and asks for the earliest such date's room on all of them.
     - Step 3. Those that step 2 turned away are *displaced*, and wait ahead of all others, whatever their size.
     - Step 4. New meetings, and those that had no room, wait behind them.
 13. A REPORT is refused if it can't be read, lacks `meetings` or an entry's `booking`, `start`, `end` or `room`, has a name or times that would be refused in the bookings, has two entries for one booking on one date, or has two that overlap in one room, even canceled ones. Nothing else in it is read.
+14. Once my meeting has started in its old room, it stays there, whoever needs the space. A started meeting with no old room waits, is placed and gives way like any other.
+15. If TIME is before every meeting's start, the answer is the same as without the option.
+16. If at some minute of a waiting meeting no chain of allowed moves could reach an empty room, its reason is "the rooms that suit it can't be spared", unless no room suits it or its own dates overlap.
 
 ## Other rules that a user would notice
 - A meeting may start in a room at the minute that another ends.
@@ -39,6 +43,8 @@ A meeting's *announced room* is first fit's, or with `--from`, that of its entry
 - Shorter chains are tried first, and among those, the room whose clearing adds fewest meetings to the notices, which counts just the dates that are in their announced room. A meeting that moves takes the smallest suitable room that's free, and of those the one with least equipment.
 - A meeting that gives way so that another can stay chooses its room in the same way, unless its own old room ends up free. No gain is given up to spare a move.
 - A displaced meeting is placed like any other that waits. It only goes to the room that it asked for once nothing more can be gained and no move can be spared.
+- A room isn't tried if a started meeting would have to leave it, so it uses none of `--max-tries`.
+- Steps 1 and 2 take no account of TIME. So a meeting that's under way is still displaced if it's made longer and runs into another, and a one-room series that keeps its room in step 2 takes it on every date, even a started one that was announced elsewhere.
 - Each date of a series that isn't marked `one_room` moves or stays by itself, so the series may end up in several rooms.
 - A meeting that has an old room never gives up its place altogether, even to a larger one.
 - A gained meeting isn't a move, so its organizer is listed with the gain and not among those to tell.
