@@ -6,6 +6,7 @@ import ./office { Booking, Office }
 import ./recurrence { booked_days, is_booked_on }
 import ./roombook { Meeting }
 import ./suitable { check_lists, lists_suitable_rooms }
+import ./wall_time { WallTime }
 
 pub type Calendar {
   pub readonly office: Office,
@@ -229,4 +230,15 @@ pub proof fn no_single_meeting_is_lost(calendar: Calendar, mine: Size) {
 
   booking = calendar.office.bookings[mine]
   prove meets_as_booked(mine, booking, calendar.meetings)
+}
+
+// Counts the meetings that have started, even if they're over. They're the calendar's first ones.
+pub fn Calendar.count_started(self, now: WallTime?) -> Size {
+  claim result <= @meetings.size
+  claim every i, meeting in @meetings {
+    (i < result) == (now is some(moment) and meeting.start.minutes <= moment.minutes)
+  }
+
+  moment = now else return 0
+  @meetings.partition_point(meeting => meeting.start.minutes <= moment.minutes)
 }

@@ -14,10 +14,12 @@ pub type Plan {
   pub readonly baseline: Baseline,
   pub readonly before: Schedule,  // the rooms that were kept, which the search started from
   pub readonly after: Schedule,
+  pub readonly started: Size,  // how many meetings have started, which are the calendar's first
 }
   claim is_valid(@calendar, @before) and is_valid(@calendar, @after)
   claim is_valid_request(@calendar, @baseline.asked) and starts_from(@baseline, @before)
   claim nobody_loses_a_room(@before, @after)
+  claim started_meetings_stay(@before, @after, @started)
   claim wastes_no_room(@calendar, @baseline.asked, @after)
   claim every_move_is_needed(@calendar, @before, @after)
   claim no_move_can_be_spared(@calendar, @before, @after)
@@ -39,11 +41,18 @@ spec fn nobody_loses_a_room(before: [Size?], after: [Size?]) -> Bool {
   }
 }
 
+spec fn started_meetings_stay(before: [Size?], after: [Size?], started: Int) -> Bool {
+  before.size == after.size and every i in 0..before.size {
+    if i < started and before[i] is not none { after[i] == before[i] }
+  }
+}
+
 pub type BadPlan =
   | old_schedule(Fault)
   | new_schedule(Fault)
   | wrong_start(label: Text)
   | lost_room(label: Text)
+  | interrupted(label: Text)
   | wasteful(Waste)
   | disruptive(NeedlessMove)
   | unsparing(AvoidableMove)
@@ -55,6 +64,7 @@ pub BadPlan is Shown {
       :new_schedule(fault) => "the new schedule is invalid: {fault}"
       :wrong_start(label) => "{label} didn't start in the room that it had a claim to"
       :lost_room(label) => "the new schedule leaves {label} without the room that it had"
+      :interrupted(label) => "the new schedule moves {label}, which has started"
       :wasteful(waste) => "the new schedule is invalid: {waste}"
       :disruptive(needless) => "the new schedule is invalid: {needless}"
       :unsparing(avoidable) => "the new schedule is invalid: {avoidable}"
@@ -68,6 +78,7 @@ pub fn Plan.new(
   take baseline: Baseline,
   take before: Schedule,
   take after: Schedule,
+  started: Size = 0,
 ) -> Plan {
   claim succeeds
     == (is_valid(old calendar, old before)
@@ -75,6 +86,7 @@ pub fn Plan.new(
       and is_valid_request(old calendar, (old baseline).asked)
       and starts_from(old baseline, old before)
       and nobody_loses_a_room(old before, old after)
+      and started_meetings_stay(old before, old after, started)
       and wastes_no_room(old calendar, (old baseline).asked, old after)
       and every_move_is_needed(old calendar, old before, old after)
       and no_move_can_be_spared(old calendar, old before, old after))
@@ -83,6 +95,7 @@ pub fn Plan.new(
       and result.baseline == old baseline
       and result.before == old before
       and result.after == old after
+      and result.started == started
   }
 
   validate(calendar, before) catch fault { fail BadPlan.old_schedule(fault) }
@@ -90,15 +103,15 @@ pub fn Plan.new(
   validate_request(calendar, baseline.asked) catch fault { fail BadPlan.old_schedule(fault) }
   check_start(calendar, baseline, before)
   for meeting, room in before {
-    if room is not none and after[meeting] is none {
-      fail BadPlan.lost_room(calendar.label(meeting))
-    }
+    if room is none or after[meeting] == room { continue }
+    if after[meeting] is none { fail BadPlan.lost_room(calendar.label(meeting)) }
+    if meeting < started { fail BadPlan.interrupted(calendar.label(meeting)) }
   }
 
   check_vacancies(calendar, baseline.asked, after) catch waste { fail BadPlan.wasteful(waste) }
   check_moves(calendar, before, after) catch needless { fail BadPlan.disruptive(needless) }
   check_sparing(calendar, before, after) catch avoidable { fail BadPlan.unsparing(avoidable) }
-  Plan { calendar, baseline, before, after }
+  Plan { calendar, baseline, before, after, started }
 }
 
 fn check_start(calendar: Calendar, baseline: Baseline, before: [Size?]) {

@@ -1,5 +1,6 @@
-import ./helpers { daily, expand, once, room }
+import ./helpers { daily, expand, hour, once, room }
 import ./office { Office }
+import ./wall_time { WallTime }
 
 const hall = 0
 const nook = 1
@@ -30,6 +31,19 @@ test "a fault in either schedule is refused, and so is a lost room" {
     :unsuitable("many@2027-01-11T09:00")
   )
   expect plan_of([hall, none, hall], [none, hall, hall]) fails :lost_room("few@2027-01-11T09:00")
+}
+
+// The first date of `few` gives up the hall.
+fn plan_at(now: WallTime?) -> Plan {
+  before: Schedule = [hall, none, hall]
+  baseline = Baseline.of_first_fit(sample(), before)
+  Plan(sample(), baseline, before, [nook, hall, hall], sample().count_started(now))
+}
+
+test "a plan can't move a meeting from the minute that it starts, even once it's over" {
+  expect plan_at(none).gained() == [1]
+  expect plan_at(WallTime { minutes: hour(9).minutes - 1 }).gained() == [1]
+  expect plan_at(hour(each(9, 10, 100))) fails :interrupted("few@2027-01-11T09:00")
 }
 
 test "a plan that wastes a room is refused" {
