@@ -12,11 +12,16 @@ pub data Party {
   booking: Size,
   meetings: List<Size>,         // in order of time
   was_announced: Bool = false,  // whether any of its meetings has an announced room
+  has_started: Bool = false,    // whether any of its meetings has
   asked_room: Size?,
   old_room: Size?,  // the one that it kept, which it only leaves for a gain
   room: Size?,
   upset: Int = 0,  // how many meetings would be added to the notices if it left that room
 }
+
+// A pinned party can't be moved. That goes for a one-room series' later dates too, or it would
+// split.
+pub fn Party.is_pinned(self) -> Bool { @has_started and @old_room is not none }
 
 // A time for which a party needs a room, in minutes.
 pub data Slot { start: Int, end: Int, party: PartyId }
@@ -29,8 +34,8 @@ pub type Board {
   diaries: List<SortedMap<Int, Slot>>,  // for each room, the slots that are taken, by their ends
 }
 
-// Starts with just the rooms that were promised.
-pub fn Board.new(calendar: Calendar, baseline: Baseline) -> Board {
+// Starts with just the rooms that were promised. `started` is from Calendar.count_started.
+pub fn Board.new(calendar: Calendar, baseline: Baseline, started: Size = 0) -> Board {
   proved require is_valid(calendar, baseline.promised)
 
   rooms = calendar.office.rooms
@@ -54,6 +59,7 @@ pub fn Board.new(calendar: Calendar, baseline: Baseline) -> Board {
     slot = Slot { start: meeting.start.minutes, end: meeting.end.minutes, party }
     board.parties[party].meetings.push(index)
     if baseline.told[index] is not none { board.parties[party].was_announced = true }
+    if index < started { board.parties[party].has_started = true }
     if room is not none and room == baseline.told[index] { board.parties[party].upset += 1 }
     board.slots.push(slot)
     if room is some(taken) { _ = board.diaries[taken].put(slot.end, slot) }
@@ -122,14 +128,14 @@ pub fn Board.is_shut_out(self, party: PartyId) -> Bool {
   })
 }
 
-// Looks at a party's rooms, then at the rooms that suit whoever is in those, and so on.
+// Looks at a party's rooms, then at the rooms that suit whoever could leave those, and so on.
 fn Board.reaches_empty_room(self, party: PartyId, minute: Int) -> Bool {
   var is_seen = List.filled(@diaries.size, false), movers: List<PartyId> = [party]
   while movers.pop() is some(mover) {
     for room in @rooms_for(mover) {
       if replace(edit is_seen[room], true) { continue }
       occupant = @first_taken(room, minute, minute + 1) else return true
-      movers.push(occupant.party)
+      if not @parties[occupant.party].is_pinned() { movers.push(occupant.party) }
     }
   }
 

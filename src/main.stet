@@ -37,7 +37,7 @@ fn read_announced(file: cli.File) -> Announced { Announced.read(io.read(file.pat
 fn main() -> u8 {
   // The report that's written is the whole of one, for a reshuffle of the office that was read.
   claim before io.write_stdout(written) {
-    any reshuffle(asked, _, told) returned planned {
+    any reshuffle(asked, _, told, _) returned planned {
       (read_office returned asked)
         and (if told is some(schedule) { read_announced returned schedule })
         and (written == report.as_text(planned).bytes
@@ -52,7 +52,7 @@ fn main() -> u8 {
   }
 
   // An announced room is known by its name, so no two rooms may share one.
-  claim before reshuffle(asked, _, _) { have_distinct_names(asked.rooms) }
+  claim before reshuffle(asked, _, _, _) { have_distinct_names(asked.rooms) }
 
   options = cli.read<Options>("reshuffle") catch e { return cli.report(e) }
   office = read_office(options.file) catch e { return io.report(bad_input, "reshuffle: {e}") }

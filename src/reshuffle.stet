@@ -10,6 +10,7 @@ import ./plan { BadPlan, Plan }
 import ./roombook { Answer, Roombook }
 import ./schedule { validate }
 import ./search { Bounds, make_space }
+import ./wall_time { WallTime }
 
 pub type Outcome {
   pub readonly plan: Plan,
@@ -17,7 +18,12 @@ pub type Outcome {
 }
   claim explains(@plan, @obstacles)
 
-pub fn reshuffle(take office: Office, bounds: Bounds, announced: Announced? = none) -> Outcome {
+pub fn reshuffle(
+  take office: Office,
+  bounds: Bounds,
+  announced: Announced? = none,
+  now: WallTime? = none,
+) -> Outcome {
   // The plan has the old module's meetings at the old module's times. It starts from the old
   // module's rooms, unless others were announced.
   claim if succeeds {
@@ -36,6 +42,15 @@ pub fn reshuffle(take office: Office, bounds: Bounds, announced: Announced? = no
     follows(result.plan.calendar, schedule, result.plan.baseline)
   }
 
+  // Once a meeting has started in its old room, it stays there, whoever needs the space.
+  claim if succeeds and now is some(moment) {
+    every i, meeting in result.plan.calendar.meetings {
+      if meeting.start.minutes <= moment.minutes and result.plan.before[i] is not none {
+        result.plan.after[i] == result.plan.before[i]
+      }
+    }
+  }
+
   Answer { meetings, suitable, first_fit } = Roombook.schedule(office)
   calendar = Calendar(office, meetings, suitable)
   baseline = match announced {
@@ -45,13 +60,14 @@ pub fn reshuffle(take office: Office, bounds: Bounds, announced: Announced? = no
 
   validate(calendar, baseline.promised) catch fault { fail BadPlan.old_schedule(fault) }
 
-  var board = Board(calendar, baseline)
+  started = calendar.count_started(now)
+  var board = Board(calendar, baseline, started)
   for party in waiting_list(calendar, board) { board.keep_asked_room(party) }
   before = board.schedule()
 
   place_waiting(edit board, waiting_list(calendar, board), bounds)
   shut_out = shut_out_meetings(calendar, board)
-  plan = Plan(calendar, baseline, before, board.schedule())
+  plan = Plan(calendar, baseline, before, board.schedule(), started)
   obstacles = find_obstacles(plan, shut_out)
   Outcome { plan, obstacles }
 }

@@ -13,8 +13,9 @@ fn new_rooms(
   bookings: List<Booking>,
   bounds: Bounds = ample,
   from: Announced? = none,
+  now: WallTime? = none,
 ) -> Text {
-  plan = reshuffle(Office { rooms, bookings }, bounds, from).plan
+  plan = reshuffle(Office { rooms, bookings }, bounds, from, now).plan
   List
     .filled_by(plan.after.size, meeting => {
       name = plan.after[meeting].map(room => rooms[room].name) else "-"
@@ -462,6 +463,54 @@ test "first fit's rooms aren't looked at when others were announced" {
   office = Office { rooms: hall_and_nook(), bookings: [once("few", 3, 9, 10)] }
   Roombook.schedule.answer_next(Answer { ..Roombook.schedule(office), first_fit: [7, 7] })
   expect reshuffle(office, ample, announce([("few", 9, 10, "Hall")])).plan.after == [0]
+}
+
+test "a meeting stays from the minute that it starts, even once it's over" {
+  bookings = [once("few", 3, 9, 11), once("many", 30, 10, 11)]
+  expect new_rooms(hall_and_nook(), bookings, now: WallTime { minutes: hour(9).minutes - 1 })
+    == "few:Nook many:Hall"
+  expect new_rooms(hall_and_nook(), bookings, now: hour(each(9, 10, 100))) == "few:Hall many:-"
+}
+
+test "a series' later date may still move, unless the series needs one room" {
+  (few, many) = (once("few", 3, 9, 10), once("many", 30, 33, 34))
+  expect new_rooms(hall_and_nook(), [daily(few, 2), many], now: hour(12))
+    == "few:Hall few:Nook many:Hall"
+
+  office = Office { rooms: hall_and_nook(), bookings: [daily(few, 2, one_room: true), many] }
+  Outcome { plan, obstacles } = reshuffle(office, ample, now: hour(12))
+  expect plan.after == [0, 0, none] and obstacles.values() == [:no_space]
+}
+
+test "a started meeting stays in the room that it kept in step 2" {
+  from = announce([("few", 9, 10, "Hall")])
+  bookings = [once("few", 3, 9, 11), once("many", 30, 10, 11)]
+  expect new_rooms(hall_and_nook(), bookings, from: from, now: hour(8)) == "few:Nook many:Hall"
+  expect new_rooms(hall_and_nook(), bookings, from: from, now: hour(9)) == "few:Hall many:-"
+}
+
+// `early` is placed first, and takes A.
+test "a started meeting that's displaced or new is placed, and may then give way" {
+  rooms = [keyed_room("A", ["early", "late"]), room("B", 2, ["early"])]
+  from = announce([(each("early", "canceled"), 9, 11, "Attic")])
+  bookings = [keyholder("early"), keyholder("late", 10, 11)]
+  expect new_rooms(rooms, bookings, from: from, now: hour(9)) == "early:B late:A"
+}
+
+test "a room with a started meeting is passed over at any link, and costs no try" {
+  rooms = [
+    keyed_room("A", ["new", "first"]),
+    keyed_room("B", ["new", "later"]),
+    keyed_room("C", ["later", "second"]),
+    keyed_room("D", ["later", "last"]),
+    keyed_room("Spare", ["first", "second", "last"]),
+  ]
+  bookings = ["first", "second"].map(id => keyholder(id))
+    + ["later", "last", "new"].map(id => keyholder(id, 10, 11))
+
+  // One try shows that B has no chain of one link, and the chain of two takes the others.
+  expect new_rooms(rooms, bookings, Bounds { max_chain: 2, max_tries: 3 }, now: hour(9))
+    == "first:A second:C later:D last:Spare new:B"
 }
 
 // The rest is a plain model, which works on a bare schedule and shares no code with the search.

@@ -52,7 +52,11 @@ fn Search.rooms_to_clear(self, board: Board, party: PartyId) -> List<(Size, List
   var rooms = List<(Size, List<PartyId>)>()
   for room in board.rooms_for(party) {
     blockers = board.blockers(room, party)
-    if not blockers.any(blocker => @chain.has(blocker)) { rooms.push((room, blockers)) }
+    if blockers.any(blocker => @chain.has(blocker) or board.parties[blocker].is_pinned()) {
+      continue
+    }
+
+    rooms.push((room, blockers))
   }
 
   rooms.sort_by_int(((_, blockers)) => blockers.sum(blocker => board.parties[blocker].upset))
