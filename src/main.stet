@@ -1,4 +1,4 @@
-// reshuffle [--from REPORT] [--json] [--max-chain N] [--max-tries N] [FILE]
+// reshuffle [--from REPORT] [--now TIME] [--json] [--max-chain N] [--max-tries N] [FILE]
 import cli
 import io
 import ./announced { Announced }
@@ -12,17 +12,19 @@ import ./reshuffle { reshuffle }
 import ./roombook { BadSeries, Roombook }
 import ./search { Bounds, ChainLength, Tries }
 import ./suitable { BadFilter }
+import ./wall_time { WallTime }
 
 // Makes space for unplaced meetings by moving others between rooms.
 data Options {
   file: cli.File?,             // the rooms and bookings, as JSON (default: standard input)
   from: cli.File?,             // start from the rooms in an earlier run's JSON, not from first fit
+  now: WallTime?,              // leave meetings that have started by TIME where they are
   json: Bool,                  // print JSON, with both schedules in full
   max_chain: ChainLength = 4,  // allow chains of up to N relocations
   max_tries: Tries = 1000,     // give up on a meeting after trying N relocations
 }
 
-Options is cli.Cli { file as "FILE", from as "--from REPORT" }
+Options is cli.Cli { file as "FILE", from as "--from REPORT", now as "--now TIME" }
 
 const invalid_schedule: u8 = 1
 const bad_input: u8 = 2
@@ -68,7 +70,7 @@ fn main() -> u8 {
   }
 
   bounds = Bounds { max_chain: options.max_chain, max_tries: options.max_tries }
-  outcome = reshuffle(office, bounds, announced) catch e {
+  outcome = reshuffle(office, bounds, announced, options.now) catch e {
     return match e {
       BadSeries(series) => io.report(bad_input, "reshuffle: {series}")
       BadMeeting(fault) =>
