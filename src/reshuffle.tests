@@ -651,10 +651,11 @@ test "nobody is moved when the one meeting in their way could have another room"
 }
 
 // Tries every way to give rooms to the wanted meetings, of which the first few have been given one.
-fn model_can_fit(plan: Plan, wanted: [Size], edit given: List<Size>) -> Bool {
+fn model_can_fit(plan: Plan, wanted: [Size], edit given: List<Size>, pinned: [Size] = []) -> Bool {
   meeting = wanted.get(given.size) else return true
   booking = plan.calendar.booking(meeting)
   for number, room in plan.calendar.office.rooms {
+    if pinned.has(meeting) and plan.before[meeting] != number { continue }
     var is_allowed = model_suits(room, booking)
     for at, other_room in given {
       other = wanted[at]
@@ -667,7 +668,7 @@ fn model_can_fit(plan: Plan, wanted: [Size], edit given: List<Size>) -> Bool {
 
     if not is_allowed { continue }
     given.push(number)
-    if model_can_fit(plan, wanted, edit given) { return true }
+    if model_can_fit(plan, wanted, edit given, pinned) { return true }
     _ = given.pop()
   }
 
@@ -820,4 +821,94 @@ test "cancellations move nobody unless something is gained" (seed: u64, canceled
   })
 
   expect today.notices().is_empty() or not today.gained().is_empty()
+}
+
+// Reshuffles a crowded office after a day's changes, from yesterday's rooms or from first fit.
+fn rerun(seed: u64, bounds: Bounds, is_announced: Bool, now: WallTime?) -> Outcome {
+  office = crowded_office(seed, 5, 12)
+  told = Announced.read(json_report.as_json(reshuffle(office, bounds)))
+  reshuffle(changed_office(seed, office), bounds, if is_announced { told } else { none }, now)
+}
+
+// Returns an hour of the first or second morning, when a crowded office's meetings start.
+fn busy_hour(seed: Int) -> WallTime { hour([9, 10, 11, 12, 33, 34, 35][seed % 7]) }
+
+// Lists the meetings that have started in their old rooms, and the dates that are tied to those.
+fn model_pinned(plan: Plan, now: WallTime) -> List<Size> {
+  var pinned = List<Size>()
+  for index, meeting in plan.calendar.meetings {
+    if meeting.start.minutes <= now.minutes and plan.before[index] is not none {
+      pinned.extend(model_party(plan, index))
+    }
+  }
+
+  pinned
+}
+
+test "at any time, started meetings stay, and no simple chain of the others is missed" {
+  (bounds, is_announced) = (Bounds { ..ample, max_chain: each(1, 3) }, each(false, true))
+  for seed in 0..150 {
+    plan = rerun(u64(seed), bounds, is_announced, busy_hour(seed)).plan
+    expect plan.before == rerun(u64(seed), bounds, is_announced, none).plan.before
+
+    pinned = model_pinned(plan, busy_hour(seed))
+    for meeting, room in plan.after {
+      expect room == plan.before[meeting] or not pinned.has(meeting)
+      expect room is not none
+        or not model_has_chain(plan, plan.after, meeting, bounds.max_chain, pinned)
+    }
+  }
+}
+
+// Returns true if at one minute, a chain that moves no pinned meeting leads to an empty room.
+fn model_reaches_empty_room(plan: Plan, meeting: Size, minute: Int, pinned: [Size]) -> Bool {
+  meetings = plan.calendar.meetings
+  under_way = List
+    .filled_by(meetings.size, other => Size(other))
+    .filter(other => meetings[other].start.minutes <= minute < meetings[other].end.minutes)
+  for number, room in plan.calendar.office.rooms {
+    if not model_suits(room, plan.calendar.booking(meeting)) { continue }
+    other = under_way.first_where(held => plan.after[held] == number) else return true
+    if pinned.has(other) { continue }
+    if model_reaches_empty_room(plan, other, minute, pinned + [other]) { return true }
+  }
+
+  false
+}
+
+// A generated office's times are all on the half hour.
+fn model_is_shut_out(plan: Plan, meeting: Size, pinned: [Size]) -> Bool {
+  for date in model_party(plan, meeting) {
+    Meeting { start, end, .. } = plan.calendar.meetings[date]
+    for minute in start.minutes..end.minutes by 30 {
+      if not model_reaches_empty_room(plan, date, minute, pinned) { return true }
+    }
+  }
+
+  false
+}
+
+test "rooms can't be spared just when allowed moves reach none, and then nothing would help" {
+  (bounds, is_announced) = (Bounds { ..ample, max_chain: each(0, 2) }, each(false, true))
+  for seed in 0..100 {
+    Outcome { plan, obstacles } = rerun(u64(seed), bounds, is_announced, busy_hour(seed))
+    pinned = model_pinned(plan, busy_hour(seed))
+    for meeting, obstacle in obstacles {
+      if obstacle is :no_suitable_room | :overlaps_itself { continue }
+      expect (obstacle is :no_space) == model_is_shut_out(plan, meeting, pinned)
+      if obstacle is :no_chain_found { continue }
+
+      placed = List
+        .filled_by(plan.after.size, other => Size(other))
+        .filter(other => plan.after[other] is not none)
+      var given = List<Size>()
+      expect not model_can_fit(plan, model_party(plan, meeting) + placed, edit given, pinned)
+    }
+  }
+}
+
+test "a time before every meeting's start changes nothing" (seed: u64, is_announced: Bool) {
+  without = rerun(seed, ample, is_announced, none)
+  now = WallTime { minutes: without.plan.calendar.meetings[0].start.minutes - 1 }
+  expect json_report.as_json(rerun(seed, ample, is_announced, now)) == json_report.as_json(without)
 }
