@@ -1,7 +1,8 @@
 #!/usr/bin/env python3
 # Runs the built program, $PROGRAM, on a year of an overbooked office: 50 rooms, 100,000 meetings.
 # Then checks each rule on the JSON that it printed, and that the report for people says the same.
-# It does that again for the next day, from the first day's JSON, after many changes.
+# It does that again for the next day, from the first day's JSON, after many changes, both with and
+# without a time in the middle of the year.
 import json
 import os
 import random
@@ -146,13 +147,24 @@ for booking in office["bookings"][1000:1500]:
     later = datetime.fromisoformat(booking["end"]) + timedelta(minutes=30)
     booking["end"] = later.isoformat(timespec="minutes")
 
-report = json.loads(run("--from", "told.json", "--json"))
-check_schedule(report["meetings"], "room")
-check_reports(report, run("--from", "told.json"))
+
+def rerun(*options):
+    report = json.loads(run("--from", "told.json", "--json", *options))
+    check_schedule(report["meetings"], "room")
+    check_reports(report, run("--from", "told.json", *options))
+    return report["meetings"]
+
+
 rooms = {room["name"]: room for room in office["rooms"]}
 bookings = {booking["id"]: booking for booking in office["bookings"]}
-for meeting in report["meetings"]:
-    entry = entries.get((meeting["booking"], meeting["start"][:10]), {"room": None})
-    assert meeting["old_room"] == entry["room"], meeting
-    if entry["room"] in rooms and meeting["end"] <= entry["end"]:
-        assert meeting["room"] or not suits(rooms[entry["room"]], bookings[entry["booking"]]), meeting
+now = "2027-07-01T09:15"
+untimed, timed = rerun(), rerun("--now", now)
+for meetings in (untimed, timed):
+    for meeting in meetings:
+        entry = entries.get((meeting["booking"], meeting["start"][:10]), {"room": None})
+        assert meeting["old_room"] == entry["room"], meeting
+        is_within = entry["room"] in rooms and meeting["end"] <= entry["end"]
+        if is_within and suits(rooms[entry["room"]], bookings[entry["booking"]]):
+            assert meeting["room"], meeting
+            if meetings is timed and meeting["start"] <= now:
+                assert meeting["room"] == entry["room"], meeting
