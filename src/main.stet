@@ -56,6 +56,13 @@ fn main() -> u8 {
   // An announced room is known by its name, so no two rooms may share one.
   claim before reshuffle(asked, _, _, _) { have_distinct_names(asked.rooms) }
 
+  // The time is the one that the user gave, if any, and never the computer's.
+  claim before reshuffle(_, _, _, now) {
+    any cli.read<Options> returned given { now == given.now }
+  }
+
+  claim never uses Clock
+
   options = cli.read<Options>("reshuffle") catch e { return cli.report(e) }
   office = read_office(options.file) catch e { return io.report(bad_input, "reshuffle: {e}") }
 

@@ -1,7 +1,7 @@
 // The schedules before and after the search, and how the new one differs from what people know.
 import ./announced { Announced }
 import ./baseline { Baseline, asks_for_no_more, follows, place_of }
-import ./calendar { Calendar }
+import ./calendar { Calendar, are_apart }
 import ./moves { NeedlessMove, check_moves, every_move_is_needed, no_gain_means_no_move }
 import ./schedule {
   Fault, Schedule, booking_of, is_valid, is_valid_request, validate, validate_request,
@@ -233,4 +233,16 @@ pub proof fn a_quiet_day_moves_nobody(plan: Plan, announced: Announced) {
   claim plan.after == plan.baseline.told
 
   no_gain_means_no_move(plan.calendar, plan.before, plan.after)
+}
+
+// If I've sat down where I was told to, and ask for no more, nobody else is sent there meanwhile.
+pub proof fn nobody_is_turned_out(plan: Plan, announced: Announced, mine: Size, other: Size) {
+  require follows(plan.calendar, announced, plan.baseline)
+  require mine < plan.after.size and other < plan.after.size and mine != other
+  require mine < plan.started and asks_for_no_more(plan.calendar, announced, mine)
+  claim if place_of(plan.calendar, announced, mine) is some(place)
+      and plan.after[other] is some(room)
+      and plan.calendar.office.rooms[room].name == place.room {
+    are_apart(plan.calendar.meetings[mine], plan.calendar.meetings[other])
+  }
 }

@@ -42,6 +42,10 @@ pub fn reshuffle(
     follows(result.plan.calendar, schedule, result.plan.baseline)
   }
 
+  claim if succeeds {
+    result.plan.started == result.plan.calendar.count_started(now)
+  }
+
   // Once a meeting has started in its old room, it stays there, whoever needs the space.
   claim if succeeds and now is some(moment) {
     every i, meeting in result.plan.calendar.meetings {
