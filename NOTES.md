@@ -2,7 +2,7 @@
 
 ## Open questions about the spec
 1. Each date of a series goes by its own start, but a one-room series has one room on every date (rule 4). So once its first date has started in its old room, its later dates can't move either, even months ahead. The program keeps both rules, and gives up those gains. Should the dates that are over stop counting toward rule 4?
-2. Rule 16 looks at one minute at a time. Say that a meeting waits from 10:00, and the one in its way began to need a room at 09:30, when its only other room holds a started meeting until 10:00. That room is empty at every minute of the wait, so the reason is "no chain of moves was found", though higher bounds wouldn't help. Should that be "can't be spared" too?
+2. Rule 16 looks at one minute at a time. Say that a meeting waits from 09:00 to 11:00, and started meetings hold one of its two rooms until 10:00 and the other from then on. At each minute one is empty, so its reason is "no chain of moves was found", though higher bounds wouldn't help. The same goes where a started meeting blocks a later link, but only at another time than the wait. Should those be "can't be spared" too?
 
 ## Rules that must always hold
 A meeting's *announced room* is first fit's, or with `--from`, that of its entry in REPORT. Its *old room* is first fit's too, or with `--from`, the one that it kept in step 1 or 2 below. A displaced meeting has no old room, so in rules 6 to 8 it counts as gained. With `--now TIME`, a meeting has *started* if its own start is at or before TIME, even if it's over. Without the option none has, and the computer's clock is never read.

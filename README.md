@@ -34,6 +34,7 @@ With no file, it reads standard input.
 | Option | |
 |-|-|
 | `--from REPORT` | Starts from the rooms in a file that an earlier run printed with `--json`, and not from first fit. See "The daily round". |
+| `--now TIME` | Leaves meetings that have started by TIME, such as `2027-01-11T09:15`, where they are. See "Meetings that have started". |
 | `--max-chain N` | The longest chain of relocations, from 0 to 100. It's 4 by default, and the example's is 2. One link may push out several meetings, and a one-room series moves as one. |
 | `--max-tries N` | How many relocations a search for one meeting may try, or for each date of a one-room series. It's 1,000 by default. |
 | `--json` | Prints `gained`, `notices` (each an `organizer` and what `moved`) and all the `meetings`. A meeting has its `booking`, `organizer`, `start`, `end`, `old_room`, `room` and `obstacle`, which is why it has no room. |
@@ -42,7 +43,7 @@ It exits with 0 even if some meetings have no room, with 1 if a schedule or anyt
 
 Nobody is moved if just one meeting is in the way in their old room, and it could have another room instead. Where several meetings would have to give way, nothing is promised, even if there are free rooms for them all.
 
-The search isn't exhaustive, so it may not find the most gains or the fewest moves. If a meeting is listed with "no chain of moves was found", try raising the bounds. Any other reason means that it can't fit beside the meetings that now have rooms. An overbooked year, with 50 rooms and 105,000 meetings, takes about 5 seconds. Every meeting is held in memory, at about 500 bytes each, or 600 with `--from`.
+The search isn't exhaustive, so it may not find the most gains or the fewest moves. If a meeting is listed with "no chain of moves was found", higher bounds may help. Any other reason means that it can't fit beside the meetings that now have rooms, by any moves that are allowed. An overbooked year, with 50 rooms and 105,000 meetings, takes about 5 seconds. Every meeting is held in memory, at about 500 bytes each, or 600 with `--from`.
 
 ## The daily round
 1. Run it, and keep the JSON.
@@ -51,10 +52,11 @@ The search isn't exhaustive, so it may not find the most gains or the fewest mov
 
 2. Announce the rooms in told.json.
 3. Change the bookings or the rooms in office.json. Say that the example's all-hands is canceled.
-4. Rerun from what was announced, once for people and once for tomorrow. Don't redirect the output to told.json itself, since the shell would empty it before it's read.
+4. Rerun from what was announced, once for people and once for tomorrow. Give both runs the same current time, so that they agree. Don't redirect the output to told.json itself, since the shell would empty it before it's read.
 
-        tmp/main --from told.json office.json
-        tmp/main --from told.json --json office.json > next.json && mv next.json told.json
+        now=2027-01-11T09:15  # or now=$(date +%Y-%m-%dT%H:%M)
+        tmp/main --now $now --from told.json office.json
+        tmp/main --now $now --from told.json --json office.json > next.json && mv next.json told.json
 
 The training gets the Atrium, and nobody else's room changes:
 
@@ -70,16 +72,24 @@ The training gets the Atrium, and nobody else's room changes:
 
 Announce the gains, tell the organizers that are listed, and go back to 3.
 
-A meeting matches the entry with its booking's id that starts on the same date, so one that changes its date is new. An entry that matches nothing was canceled: its room is free, and nobody is told. Rooms are given in this order:
+A meeting matches the entry with its booking's id that starts on the same date, so one that changes its date is new, even an overnight one that's cut to start after midnight. An entry that matches nothing was canceled: its room is free, and nobody is told. Rooms are given in this order:
 
 - **Step 1.** A meeting keeps its announced room if it lies within its announced hours, and that room still exists and suits it. A one-room series does so only if all of its dates do, in one room.
 - **Step 2.** Each other meeting with an announced room keeps it if it suits and is still free. Those that bring more people go first. A one-room series asks for its earliest announced room on all of its dates.
 - **Step 3.** Those that step 2 turned away are *displaced*, and wait ahead of all others. They may end up with no room, so a one-room series that adds a date risks the dates that it had.
 - **Step 4.** New meetings, and those that had no room, wait behind them.
 
-A meeting that kept its room may be moved to make space, but never loses its place. The report compares each meeting with its own entry. It's gained if it had no announced room and now has one, and its organizer is told if it no longer has the announced one, as in `Ash -> Birch` or `Ash -> no room`. In the JSON, `old_room` is the announced room, even one that no longer exists. Since the search is bounded, a rerun may find a further gain, and move others for it, even if no booking has changed.
+A meeting that kept its room may be moved to make space until it starts, but never loses its place. The report compares each meeting with its own entry. It's gained if it had no announced room and now has one, and its organizer is told if it no longer has the announced one, as in `Ash -> Birch` or `Ash -> no room`. In the JSON, `old_room` is the announced room, even one that no longer exists. Since the search is bounded, a rerun may find a further gain, and move others for it, even if no booking has changed.
 
 Only REPORT's `meetings` is read, and of each entry just `booking`, `start`, `end` and `room`, which is null for none. It's bad input if it can't be read, lacks those fields, has a name or times that would be refused in the bookings, has two entries for one booking on one date, or has two that overlap in one room.
+
+## Meetings that have started
+With `--now TIME`, a meeting has started if its start is at or before TIME, even if it's over. Without the option none has, and the computer's clock is never read. A bad TIME is bad input.
+
+- A started meeting stays in its old room, even if that costs a gain. That's first fit's room, or with `--from`, the one that it kept in step 1 or 2. So once you've announced a schedule, use both options.
+- Each date of a series goes by its own start, so next week's may still move. But a one-room series can't be split, so once it has started in its old room, all of its dates stay there.
+- Steps 1 to 4 take no account of TIME. A started meeting that's displaced, is new or had no room waits and is placed like any other. So a meeting that's under way can still lose its room if it's made longer and runs into the next.
+- If at some minute of a waiting meeting, no chain of allowed moves could reach an empty room, its reason is "the rooms that suit it can't be spared". That goes by one minute at a time. If started meetings block one of its two rooms early on and the other later, it's listed with "no chain of moves was found", whatever the bounds.
 
 ## Input
 It's JSON with `rooms` and `bookings`, as in examples/office.json. First fit takes both in the order given.
@@ -96,7 +106,7 @@ These rules are **checked on every run**, before a report is printed. It's prove
 - The old module's meetings are in order of time, and are just those that were booked. Each booking has one on each of its dates up to the end of 9999, at its time of day and of its length, and none on any other date. The check works the dates out for itself, by the rules in NOTES.md.
 - The old module's list of rooms for each booking has just those with its seats and equipment.
 - In both schedules, no room holds two meetings at once, each room that's given has the seats and equipment asked for, and a one-room series has the same room on every date or no room on any.
-- Every meeting that has a room in the old schedule still has one.
+- Every meeting that has a room in the old schedule still has one. If it has started, it has that same room.
 - With `--from`, each meeting that passes step 1 has its announced room in the old schedule. So if you ask for no more than was announced for that date, and your room still exists and suits you, you still have a room. For a one-room series, that has to be so on all its dates, in one room.
 - With `--from`, a displaced meeting has the room that it asked for if that suits it and is free. Working out which room it asks for is only tested.
 - In the new schedule, nobody has been moved from a room that stays free, and nobody goes without while a suitable room is free. For a one-room series, that means free on all its dates, and one that overlaps itself goes without anyway.
@@ -107,6 +117,7 @@ It's also **proved** that:
 - No series is given to the old module if it has more than 1,000 meetings by the end of 9999, or if its `until` comes before its first date. The check on a series' number of dates refuses no other. Its messages, and that nothing else in the input's reading refuses a good series, are only tested.
 - The new schedule has exactly the meetings that the old module returned, at the same times.
 - With `--from`, each meeting is compared with the entry that was read for its booking and date, and is found to pass step 1 just when it does.
+- The meetings that count as started are just those whose start is at or before the TIME that was read. So none does without `--now`, or if TIME is before them all. The Stet code never reads the clock.
 - The gains are exactly the meetings that had no room and now have one. The notices are exactly the meetings that had a room and no longer have that one, each once and under its own organizer. The room that a meeting had is first fit's, or with `--from`, its entry's.
 - Just the meetings with no room get a reason. It's "no room has its seats and equipment" exactly when that's so, and otherwise "its dates overlap" exactly when a one-room series' dates do.
 - The report for people names every organizer who has to be told. The list that's built for the JSON report has just those organizers, with an entry for each of their moves. Both proofs stop there: the rows under a name, an entry's fields, encoding that list and the wording of a reason are only tested.
@@ -116,8 +127,9 @@ The rest is **only tested**:
 - That the old module takes the first free room, and refuses a series that runs past 9999. It's compared with plain models.
 - What the search gains. Tests on generated offices show that it misses no simple chain within its bounds, that sparing moves costs no gain, and that it only says rooms "can't be spared" when trying every arrangement agrees. Examples cover who goes first, which chain and room are chosen, where a meeting that gives way goes, the later rounds and the bounds.
 - Steps 2 to 4. Step 2 is compared with a plain model on generated days of changes, and examples cover the order in which meetings wait.
-- Reading REPORT, and refusing a bad one.
+- With `--now`, that the search misses no simple chain of allowed moves, and when it says that rooms "can't be spared". Both are compared with plain models on generated offices, which also get the same report from a TIME before every meeting as from none.
+- Reading REPORT and TIME, and refusing a bad one.
 - The rest of both reports, including that they print the plan's gains, times and rooms, and that the one for people names nobody else as needing to be told. That one is read back line by line on generated offices.
 - The rest of reading the input, which has example tests.
 
-A script also runs the built program on that overbooked year. It checks the times, both schedules' rooms, the gains and the notices in the JSON, and that the report for people has the same rows, and then does so for the next day, with `--from`. Another stretches offices' hours to centuries, and checks that they get the same rooms without taking long. A third checks that up to a hundred endless series are refused quickly.
+A script also runs the built program on that overbooked year. It checks the times, both schedules' rooms, the gains and the notices in the JSON, and that the report for people has the same rows, and then does so for the next day, with `--from`, both with and without `--now`. Another stretches offices' hours to centuries, and checks that they get the same rooms without taking long. A third checks that up to a hundred endless series are refused quickly.
