@@ -102,34 +102,39 @@ It's JSON with `rooms` and `bookings`, as in examples/office.json. First fit tak
 - `"one_room": true` keeps a series in the same room on every date.
 
 ## How sure it is
-These rules are **checked on every run**, before a report is printed. It's proved that the checks let nothing through that breaks them, and that they refuse nothing that keeps them. With `--from`, the old schedule is the rooms that were kept in steps 1 and 2, and a displaced meeting counts as gained and not as moved.
+The checks and proofs are about the schedules that the command works out. Reading your files and printing those schedules correctly are only tested, and so is that `--from` takes effect at all.
+
+The *old schedule* is first fit's, or with `--from`, the rooms that were kept in steps 1 and 2. A displaced meeting has no room in it. So the checks let it be moved or left with no room, even if it has started, and let others be moved for it.
+
+These rules are **checked on every run**, before a report is printed. It's proved that the checks let nothing through that breaks them, and that they refuse nothing that keeps them.
 - The old module's meetings are in order of time, and are just those that were booked. Each booking has one on each of its dates up to the end of 9999, at its time of day and of its length, and none on any other date. The check works the dates out for itself, by the rules in NOTES.md.
 - The old module's list of rooms for each booking has just those with its seats and equipment.
 - In both schedules, no room holds two meetings at once, each room that's given has the seats and equipment asked for, and a one-room series has the same room on every date or no room on any.
 - Every meeting that has a room in the old schedule still has one. If it has started, it has that same room.
 - With `--from`, each meeting that passes step 1 has its announced room in the old schedule. So if you ask for no more than was announced for that date, and your room still exists and suits you, you still have a room. For a one-room series, that has to be so on all its dates, in one room.
-- With `--from`, a displaced meeting has the room that it asked for if that suits it and is free. Working out which room it asks for is only tested.
+- With `--from`, a displaced meeting isn't kept out of the room that it asked for if that ends up free. Working out which room it asks for, if any, is only tested.
 - In the new schedule, nobody has been moved from a room that stays free, and nobody goes without while a suitable room is free. For a one-room series, that means free on all its dates, and one that overlaps itself goes without anyway.
 - No moves could be taken back, alone or together, while every other meeting keeps its new room. So two meetings never trade rooms for nothing. And if every announced meeting is canceled or passes step 1, and nothing is gained, nobody moves.
 - Nobody has been moved when the one meeting in their way could have another suitable room that's free, or that would be once they had gone back. A one-room series counts as one meeting on either side.
 
 It's also **proved** that:
-- No series is given to the old module if it has more than 1,000 meetings by the end of 9999, or if its `until` comes before its first date. The check on a series' number of dates refuses no other. Its messages, and that nothing else in the input's reading refuses a good series, are only tested.
+- A series is refused if it has more than 1,000 meetings by the end of 9999, or if its `until` comes before its first date. That check refuses no other series. That the rest of the reading accepts a good one is only tested.
 - The new schedule has exactly the meetings that the old module returned, at the same times.
 - With `--from`, each meeting is compared with the entry that was read for its booking and date, and is found to pass step 1 just when it does.
-- The meetings that count as started are just those whose start is at or before the TIME that was read. So none does without `--now`, or if TIME is before them all. The Stet code never reads the clock.
+- The check that started meetings stay covers just those whose start is at or before TIME, and none without `--now`. That the search is still free to move the others is only tested.
+- The Stet code never reads the clock.
 - The gains are exactly the meetings that had no room and now have one. The notices are exactly the meetings that had a room and no longer have that one, each once and under its own organizer. The room that a meeting had is first fit's, or with `--from`, its entry's.
 - Just the meetings with no room get a reason. It's "no room has its seats and equipment" exactly when that's so, and otherwise "its dates overlap" exactly when a one-room series' dates do.
-- The report for people names every organizer who has to be told. The list that's built for the JSON report has just those organizers, with an entry for each of their moves. Both proofs stop there: the rows under a name, an entry's fields, encoding that list and the wording of a reason are only tested.
+- The report for people names every organizer who has to be told. The JSON's `notices`, before it's encoded, has just those organizers, with an entry for each of their moves.
 
 The rest is **only tested**:
 - Nothing is proved about the Go module or the search, so it's only tested that their answers pass the checks. If one didn't, the command would stop with 1.
 - That the old module takes the first free room, and refuses a series that runs past 9999. It's compared with plain models.
-- What the search gains. Tests on generated offices show that it misses no simple chain within its bounds, that sparing moves costs no gain, and that it only says rooms "can't be spared" when trying every arrangement agrees. Examples cover who goes first, which chain and room are chosen, where a meeting that gives way goes, the later rounds and the bounds.
+- What the search gains. Tests on generated offices show that it misses no simple chain (where each move pushes out just one other) within its bounds, that sparing moves costs no gain, and that it only says rooms "can't be spared" when trying every arrangement agrees. Examples cover who goes first, which chain and room are chosen, where a meeting that gives way goes, the later rounds and the bounds.
 - Steps 2 to 4. Step 2 is compared with a plain model on generated days of changes, and examples cover the order in which meetings wait.
-- With `--now`, that the search misses no simple chain of allowed moves, and when it says that rooms "can't be spared". Both are compared with plain models on generated offices, which also get the same report from a TIME before every meeting as from none.
-- Reading REPORT and TIME, and refusing a bad one.
-- The rest of both reports, including that they print the plan's gains, times and rooms, and that the one for people names nobody else as needing to be told. That one is read back line by line on generated offices.
-- The rest of reading the input, which has example tests.
+- With `--now`, that the search misses no simple chain of allowed moves, and which meetings are told that rooms "can't be spared". Both are compared with plain models on generated offices.
+- That a TIME before every meeting gives the same report as no `--now`.
+- Reading the rooms, the bookings, REPORT and TIME, and refusing bad ones.
+- The rest of both reports, including that they print the right gains, times, rooms and reasons, and that the one for people names nobody else as needing to be told. That one is read back line by line on generated offices.
 
 A script also runs the built program on that overbooked year. It checks the times, both schedules' rooms, the gains and the notices in the JSON, and that the report for people has the same rows, and then does so for the next day, with `--from`, both with and without `--now`. Another stretches offices' hours to centuries, and checks that they get the same rooms without taking long. A third checks that up to a hundred endless series are refused quickly.
