@@ -3,13 +3,14 @@
 import ./announced { Announced }
 import ./baseline { Baseline, follows, is_first_fit }
 import ./board { Board, Party, PartyId }
-import ./calendar { Calendar }
+import ./calendar { Calendar, are_apart }
 import ./obstacle { Obstacle, explains, find_obstacles }
 import ./office { Office, have_distinct_names }
 import ./plan { BadPlan, Plan }
 import ./roombook { Answer, Roombook }
-import ./schedule { validate }
+import ./schedule { booking_of, validate }
 import ./search { Bounds, make_space }
+import ./suitable { meets_needs }
 import ./wall_time { WallTime }
 
 pub type Outcome {
@@ -17,6 +18,34 @@ pub type Outcome {
   pub readonly obstacles: Map<Size, Obstacle>,  // for each meeting that still has no room
 }
   claim explains(@plan, @obstacles)
+
+// Whether a meeting isn't over, and a room that suits it could hold all of the dates that it needs.
+spec fn could_still_have(plan: Plan, now: WallTime, mine: Int, room: Int) -> Bool {
+  require 0 <= mine < plan.after.size and 0 <= room < plan.calendar.office.rooms.size
+
+  Plan { calendar, after, .. } = plan
+  still_needs(calendar, now, mine, mine)
+    and meets_needs(calendar.office.rooms[room], booking_of(calendar, mine))
+    and every date in 0..after.size {
+      every other in 0..after.size {
+        if still_needs(calendar, now, mine, date)
+            and other != date
+            and (after[other] == room or still_needs(calendar, now, mine, other)) {
+          are_apart(calendar.meetings[date], calendar.meetings[other])
+        }
+      }
+    }
+}
+
+// Whether a date isn't over, and is my meeting or another of my one-room series.
+spec fn still_needs(calendar: Calendar, now: WallTime, mine: Int, date: Int) -> Bool {
+  require 0 <= mine < calendar.meetings.size and 0 <= date < calendar.meetings.size
+
+  calendar.meetings[date].end.minutes > now.minutes
+    and (date == mine
+      or (calendar.meetings[date].booking == calendar.meetings[mine].booking
+        and booking_of(calendar, mine).one_room))
+}
 
 pub fn reshuffle(
   take office: Office,
@@ -51,6 +80,27 @@ pub fn reshuffle(
     every i, meeting in result.plan.calendar.meetings {
       if meeting.start.minutes <= moment.minutes and result.plan.before[i] is not none {
         result.plan.after[i] == result.plan.before[i]
+      }
+    }
+  }
+
+  // A meeting that's over is never listed as gained or moved, and never takes a room that it didn't
+  // have.
+  claim if succeeds and now is some(moment) {
+    every i, meeting in result.plan.calendar.meetings {
+      if meeting.end.minutes <= moment.minutes {
+        (result.plan.after[i] is none or result.plan.after[i] == result.plan.baseline.told[i])
+          and not result.plan.gained().has(i)
+          and every _, moved in result.plan.notices() { not moved.has(i) }
+      }
+    }
+  }
+
+  // Nor does it keep the rest of its series out of a room.
+  claim if succeeds and now is some(moment) {
+    every i in 0..result.plan.after.size {
+      every room in 0..result.plan.calendar.office.rooms.size {
+        if result.plan.after[i] is none { not could_still_have(result.plan, moment, i, room) }
       }
     }
   }

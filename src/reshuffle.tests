@@ -912,3 +912,42 @@ test "a time before every meeting's start changes nothing" (seed: u64, is_announ
   now = WallTime { minutes: without.plan.calendar.meetings[0].start.minutes - 1 }
   expect json_report.as_json(rerun(seed, ample, is_announced, now)) == json_report.as_json(without)
 }
+
+// This goes by the times and rooms that are printed, and not by what the plan takes to be over.
+test "at any time, the past is left alone, and keeps no series out of a room or in two" {
+  is_announced = each(false, true)
+  for seed in 0..300 {
+    now = hour([10, 11, 12, 13, 20, 34, 35, 36, 58, 60, 100][seed % 11])
+    plan = rerun(u64(seed), ample, is_announced, now).plan
+    (meetings, listed) = (plan.calendar.meetings, plan.gained() + plan.notices().values().join([]))
+    for meeting, given in plan.after {
+      booking = plan.calendar.booking(meeting)
+      dates = List
+        .filled_by(meetings.size, other => Size(other))
+        .filter(
+          other => other == meeting
+            or (booking.one_room and plan.calendar.booking(other) == booking)
+        )
+      expect Set.of(dates.filter_map(date => plan.after[date])).size <= 1
+
+      if meetings[meeting].end.minutes <= now.minutes {
+        expect not listed.has(meeting) and (given is none or given == plan.baseline.told[meeting])
+        continue
+      }
+
+      if given is not none { continue }
+      needed = dates.filter(date => meetings[date].end.minutes > now.minutes)
+      for number, room in plan.calendar.office.rooms {
+        var has_clash = false
+        for other, held in plan.after {
+          if held != number and not needed.has(other) { continue }
+          if needed.any(date => date != other and model_overlap(meetings[date], meetings[other])) {
+            has_clash = true
+          }
+        }
+
+        expect has_clash or not model_suits(room, booking)
+      }
+    }
+  }
+}
