@@ -1,10 +1,9 @@
 // What a reshuffle starts from: the rooms that people know of, and the claim that each meeting has.
 import ./announced { Announced, Place }
-import ./calendar { Calendar }
+import ./calendar { Calendar, are_in_one_series }
 import ./office { Room, have_distinct_names }
 import ./schedule { Schedule, booking_of }
 import ./suitable { meets_needs, suits }
-import ./vacancy { are_tied }
 
 pub type Source = first_fit | report
 
@@ -58,13 +57,23 @@ spec fn fits_as_announced(
     and meets_needs(room, booking_of(calendar, meeting))
 }
 
-// Step 1. For a one-room series, it has to be so on every date.
+// A one-room series goes by its dates that aren't over, or if they all are, by its last.
+spec fn speaks_for_series(calendar: Calendar, date: Size) -> Bool {
+  require date < calendar.meetings.size
+
+  not calendar.is_over(date) or calendar.by_booking[calendar.meetings[date].booking].last() == date
+}
+
+// Step 1. For a one-room series, it also has to be so on each of those dates.
 pub spec fn asks_for_no_more(calendar: Calendar, announced: Announced, meeting: Int) -> Bool {
   require 0 <= meeting < calendar.meetings.size
 
   any room in calendar.office.rooms {
     every date in 0..calendar.meetings.size {
-      if are_tied(calendar, meeting, date) { fits_as_announced(calendar, announced, date, room) }
+      if date == meeting
+          or (are_in_one_series(calendar, meeting, date) and speaks_for_series(calendar, date)) {
+        fits_as_announced(calendar, announced, date, room)
+      }
     }
   }
 }
@@ -93,12 +102,20 @@ pub fn Baseline.of_announced(calendar: Calendar, announced: Announced) -> Baseli
   places =
     List.filled_by(calendar.meetings.size, meeting => match_entry(calendar, announced, meeting))
   (room_names, told) = number_rooms(calendar.office.rooms, places)
+  could_stay = List.filled_by(
+    told.size,
+    meeting => places[meeting] is some(place)
+      and place.start.minutes <= calendar.meetings[meeting].start.minutes
+      and calendar.meetings[meeting].end.minutes <= place.end.minutes
+      and could_use(calendar, meeting, told[meeting]),
+  )
+
   Baseline {
     source: :report,
     room_names,
     told,
-    promised: promised_rooms(calendar, places, told),
-    asked: asked_rooms(calendar, told),
+    promised: promised_rooms(calendar, told, could_stay),
+    asked: asked_rooms(calendar, told, could_stay),
   }
 }
 
@@ -153,34 +170,33 @@ fn number_rooms(rooms: [Room], places: [Place?]) -> (List<Text>, Schedule) {
 }
 
 // Step 1 of rule 12 in NOTES.md. These can't clash, since each lies within an entry of its own.
-fn promised_rooms(calendar: Calendar, places: [Place?], told: [Size?]) -> Schedule {
-  could_stay = List.filled_by(
-    told.size,
-    meeting => places[meeting] is some(place)
-      and place.start.minutes <= calendar.meetings[meeting].start.minutes
-      and calendar.meetings[meeting].end.minutes <= place.end.minutes
-      and could_use(calendar, meeting, told[meeting]),
-  )
-  series_could_stay = calendar.by_booking.map(
-    dates => dates.all(date => could_stay[date] and told[date] == told[dates[0]])
-  )
+// `could_stay` says whether each meeting would pass by itself.
+fn promised_rooms(calendar: Calendar, told: [Size?], could_stay: [Bool]) -> Schedule {
+  series_rooms = calendar.by_booking.map(dates => {
+    last = try dates.last()
+    passes = could_stay[last]
+      and dates.all(
+        date => calendar.is_over(date) or (could_stay[date] and told[date] == told[last])
+      )
+    if passes { told[last] } else { none }
+  })
 
   List.filled_by(told.size, meeting => {
-    stays = if calendar.booking(meeting).one_room {
-      series_could_stay[calendar.meetings[meeting].booking]
-    } else {
-      could_stay[meeting]
-    }
-
+    stays = could_stay[meeting]
+      and (not calendar.booking(meeting).one_room
+        or told[meeting] == series_rooms[calendar.meetings[meeting].booking])
     if stays { told[meeting] } else { none }
   })
 }
 
-// A one-room series asks for its earliest announced room, and for no other if that won't do.
-fn asked_rooms(calendar: Calendar, told: [Size?]) -> Schedule {
+// A one-room series asks for its next announced room, or else for its last, and for no other if
+// that won't do. A meeting that's over only asks for its own, and only if it would pass step 1 by
+// itself.
+fn asked_rooms(calendar: Calendar, told: [Size?], could_stay: [Bool]) -> Schedule {
   series_rooms = List.filled_by(calendar.by_booking.size, booking => {
     if calendar.overlaps_itself(booking) { return none }
-    told[try calendar.by_booking[booking].first_where(date => told[date] is not none)]
+    next = calendar.dates_left(booking).first_where(date => told[date] is not none)
+    told[next else try calendar.by_booking[booking].last_where(date => told[date] is not none)]
   })
 
   List.filled_by(told.size, meeting => {
@@ -190,7 +206,13 @@ fn asked_rooms(calendar: Calendar, told: [Size?]) -> Schedule {
       told[meeting]
     }
 
-    if could_use(calendar, meeting, room) { room } else { none }
+    may_ask = if calendar.is_over(meeting) {
+      could_stay[meeting] and room == told[meeting]
+    } else {
+      could_use(calendar, meeting, room)
+    }
+
+    if may_ask { room } else { none }
   })
 }
 

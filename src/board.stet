@@ -7,20 +7,21 @@ import ./schedule { Schedule, is_valid }
 
 pub type PartyId = index of Board.parties
 
-// Meetings that move as one: all of a one-room series, or else a single meeting.
+// Meetings that move as one: a one-room series' dates that aren't over, or else a single meeting.
 pub data Party {
   booking: Size,
-  meetings: List<Size>,         // in order of time
-  was_announced: Bool = false,  // whether any of its meetings has an announced room
-  has_started: Bool = false,    // whether any of its meetings has
+  meetings: List<Size>,  // in order of time
+  past: List<PartyId>,   // its one-room series' dates that are over, each a party of its own
+  was_announced: Bool,   // whether any of its meetings, or of those, has an announced room
+  has_started: Bool,     // whether any has started
+  is_over: Bool,
   asked_room: Size?,
   old_room: Size?,  // the one that it kept, which it only leaves for a gain
   room: Size?,
   upset: Int = 0,  // how many meetings would be added to the notices if it left that room
 }
 
-// A pinned party can't be moved. That goes for a one-room series' later dates too, or it would
-// split.
+// A pinned party can't be moved.
 pub fn Party.is_pinned(self) -> Bool { @has_started and @old_room is not none }
 
 // A time for which a party needs a room, in minutes.
@@ -34,8 +35,8 @@ pub type Board {
   diaries: List<SortedMap<Int, Slot>>,  // for each room, the slots that are taken, by their ends
 }
 
-// Starts with just the rooms that were promised. `started` is from Calendar.count_started.
-pub fn Board.new(calendar: Calendar, baseline: Baseline, started: Size = 0) -> Board {
+// Starts with just the rooms that were promised, and those that meetings that are over ask for.
+pub fn Board.new(calendar: Calendar, baseline: Baseline) -> Board {
   proved require is_valid(calendar, baseline.promised)
 
   rooms = calendar.office.rooms
@@ -49,17 +50,16 @@ pub fn Board.new(calendar: Calendar, baseline: Baseline, started: Size = 0) -> B
     diaries: List.filled_by(rooms.size, _ => SortedMap<Int, Slot>()),
   }
 
-  var series = Map<Size, PartyId>()
   for index, meeting in calendar.meetings {
-    room = baseline.promised[index]
-    party =
-      series.get(meeting.booking) else board.add_party(meeting.booking, baseline.asked[index], room)
-    if calendar.booking(index).one_room { series[meeting.booking] = party }
+    first = calendar.first_tied(index)
+    party = if first < index {
+      board.slots[first].party
+    } else {
+      board.add_party(calendar, baseline, index)
+    }
 
+    room = board.parties[party].room
     slot = Slot { start: meeting.start.minutes, end: meeting.end.minutes, party }
-    board.parties[party].meetings.push(index)
-    if baseline.told[index] is not none { board.parties[party].was_announced = true }
-    if index < started { board.parties[party].has_started = true }
     if room is not none and room == baseline.told[index] { board.parties[party].upset += 1 }
     board.slots.push(slot)
     if room is some(taken) { _ = board.diaries[taken].put(slot.end, slot) }
@@ -68,8 +68,28 @@ pub fn Board.new(calendar: Calendar, baseline: Baseline, started: Size = 0) -> B
   board
 }
 
-fn Board.add_party(edit self, booking: Size, asked_room: Size?, room: Size?) -> PartyId {
-  @parties.push(Party { booking, meetings: [], asked_room, old_room: room, room })
+fn Board.add_party(edit self, calendar: Calendar, baseline: Baseline, first: Size) -> PartyId {
+  (booking, is_over) = (calendar.meetings[first].booking, calendar.is_over(first))
+  meetings = calendar.tied_dates(first)
+  past: List<Size> = if calendar.booking(first).one_room and not is_over {
+    calendar.by_booking[booking].filter(date => date < first)
+  } else {
+    []
+  }
+
+  room = if is_over { baseline.asked[first] } else { baseline.promised[first] }
+  @parties.push(Party {
+    booking,
+    past: past.map(date => @slots[date].party),
+    was_announced: (past + meetings).any(date => baseline.told[date] is not none),
+    meetings,
+    has_started: calendar.has_begun(first),
+    is_over,
+    asked_room: baseline.asked[first],
+    old_room: room,
+    room,
+  })
+
   PartyId.at(@parties, @parties.size - 1)
 }
 
@@ -158,10 +178,19 @@ pub fn Board.move(edit self, party: PartyId, to: Size?) {
   @parties[party].upset = upset
 }
 
-// Lets a party that has no room keep the one that it asks for, if that's free.
+// Lets a party that has no room keep the one that it asks for, if that's free. Its dates that are
+// over have held that room until now, and can only keep it if the party does.
 pub fn Board.keep_asked_room(edit self, party: PartyId) {
   room = @parties[party].asked_room else return
+  past = copy @parties[party].past
+  for date in past { @keep(date, none) }
   if not @is_free(room, party) { return }
+
+  @keep(party, room)
+  for date in past { @keep_asked_room(date) }
+}
+
+fn Board.keep(edit self, party: PartyId, room: Size?) {
   @move(party, room)
   @parties[party].old_room = room
 }

@@ -13,6 +13,7 @@ pub type Calendar {
   pub readonly meetings: List<Meeting>,
   pub readonly by_booking: List<List<Size>>,  // for each booking, the indexes of its meetings
   pub readonly suitable: List<List<Size>>,    // for each booking, the rooms that suit it
+  pub readonly now: WallTime?,                // the time that the user gave, if any
 }
   claim lists_suitable_rooms(@office, @suitable)
   claim have_booked_times(@office.bookings, @meetings)
@@ -91,6 +92,7 @@ pub fn Calendar.new(
   take office: Office,
   take meetings: List<Meeting>,
   take suitable: List<List<Size>>,
+  now: WallTime? = none,
 ) -> Calendar {
   claim succeeds
     == (have_booked_times((old office).bookings, old meetings)
@@ -98,7 +100,7 @@ pub fn Calendar.new(
       and have_booked_dates((old office).bookings, old meetings)
       and lists_suitable_rooms(old office, old suitable))
   claim if succeeds {
-    result.office == old office and result.meetings == old meetings
+    result.office == old office and result.meetings == old meetings and result.now == now
   }
 
   check_times(office.bookings, meetings)
@@ -110,7 +112,7 @@ pub fn Calendar.new(
   }
 
   check_lists(office, suitable)
-  Calendar { office, meetings, by_booking, suitable }
+  Calendar { office, meetings, by_booking, suitable, now }
 }
 
 fn check_times(bookings: [Booking], meetings: [Meeting]) {
@@ -177,26 +179,95 @@ pub spec fn are_apart(a: Meeting, b: Meeting) -> Bool {
   a.end.minutes <= b.start.minutes or b.end.minutes <= a.start.minutes
 }
 
-// Whether a booking needs one room for all its meetings, though two of them overlap.
+pub fn Calendar.has_started(self, meeting: Size) -> Bool {
+  require meeting < @meetings.size
+
+  @now is some(moment) and @meetings[meeting].start.minutes <= moment.minutes
+}
+
+pub fn Calendar.is_over(self, meeting: Size) -> Bool {
+  require meeting < @meetings.size
+
+  @now is some(moment) and @meetings[meeting].end.minutes <= moment.minutes
+}
+
+// Returns true if a meeting has started, or the first date of its one-room series has.
+pub fn Calendar.has_begun(self, meeting: Size) -> Bool {
+  require meeting < @meetings.size
+
+  @has_started(meeting)
+    or (@booking(meeting).one_room and @has_started(@by_booking[@meetings[meeting].booking][0]))
+}
+
+// Returns a booking's meetings that aren't over, in order of time.
+pub fn Calendar.dates_left(self, booking: Size) -> [Size] {
+  require booking < @office.bookings.size
+  claim every i: Size {
+    result.has(i) == (i < @meetings.size and @meetings[i].booking == booking and not @is_over(i))
+  }
+
+  claim every j in 0..result.size {
+    every i in 0..j { result[i] < result[j] }
+  }
+
+  // They're all of one length, so they end in the order that they start.
+  dates = @by_booking[booking]
+  dates[dates.partition_point(date => @is_over(date))..]
+}
+
+pub spec fn are_in_one_series(calendar: Calendar, a: Size, b: Size) -> Bool {
+  require a < calendar.meetings.size and b < calendar.meetings.size
+
+  calendar.meetings[a].booking == calendar.meetings[b].booking and calendar.booking(a).one_room
+}
+
+// Whether two meetings get a room together or not at all. One that's over is tied to no other.
+pub spec fn are_tied(calendar: Calendar, a: Size, b: Size) -> Bool {
+  require a < calendar.meetings.size and b < calendar.meetings.size
+
+  a == b
+    or (are_in_one_series(calendar, a, b) and not calendar.is_over(a) and not calendar.is_over(b))
+}
+
+pub fn Calendar.first_tied(self, meeting: Size) -> Size {
+  require meeting < @meetings.size
+  claim result <= meeting and are_tied(self, result, meeting)
+  claim every i in 0..result { not are_tied(self, i, meeting) }
+
+  if not @booking(meeting).one_room or @is_over(meeting) { return meeting }
+  @dates_left(@meetings[meeting].booking)[0]
+}
+
+pub fn Calendar.tied_dates(self, meeting: Size) -> List<Size> {
+  require meeting < @meetings.size
+  claim every i: Size {
+    result.has(i) == (i < @meetings.size and are_tied(self, meeting, i))
+  }
+
+  if not @booking(meeting).one_room or @is_over(meeting) { return [meeting] }
+  @dates_left(@meetings[meeting].booking)
+}
+
+// Whether a booking needs one room for its meetings that aren't over, though two of those overlap.
 pub spec fn Calendar.cannot_share_a_room(self, booking: Size) -> Bool {
   require booking < @office.bookings.size
 
-  @office.bookings[booking].one_room and any j in 0..@meetings.size {
+  any j in 0..@meetings.size {
     any i in 0..j {
       @meetings[i].booking == booking
-        and @meetings[j].booking == booking
+        and are_tied(self, i, j)
         and not are_apart(@meetings[i], @meetings[j])
     }
   }
 }
 
-// Returns true if a one-room series has a meeting that lasts into its next.
+// Returns true if a one-room series has a meeting that isn't over, and lasts into its next.
 pub fn Calendar.overlaps_itself(self, booking: Size) -> Bool {
   require booking < @office.bookings.size
   claim result == @cannot_share_a_room(booking)
 
   if not @office.bookings[booking].one_room { return false }
-  dates = @by_booking[booking]
+  dates = @dates_left(booking)
   for next in 1..dates.size {
     if @meetings[dates[next]].start.minutes < @meetings[dates[next - 1]].end.minutes { return true }
   }
@@ -230,15 +301,4 @@ pub proof fn no_single_meeting_is_lost(calendar: Calendar, mine: Size) {
 
   booking = calendar.office.bookings[mine]
   prove meets_as_booked(mine, booking, calendar.meetings)
-}
-
-// Counts the meetings that have started, even if they're over. They're the calendar's first ones.
-pub fn Calendar.count_started(self, now: WallTime?) -> Size {
-  claim result <= @meetings.size
-  claim every i, meeting in @meetings {
-    (i < result) == (now is some(moment) and meeting.start.minutes <= moment.minutes)
-  }
-
-  moment = now else return 0
-  @meetings.partition_point(meeting => meeting.start.minutes <= moment.minutes)
 }

@@ -59,9 +59,9 @@ fn some_equipment(edit rng: random.Rng, odds: Positive) -> List<Name> {
 }
 
 // Runs the real Go module, and returns the meetings that it expanded.
-pub fn expand(office: Office) -> Calendar {
+pub fn expand(office: Office, now: WallTime? = none) -> Calendar {
   answer = Roombook.schedule(office)
-  Calendar(office, answer.meetings, answer.suitable)
+  Calendar(office, answer.meetings, answer.suitable, now)
 }
 
 // Each entry has a booking's id, the hours of its start and its end, and a room.

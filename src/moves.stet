@@ -1,8 +1,8 @@
 // The check that every move serves a gain. Looking at one meeting at a time isn't enough, since two
 // that have traded rooms for nothing each find their old one taken.
-import ./calendar { Calendar, are_apart }
+import ./calendar { Calendar, are_apart, are_tied }
 import ./diary { are_diaries, overlapping, write_diaries }
-import ./schedule { Schedule, booking_of, is_valid }
+import ./schedule { Schedule, is_valid }
 
 // No moves can be taken back, alone or together, without breaking a rule.
 pub spec fn every_move_is_needed(calendar: Calendar, before: [Size?], after: [Size?]) -> Bool {
@@ -22,6 +22,12 @@ spec fn is_retreat(calendar: Calendar, before: [Size?], after: [Size?], other: [
     }
 }
 
+pub spec fn leaves_the_past(calendar: Calendar, before: [Size?], after: [Size?]) -> Bool {
+  before.size == calendar.meetings.size and after.size == before.size and every i in 0..after.size {
+    if calendar.is_over(i) { after[i] == before[i] }
+  }
+}
+
 pub data NeedlessMove { label: Text }
 
 pub NeedlessMove is Shown {
@@ -30,6 +36,7 @@ pub NeedlessMove is Shown {
 
 pub fn check_moves(calendar: Calendar, before: [Size?], after: [Size?]) {
   proved require is_valid(calendar, before) and is_valid(calendar, after)
+  proved require leaves_the_past(calendar, before, after)
   claim succeeds == every_move_is_needed(calendar, before, after)
 
   is_held = find_held(calendar, before, after)
@@ -42,19 +49,16 @@ pub fn check_moves(calendar: Calendar, before: [Size?], after: [Size?]) {
 }
 
 // If `holder` stays in its new room, `held` has to stay in its own. Either it's been pushed out, or
-// they're dates of a one-room series, which are linked through its first.
+// they're dates of a one-room series, which are linked through its next.
 spec fn holds(calendar: Calendar, before: [Size?], after: [Size?], holder: Int, held: Int) -> Bool {
   require before.size == calendar.meetings.size and after.size == before.size
   require 0 <= holder < after.size and 0 <= held < after.size
 
-  booking = calendar.meetings[holder].booking
   (after[holder] is not none
       and before[held] == after[holder]
       and not are_apart(calendar.meetings[holder], calendar.meetings[held]))
-    or (booking_of(calendar, holder).one_room
-      and calendar.meetings[held].booking == booking
-      and (calendar.by_booking[booking].first() == holder
-        or calendar.by_booking[booking].first() == held))
+    or (are_tied(calendar, holder, held)
+      and (calendar.first_tied(held) == holder or calendar.first_tied(holder) == held))
 }
 
 spec fn cannot_go_back(calendar: Calendar, before: [Size?], after: [Size?], meeting: Int) -> Bool {
@@ -140,10 +144,8 @@ fn held_by(
     held.extend(overlapping(calendar, before, old_diaries[room], room, holder))
   }
 
-  if calendar.booking(holder).one_room {
-    dates = calendar.by_booking[calendar.meetings[holder].booking]
-    if dates[0] == holder { held.extend(dates) } else { held.push(dates[0]) }
-  }
+  first = calendar.first_tied(holder)
+  if first == holder { held.append(calendar.tied_dates(holder)) } else { held.push(first) }
 
   held
 }
@@ -166,7 +168,8 @@ spec fn with_rest_back(before: [Size?], after: [Size?], is_held: [Bool]) -> [Siz
 
 proof fn rest_can_go_back(calendar: Calendar, before: [Size?], after: [Size?], is_held: [Bool]) {
   require is_valid(calendar, before) and is_valid(calendar, after)
-  require has_all_held(calendar, before, after, is_held)
+  require leaves_the_past(calendar, before, after)
+    and has_all_held(calendar, before, after, is_held)
   claim is_retreat(calendar, before, after, with_rest_back(before, after, is_held))
 }
 

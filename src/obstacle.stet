@@ -9,9 +9,10 @@ pub table Obstacle | message: Str {
   overlaps_itself  | "its dates overlap, so one room can't hold them all"
   no_space         | "the rooms that suit it can't be spared"
   no_chain_found   | "no chain of moves was found within the bounds"
+  over             | "it's over"
 }
 
-// Just the meetings with no room have an obstacle, and the two that are a booking's own are exact.
+// Just the meetings with no room have an obstacle, and all but the search's two are exact.
 pub spec fn explains(plan: Plan, obstacles: Map<Size, Obstacle>) -> Bool {
   (every i: Size {
     obstacles.has(i) == (i < plan.after.size and plan.after[i] is none)
@@ -20,12 +21,14 @@ pub spec fn explains(plan: Plan, obstacles: Map<Size, Obstacle>) -> Bool {
 
 spec fn is_fair(calendar: Calendar, meeting: Size, obstacle: Obstacle) -> Bool {
   if meeting >= calendar.meetings.size { return false }
+  if calendar.is_over(meeting) { return obstacle is :over }
   is_suited = any room in calendar.office.rooms { meets_needs(room, booking_of(calendar, meeting)) }
   is_tangled = calendar.cannot_share_a_room(calendar.meetings[meeting].booking)
   match obstacle {
     :no_suitable_room => not is_suited
     :overlaps_itself => is_suited and is_tangled
     :no_space | :no_chain_found => is_suited and not is_tangled
+    :over => false
   }
 }
 
@@ -41,7 +44,9 @@ pub fn find_obstacles(plan: Plan, shut_out: Set<Size>) -> Map<Size, Obstacle> {
   for meeting, room in plan.after {
     if room is not none { continue }
     booking = calendar.meetings[meeting].booking
-    obstacles[meeting] = if not has_suitable_room(calendar, booking) {
+    obstacles[meeting] = if calendar.is_over(meeting) {
+      :over
+    } else if not has_suitable_room(calendar, booking) {
       :no_suitable_room
     } else if tangled[booking] {
       :overlaps_itself

@@ -1,8 +1,10 @@
 // The schedules before and after the search, and how the new one differs from what people know.
 import ./announced { Announced }
 import ./baseline { Baseline, asks_for_no_more, follows, place_of }
-import ./calendar { Calendar, are_apart }
-import ./moves { NeedlessMove, check_moves, every_move_is_needed, no_gain_means_no_move }
+import ./calendar { Calendar, are_apart, are_in_one_series }
+import ./moves {
+  NeedlessMove, check_moves, every_move_is_needed, leaves_the_past, no_gain_means_no_move,
+}
 import ./schedule {
   Fault, Schedule, booking_of, is_valid, is_valid_request, validate, validate_request,
 }
@@ -14,12 +16,13 @@ pub type Plan {
   pub readonly baseline: Baseline,
   pub readonly before: Schedule,  // the rooms that were kept, which the search started from
   pub readonly after: Schedule,
-  pub readonly started: Size,  // how many meetings have started, which are the calendar's first
 }
   claim is_valid(@calendar, @before) and is_valid(@calendar, @after)
   claim is_valid_request(@calendar, @baseline.asked) and starts_from(@baseline, @before)
   claim nobody_loses_a_room(@before, @after)
-  claim started_meetings_stay(@before, @after, @started)
+  claim started_meetings_stay(@calendar, @before, @after)
+  claim leaves_the_past(@calendar, @before, @after)
+    and past_is_as_told(@calendar, @baseline, @after)
   claim wastes_no_room(@calendar, @baseline.asked, @after)
   claim every_move_is_needed(@calendar, @before, @after)
   claim no_move_can_be_spared(@calendar, @before, @after)
@@ -41,10 +44,20 @@ spec fn nobody_loses_a_room(before: [Size?], after: [Size?]) -> Bool {
   }
 }
 
-spec fn started_meetings_stay(before: [Size?], after: [Size?], started: Int) -> Bool {
-  before.size == after.size and every i in 0..before.size {
-    if i < started and before[i] is not none { after[i] == before[i] }
+// That goes for every date of a one-room series, once its first has started.
+spec fn started_meetings_stay(calendar: Calendar, before: [Size?], after: [Size?]) -> Bool {
+  before.size == calendar.meetings.size and after.size == before.size and every i in 0..after.size {
+    if calendar.has_begun(i) and before[i] is not none { after[i] == before[i] }
   }
+}
+
+// A meeting that's over has its announced room, or none.
+spec fn past_is_as_told(calendar: Calendar, baseline: Baseline, after: [Size?]) -> Bool {
+  after.size == calendar.meetings.size
+    and baseline.told.size == after.size
+    and every i in 0..after.size {
+      if calendar.is_over(i) { after[i] is none or after[i] == baseline.told[i] }
+    }
 }
 
 pub type BadPlan =
@@ -53,6 +66,7 @@ pub type BadPlan =
   | wrong_start(label: Text)
   | lost_room(label: Text)
   | interrupted(label: Text)
+  | too_late(label: Text)
   | wasteful(Waste)
   | disruptive(NeedlessMove)
   | unsparing(AvoidableMove)
@@ -65,6 +79,7 @@ pub BadPlan is Shown {
       :wrong_start(label) => "{label} didn't start in the room that it had a claim to"
       :lost_room(label) => "the new schedule leaves {label} without the room that it had"
       :interrupted(label) => "the new schedule moves {label}, which has started"
+      :too_late(label) => "the new schedule gives {label} a room, though it's over"
       :wasteful(waste) => "the new schedule is invalid: {waste}"
       :disruptive(needless) => "the new schedule is invalid: {needless}"
       :unsparing(avoidable) => "the new schedule is invalid: {avoidable}"
@@ -78,7 +93,6 @@ pub fn Plan.new(
   take baseline: Baseline,
   take before: Schedule,
   take after: Schedule,
-  started: Size = 0,
 ) -> Plan {
   claim succeeds
     == (is_valid(old calendar, old before)
@@ -86,7 +100,9 @@ pub fn Plan.new(
       and is_valid_request(old calendar, (old baseline).asked)
       and starts_from(old baseline, old before)
       and nobody_loses_a_room(old before, old after)
-      and started_meetings_stay(old before, old after, started)
+      and started_meetings_stay(old calendar, old before, old after)
+      and leaves_the_past(old calendar, old before, old after)
+      and past_is_as_told(old calendar, old baseline, old after)
       and wastes_no_room(old calendar, (old baseline).asked, old after)
       and every_move_is_needed(old calendar, old before, old after)
       and no_move_can_be_spared(old calendar, old before, old after))
@@ -95,7 +111,6 @@ pub fn Plan.new(
       and result.baseline == old baseline
       and result.before == old before
       and result.after == old after
-      and result.started == started
   }
 
   validate(calendar, before) catch fault { fail BadPlan.old_schedule(fault) }
@@ -105,13 +120,20 @@ pub fn Plan.new(
   for meeting, room in before {
     if room is none or after[meeting] == room { continue }
     if after[meeting] is none { fail BadPlan.lost_room(calendar.label(meeting)) }
-    if meeting < started { fail BadPlan.interrupted(calendar.label(meeting)) }
+    if calendar.has_begun(meeting) { fail BadPlan.interrupted(calendar.label(meeting)) }
+  }
+
+  for meeting, room in after {
+    if room is none or not calendar.is_over(meeting) { continue }
+    if room != before[meeting] or room != baseline.told[meeting] {
+      fail BadPlan.too_late(calendar.label(meeting))
+    }
   }
 
   check_vacancies(calendar, baseline.asked, after) catch waste { fail BadPlan.wasteful(waste) }
   check_moves(calendar, before, after) catch needless { fail BadPlan.disruptive(needless) }
   check_sparing(calendar, before, after) catch avoidable { fail BadPlan.unsparing(avoidable) }
-  Plan { calendar, baseline, before, after, started }
+  Plan { calendar, baseline, before, after }
 }
 
 fn check_start(calendar: Calendar, baseline: Baseline, before: [Size?]) {
@@ -149,12 +171,14 @@ pub fn Plan.gained(self) -> List<Size> {
 
 spec fn Plan.is_move_of(self, organizer: Text, meeting: Size) -> Bool {
   meeting < @after.size
+    and not @calendar.is_over(meeting)
     and @baseline.told[meeting] is not none
     and @baseline.told[meeting] != @after[meeting]
     and booking_of(@calendar, meeting).organizer == organizer
 }
 
-// Returns each organizer who has to be told, with their meetings that lost the announced room.
+// Returns each organizer who has to be told, with their meetings that lost the announced room and
+// aren't over.
 pub fn Plan.notices(self) -> Map<Text, List<Size>> {
   claim every organizer: Text, i: Size {
     (result.get(organizer) is some(moved) and moved.has(i)) == @is_move_of(organizer, i)
@@ -176,7 +200,7 @@ pub fn Plan.notices(self) -> Map<Text, List<Size>> {
       every i in 0..moved.size { moved[i] < meeting }
     }
 
-    if room is none or room == @after[meeting] { continue }
+    if room is none or room == @after[meeting] or @calendar.is_over(meeting) { continue }
     notices.get_or_insert(@calendar.booking(meeting).organizer, []).push(meeting)
   }
 
@@ -198,8 +222,18 @@ pub proof fn nobody_finds_their_room_taken(plan: Plan, mine: Size, other: Size, 
 // And from an organizer's side: if nobody tells me anything, I can go to the room that I had.
 pub proof fn no_news_means_the_same_room(plan: Plan, mine: Size) {
   require mine < plan.after.size and plan.baseline.told[mine] is not none
+  require not plan.calendar.is_over(mine)
   claim plan.notices().has(booking_of(plan.calendar, mine).organizer)
     or plan.after[mine] == plan.baseline.told[mine]
+}
+
+// My one-room series is never in two rooms, even on dates that are over.
+pub proof fn no_series_has_two_rooms(plan: Plan, mine: Size, other: Size) {
+  require mine < plan.after.size and other < plan.after.size
+  require are_in_one_series(plan.calendar, mine, other)
+  claim plan.after[mine] is none
+    or plan.after[other] is none
+    or plan.after[mine] == plan.after[other]
 }
 
 // If I ask for no more than was announced, and my room still exists and suits me, I have a room.
@@ -209,12 +243,13 @@ pub proof fn nobody_is_booked_out(plan: Plan, announced: Announced, mine: Size) 
   claim plan.after[mine] is not none
 }
 
-// I'm told of a meeting just when the name of its room isn't the one that was announced.
+// I'm told of a meeting just when it isn't over, and its room's name isn't the announced one.
 pub proof fn news_means_another_room(plan: Plan, announced: Announced, mine: Size) {
   require follows(plan.calendar, announced, plan.baseline) and mine < plan.after.size
   claim (plan.notices().get(booking_of(plan.calendar, mine).organizer) is some(moved)
       and moved.has(mine))
-    == (place_of(plan.calendar, announced, mine) is some(place)
+    == (not plan.calendar.is_over(mine)
+      and place_of(plan.calendar, announced, mine) is some(place)
       and not (plan.after[mine] is some(room)
         and plan.calendar.office.rooms[room].name == place.room))
 }
@@ -239,7 +274,7 @@ pub proof fn a_quiet_day_moves_nobody(plan: Plan, announced: Announced) {
 pub proof fn nobody_is_turned_out(plan: Plan, announced: Announced, mine: Size, other: Size) {
   require follows(plan.calendar, announced, plan.baseline)
   require mine < plan.after.size and other < plan.after.size and mine != other
-  require mine < plan.started and asks_for_no_more(plan.calendar, announced, mine)
+  require plan.calendar.has_started(mine) and asks_for_no_more(plan.calendar, announced, mine)
   claim if place_of(plan.calendar, announced, mine) is some(place)
       and plan.after[other] is some(room)
       and plan.calendar.office.rooms[room].name == place.room {

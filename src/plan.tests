@@ -6,11 +6,9 @@ const hall = 0
 const nook = 1
 
 // In order of time, the meetings are: few, many, and few again.
-fn sample() -> Calendar {
-  expand(Office {
-    rooms: [room("Hall", 30), room("Nook", 4)],
-    bookings: [daily(once("few", 3, 9, 10), 2), once("many", 30, 9, 10)],
-  })
+fn sample(now: WallTime? = none) -> Calendar {
+  bookings = [daily(once("few", 3, 9, 10), 2), once("many", 30, 9, 10)]
+  expand(Office { rooms: [room("Hall", 30), room("Nook", 4)], bookings }, now)
 }
 
 fn plan_of(before: Schedule, after: Schedule) -> Plan {
@@ -37,7 +35,7 @@ test "a fault in either schedule is refused, and so is a lost room" {
 fn plan_at(now: WallTime?) -> Plan {
   before: Schedule = [hall, none, hall]
   baseline = Baseline.of_first_fit(sample(), before)
-  Plan(sample(), baseline, before, [nook, hall, hall], sample().count_started(now))
+  Plan(sample(now), baseline, before, [nook, hall, hall])
 }
 
 test "a plan can't move a meeting from the minute that it starts, even once it's over" {

@@ -59,11 +59,14 @@ fn moves(plan: Plan, moved: [Size]) -> Text {
 
 fn left_out(outcome: Outcome) -> Text {
   Outcome { plan, obstacles } = outcome
-  "\nStill without a room: {obstacles.size.with_commas()}\n"
-    + columns("  ", obstacles.keys().sorted().map(meeting => row(plan, meeting, [
+  waiting = obstacles.keys().filter(meeting => obstacles[meeting] is not :over).sorted()
+  over = obstacles.size - waiting.size
+  "\nStill without a room: {waiting.size.with_commas()}\n"
+    + columns("  ", waiting.map(meeting => row(plan, meeting, [
       plan.calendar.booking(meeting).organizer,
       obstacles[meeting].message,
     ])))
+    + if over > 0 { "\nOver, with no room: {over.with_commas()}\n" } else { "" }
 }
 
 fn placed(schedule: [Size?]) -> Text { schedule.count(room => room is not none).with_commas() }

@@ -71,9 +71,7 @@ pub fn reshuffle(
     follows(result.plan.calendar, schedule, result.plan.baseline)
   }
 
-  claim if succeeds {
-    result.plan.started == result.plan.calendar.count_started(now)
-  }
+  claim if succeeds { result.plan.calendar.now == now }
 
   // Once a meeting has started in its old room, it stays there, whoever needs the space.
   claim if succeeds and now is some(moment) {
@@ -106,7 +104,7 @@ pub fn reshuffle(
   }
 
   Answer { meetings, suitable, first_fit } = Roombook.schedule(office)
-  calendar = Calendar(office, meetings, suitable)
+  calendar = Calendar(office, meetings, suitable, now)
   baseline = match announced {
     some(schedule) => Baseline.of_announced(calendar, schedule)
     none => Baseline.of_first_fit(calendar, first_fit)
@@ -114,16 +112,23 @@ pub fn reshuffle(
 
   validate(calendar, baseline.promised) catch fault { fail BadPlan.old_schedule(fault) }
 
-  started = calendar.count_started(now)
-  var board = Board(calendar, baseline, started)
-  for party in waiting_list(calendar, board) { board.keep_asked_room(party) }
+  var board = Board(calendar, baseline)
+  keep_asked_rooms(calendar, edit board)
   before = board.schedule()
 
   place_waiting(edit board, waiting_list(calendar, board), bounds)
   shut_out = shut_out_meetings(calendar, board)
-  plan = Plan(calendar, baseline, before, board.schedule(), started)
+  plan = Plan(calendar, baseline, before, board.schedule())
   obstacles = find_obstacles(plan, shut_out)
   Outcome { plan, obstacles }
+}
+
+// Step 2 of rule 12 in NOTES.md. A series that's turned away lets go of its dates that are over,
+// and those may be all that turned away a meeting that's under way. So everyone gets a second turn.
+fn keep_asked_rooms(calendar: Calendar, edit board: Board) {
+  for _ in 0..2 {
+    for party in waiting_list(calendar, board) { board.keep_asked_room(party) }
+  }
 }
 
 fn shut_out_meetings(calendar: Calendar, board: Board) -> Set<Size> {
@@ -140,9 +145,8 @@ fn shut_out_meetings(calendar: Calendar, board: Board) -> Set<Size> {
 fn waiting_list(calendar: Calendar, board: Board) -> List<PartyId> {
   var waiting = List<PartyId>()
   for id: PartyId, party in board.parties {
-    could_use_a_room =
-      not board.rooms_for(id).is_empty() and not calendar.overlaps_itself(party.booking)
-    if party.room is none and could_use_a_room { waiting.push(id) }
+    if party.room is not none or party.is_over or board.rooms_for(id).is_empty() { continue }
+    if not calendar.overlaps_itself(party.booking) { waiting.push(id) }
   }
 
   waiting.sorted_by(id => {

@@ -515,14 +515,24 @@ test "a room with a started meeting is passed over at any link, and costs no try
 
 // The rest is a plain model, which works on a bare schedule and shares no code with the search.
 
-// Returns the meetings that have to be in the same room as this one, itself included.
-fn model_party(plan: Plan, meeting: Size) -> List<Size> {
+fn model_is_over(plan: Plan, meeting: Size) -> Bool {
+  plan.calendar.now is some(now) and plan.calendar.meetings[meeting].end.minutes <= now.minutes
+}
+
+// Returns a meeting and the rest of its one-room series, even the dates that are over.
+fn model_series(plan: Plan, meeting: Size) -> List<Size> {
   booking = plan.calendar.booking(meeting)
   List
     .filled_by(plan.after.size, other => Size(other))
     .filter(
       other => other == meeting or (booking.one_room and plan.calendar.booking(other) == booking)
     )
+}
+
+// Returns the meetings that have to be in the same room as this one, itself included.
+fn model_party(plan: Plan, meeting: Size) -> List<Size> {
+  if model_is_over(plan, meeting) { return [meeting] }
+  model_series(plan, meeting).filter(date => not model_is_over(plan, date))
 }
 
 fn model_overlap(a: Meeting, b: Meeting) -> Bool {
@@ -833,28 +843,35 @@ fn rerun(seed: u64, bounds: Bounds, is_announced: Bool, now: WallTime?) -> Outco
 // Returns an hour of the first or second morning, when a crowded office's meetings start.
 fn busy_hour(seed: Int) -> WallTime { hour([9, 10, 11, 12, 33, 34, 35][seed % 7]) }
 
-// Lists the meetings that have started in their old rooms, and the dates that are tied to those.
+// Lists the meetings that have an old room, and have started or are in a one-room series that has.
 fn model_pinned(plan: Plan, now: WallTime) -> List<Size> {
   var pinned = List<Size>()
   for index, meeting in plan.calendar.meetings {
-    if meeting.start.minutes <= now.minutes and plan.before[index] is not none {
-      pinned.extend(model_party(plan, index))
+    if meeting.start.minutes <= now.minutes {
+      pinned.extend(model_series(plan, index).filter(date => plan.before[date] is not none))
     }
   }
 
   pinned
 }
 
+fn model_has_past(plan: Plan) -> Bool {
+  List.filled_by(plan.after.size, meeting => model_is_over(plan, meeting)).has(true)
+}
+
 test "at any time, started meetings stay, and no simple chain of the others is missed" {
   (bounds, is_announced) = (Bounds { ..ample, max_chain: each(1, 3) }, each(false, true))
   for seed in 0..150 {
     plan = rerun(u64(seed), bounds, is_announced, busy_hour(seed)).plan
-    expect plan.before == rerun(u64(seed), bounds, is_announced, none).plan.before
+    if not is_announced or not model_has_past(plan) {
+      expect plan.before == rerun(u64(seed), bounds, is_announced, none).plan.before
+    }
 
     pinned = model_pinned(plan, busy_hour(seed))
     for meeting, room in plan.after {
       expect room == plan.before[meeting] or not pinned.has(meeting)
       expect room is not none
+        or model_is_over(plan, meeting)
         or not model_has_chain(plan, plan.after, meeting, bounds.max_chain, pinned)
     }
   }
@@ -894,7 +911,8 @@ test "rooms can't be spared just when allowed moves reach none, and then nothing
     Outcome { plan, obstacles } = rerun(u64(seed), bounds, is_announced, busy_hour(seed))
     pinned = model_pinned(plan, busy_hour(seed))
     for meeting, obstacle in obstacles {
-      if obstacle is :no_suitable_room | :overlaps_itself { continue }
+      expect (obstacle is :over) == model_is_over(plan, meeting)
+      if obstacle is :no_suitable_room | :overlaps_itself | :over { continue }
       expect (obstacle is :no_space) == model_is_shut_out(plan, meeting, pinned)
       if obstacle is :no_chain_found { continue }
 
@@ -913,7 +931,6 @@ test "a time before every meeting's start changes nothing" (seed: u64, is_announ
   expect json_report.as_json(rerun(seed, ample, is_announced, now)) == json_report.as_json(without)
 }
 
-// This goes by the times and rooms that are printed, and not by what the plan takes to be over.
 test "at any time, the past is left alone, and keeps no series out of a room or in two" {
   is_announced = each(false, true)
   for seed in 0..300 {
@@ -922,12 +939,7 @@ test "at any time, the past is left alone, and keeps no series out of a room or 
     (meetings, listed) = (plan.calendar.meetings, plan.gained() + plan.notices().values().join([]))
     for meeting, given in plan.after {
       booking = plan.calendar.booking(meeting)
-      dates = List
-        .filled_by(meetings.size, other => Size(other))
-        .filter(
-          other => other == meeting
-            or (booking.one_room and plan.calendar.booking(other) == booking)
-        )
+      dates = model_series(plan, meeting)
       expect Set.of(dates.filter_map(date => plan.after[date])).size <= 1
 
       if meetings[meeting].end.minutes <= now.minutes {

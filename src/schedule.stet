@@ -45,17 +45,27 @@ spec fn no_room_is_shared(meetings: [Meeting], schedule: [Size?]) -> Bool {
   }
 }
 
+// A one-room series has the same room on every date, or none, except that a date that's over may go
+// without.
 spec fn series_are_together(calendar: Calendar, schedule: [Size?]) -> Bool {
   require schedule.size <= calendar.meetings.size
 
   every j in 0..schedule.size {
     every i in 0..j {
       if calendar.meetings[i].booking == calendar.meetings[j].booking
-          and booking_of(calendar, j).one_room {
+          and booking_of(calendar, j).one_room
+          and not has_lapsed(calendar, schedule, i)
+          and not has_lapsed(calendar, schedule, j) {
         schedule[i] == schedule[j]
       }
     }
   }
+}
+
+spec fn has_lapsed(calendar: Calendar, schedule: [Size?], meeting: Size) -> Bool {
+  require meeting < schedule.size <= calendar.meetings.size
+
+  schedule[meeting] is none and calendar.is_over(meeting)
 }
 
 pub spec fn booking_of(calendar: Calendar, meeting: Int) -> Booking {
@@ -139,16 +149,19 @@ fn check_together(calendar: Calendar, schedule: [Size?]) {
   var first_dates = Map<Size, Size>()
   for meeting, given in schedule {
     invariant every series, first in first_dates {
-      first < meeting and meetings[first].booking == series
+      first < meeting
+        and meetings[first].booking == series
+        and not has_lapsed(calendar, schedule, first)
     }
 
     invariant every i in 0..meeting {
-      if booking_of(calendar, i).one_room {
+      if booking_of(calendar, i).one_room and not has_lapsed(calendar, schedule, i) {
         first_dates.get(meetings[i].booking) is some(first) and schedule[i] == schedule[first]
       }
     }
 
     if not calendar.booking(meeting).one_room { continue }
+    if given is none and calendar.is_over(meeting) { continue }
     first = first_dates.get_or_insert(meetings[meeting].booking, meeting)
     if given != schedule[first] { fail Fault.split_series(calendar.label(meeting)) }
   }

@@ -1,10 +1,9 @@
 // The check that nobody is moved when the one meeting in their way could have another room. A
 // one-room series counts as one meeting on either side. It shares nothing with the search's board.
-import ./calendar { Calendar, are_apart }
+import ./calendar { Calendar, are_apart, are_tied }
 import ./diary { are_diaries, is_diary, overlapping, write_diaries }
 import ./schedule { booking_of, is_valid }
 import ./suitable { meets_needs }
-import ./vacancy { are_tied }
 
 pub spec fn no_move_can_be_spared(calendar: Calendar, before: [Size?], after: [Size?]) -> Bool {
   opaque
@@ -85,8 +84,8 @@ pub fn check_sparing(calendar: Calendar, before: [Size?], after: [Size?]) {
   for meeting, given in before {
     invariant every i in 0..meeting { not can_be_spared(calendar, before, after, i) }
 
-    // A one-room series' first date answers for the rest.
-    if first_tied(calendar, meeting) != meeting { continue }
+    // A one-room series' next date answers for the rest.
+    if calendar.first_tied(meeting) != meeting { continue }
 
     old_room = given else continue
     if after[meeting] == old_room { continue }
@@ -108,24 +107,6 @@ proof fn tied_dates_give_way_alike(calendar: Calendar, schedule: [Size?], a: Siz
   }
 }
 
-fn first_tied(calendar: Calendar, meeting: Size) -> Size {
-  proved require meeting < calendar.meetings.size
-  claim result <= meeting and are_tied(calendar, result, meeting)
-
-  if not calendar.booking(meeting).one_room { return meeting }
-  calendar.by_booking[calendar.meetings[meeting].booking][0]
-}
-
-fn tied_dates(calendar: Calendar, meeting: Size) -> List<Size> {
-  proved require meeting < calendar.meetings.size
-  claim every i: Size {
-    result.has(i) == (i < calendar.meetings.size and are_tied(calendar, meeting, i))
-  }
-
-  if not calendar.booking(meeting).one_room { return [meeting] }
-  calendar.by_booking[calendar.meetings[meeting].booking]
-}
-
 fn first_in_way(
   calendar: Calendar,
   schedule: [Size?],
@@ -140,7 +121,7 @@ fn first_in_way(
     none => every i in 0..schedule.size { not is_in_way(calendar, schedule, room, meeting, i) }
   }
 
-  for date in tied_dates(calendar, meeting) {
+  for date in calendar.tied_dates(meeting) {
     if overlapping(calendar, schedule, diary, room, date).first() is some(other) { return other }
   }
 
@@ -178,7 +159,7 @@ fn could_take(
   proved require meeting < schedule.size and leaver < schedule.size
   claim result == is_free_but_for(calendar, schedule, room, meeting, leaver)
 
-  for date in tied_dates(calendar, meeting) {
+  for date in calendar.tied_dates(meeting) {
     if not has_only(calendar, schedule, diary, room, date, leaver) { return false }
   }
 
@@ -202,8 +183,7 @@ fn has_only(
     }
   }
 
-  booking = calendar.meetings[leaver].booking
-  is_series = calendar.booking(leaver).one_room
+  first = calendar.first_tied(leaver)
   overlapping(calendar, schedule, diary, room, date)
-    .all(other => other == leaver or (is_series and calendar.meetings[other].booking == booking))
+    .all(other => calendar.first_tied(other) == first)
 }

@@ -1,7 +1,7 @@
 // The check that a new schedule wastes no room: nobody waits while a suitable room is free, and
 // nobody is moved from a room that they asked to keep and that stays free. It shares nothing with
 // the search's board.
-import ./calendar { Calendar, are_apart }
+import ./calendar { Calendar, are_apart, are_tied }
 import ./diary { are_diaries, is_diary, write_diaries }
 import ./roombook { Meeting }
 import ./schedule { booking_of, is_valid, is_valid_request }
@@ -11,7 +11,9 @@ pub spec fn wastes_no_room(calendar: Calendar, asked: [Size?], after: [Size?]) -
   asked.size == calendar.meetings.size
     and after.size == calendar.meetings.size
     and every i in 0..after.size {
-      not waits_needlessly(calendar, after, i) and not moved_needlessly(calendar, asked, after, i)
+      calendar.is_over(i)
+        or (not waits_needlessly(calendar, after, i)
+          and not moved_needlessly(calendar, asked, after, i))
     }
 }
 
@@ -34,7 +36,7 @@ spec fn moved_needlessly(calendar: Calendar, asked: [Size?], after: [Size?], mee
     and is_free(calendar, after, room, meeting)
 }
 
-// For a one-room series, a room has to be free on every date.
+// For a one-room series, a room has to be free on every date that isn't over.
 spec fn is_free(calendar: Calendar, schedule: [Size?], room: Int, meeting: Int) -> Bool {
   require 0 <= meeting < schedule.size and schedule.size == calendar.meetings.size
 
@@ -43,15 +45,6 @@ spec fn is_free(calendar: Calendar, schedule: [Size?], room: Int, meeting: Int) 
       is_empty_during(calendar.meetings, schedule, room, calendar.meetings[date])
     }
   }
-}
-
-// Whether two meetings have to be in the same room.
-pub spec fn are_tied(calendar: Calendar, a: Int, b: Int) -> Bool {
-  require 0 <= a < calendar.meetings.size and 0 <= b < calendar.meetings.size
-
-  a == b
-    or (calendar.meetings[a].booking == calendar.meetings[b].booking
-      and booking_of(calendar, a).one_room)
 }
 
 spec fn is_empty_during(
@@ -86,14 +79,13 @@ pub fn check_vacancies(calendar: Calendar, asked: [Size?], after: [Size?]) {
   diaries = write_diaries(calendar, after)
   for meeting, room in after {
     invariant every i in 0..meeting {
-      not waits_needlessly(calendar, after, i) and not moved_needlessly(calendar, asked, after, i)
+      calendar.is_over(i)
+        or (not waits_needlessly(calendar, after, i)
+          and not moved_needlessly(calendar, asked, after, i))
     }
 
-    // A one-room series' first date answers for the rest.
-    booking = calendar.meetings[meeting].booking
-    if calendar.booking(meeting).one_room and calendar.by_booking[booking][0] != meeting {
-      continue
-    }
+    // A one-room series' next date answers for the rest.
+    if calendar.is_over(meeting) or calendar.first_tied(meeting) != meeting { continue }
 
     if room is none and has_free_room(calendar, after, diaries, meeting) {
       fail Waste.needless_wait(calendar.label(meeting))
@@ -115,6 +107,7 @@ fn has_free_room(
 ) -> Bool {
   proved require is_valid(calendar, schedule) and are_diaries(calendar, schedule, diaries)
   proved require meeting < schedule.size and schedule[meeting] is none
+  proved require not calendar.is_over(meeting)
   claim result == waits_needlessly(calendar, schedule, meeting)
 
   booking = calendar.meetings[meeting].booking
@@ -134,14 +127,14 @@ fn could_take(
   meeting: Size,
 ) -> Bool {
   proved require is_valid(calendar, schedule) and is_diary(schedule, room, diary)
-  proved require meeting < schedule.size
+  proved require meeting < schedule.size and not calendar.is_over(meeting)
   claim result == is_free(calendar, schedule, room, meeting)
 
   if not calendar.booking(meeting).one_room {
     return has_gap(calendar, schedule, diary, room, meeting)
   }
 
-  for date in calendar.by_booking[calendar.meetings[meeting].booking] {
+  for date in calendar.dates_left(calendar.meetings[meeting].booking) {
     if not has_gap(calendar, schedule, diary, room, date) { return false }
   }
 

@@ -77,7 +77,7 @@ def suits(room, booking):
     return has_equipment and room["seats"] >= booking["attendees"]
 
 
-def check_schedule(meetings, field):
+def check_schedule(meetings, field, now=""):
     rooms = {room["name"]: room for room in office["rooms"]}
     dates_of = grouped(meetings, "booking")
     for name, held in grouped(meetings, field).items():
@@ -86,8 +86,8 @@ def check_schedule(meetings, field):
     for booking in office["bookings"]:
         dates = dates_of[booking["id"]]
         assert [(date["start"], date["end"]) for date in dates] == booked_times(booking), booking
-        names = {date[field] for date in dates}
-        assert len(names) == 1 or not booking.get("one_room"), booking
+        names = {date[field] for date in dates if date[field] or date["end"] > now}
+        assert len(names) <= 1 or not booking.get("one_room"), booking
         assert all(suits(rooms[name], booking) for name in names if name), booking
 
 
@@ -107,13 +107,17 @@ def cells(section):
     return [re.split("  +", line.strip()) for line in section.splitlines()[1:]]
 
 
-def check_reports(report, text):
+def check_reports(report, text, now=""):
     meetings = report["meetings"]
     assert report["gained"] == [m for m in meetings if m["room"] and not m["old_room"]]
-    moved = [m for m in meetings if m["old_room"] not in (None, m["room"])]
+    moved = [m for m in meetings if m["old_room"] not in (None, m["room"]) and m["end"] > now]
     assert {n["organizer"]: n["moved"] for n in report["notices"]} == grouped(moved, "organizer")
 
-    _, gains, notices, waits = text.split("\n\n")
+    over = [m for m in meetings if m["end"] <= now and not m["room"]]
+    assert over == [m for m in meetings if m["obstacle"] == "over"]
+
+    _, gains, notices, waits, *ending = text.split("\n\n")
+    assert ending == ([f"Over, with no room: {len(over):,}\n"] if now else [])
     assert cells(gains) == [row(m, m["organizer"], m["room"]) for m in report["gained"]]
     assert cells(notices) == [
         line
@@ -122,7 +126,9 @@ def check_reports(report, text):
         + [row(m, f"{m['old_room']} -> {m['room'] or 'no room'}") for m in moves]
     ]
     assert cells(waits) == [
-        row(m, m["organizer"], REASONS[m["obstacle"]]) for m in meetings if not m["room"]
+        row(m, m["organizer"], REASONS[m["obstacle"]])
+        for m in meetings
+        if not m["room"] and m["end"] > now
     ]
 
 
@@ -148,17 +154,18 @@ for booking in office["bookings"][1000:1500]:
     booking["end"] = later.isoformat(timespec="minutes")
 
 
-def rerun(*options):
-    report = json.loads(run("--from", "told.json", "--json", *options))
-    check_schedule(report["meetings"], "room")
-    check_reports(report, run("--from", "told.json", *options))
+def rerun(now=""):
+    options = ["--from", "told.json"] + (["--now", now] if now else [])
+    report = json.loads(run("--json", *options))
+    check_schedule(report["meetings"], "room", now)
+    check_reports(report, run(*options), now)
     return report["meetings"]
 
 
 rooms = {room["name"]: room for room in office["rooms"]}
 bookings = {booking["id"]: booking for booking in office["bookings"]}
 now = "2027-07-01T09:15"
-untimed, timed = rerun(), rerun("--now", now)
+untimed, timed = rerun(), rerun(now)
 for meetings in (untimed, timed):
     for meeting in meetings:
         entry = entries.get((meeting["booking"], meeting["start"][:10]), {"room": None})
@@ -168,3 +175,5 @@ for meetings in (untimed, timed):
             assert meeting["room"], meeting
             if meetings is timed and meeting["start"] <= now:
                 assert meeting["room"] == entry["room"], meeting
+        elif meetings is timed and meeting["end"] <= now:
+            assert meeting["room"] is None, meeting
