@@ -1,10 +1,11 @@
-import ./helpers { announce, daily, expand, once, room }
+import ./helpers { announce, daily, expand, hour, once, room }
 import ./office { Booking, Office }
+import ./wall_time { WallTime }
 
 // Returns the announced, the promised and the asked room of each of a booking's dates.
-fn claims_of(booking: Booking, entries: [(Str, Int, Int, Str)]) -> Text {
+fn claims_of(booking: Booking, entries: [(Str, Int, Int, Str)], now: WallTime? = none) -> Text {
   rooms = [room("Hall", 30, ["screen"]), room("Nook", 4)]
-  calendar = expand(Office { rooms, bookings: [booking] })
+  calendar = expand(Office { rooms, bookings: [booking] }, now)
   Baseline { room_names, told, promised, asked, .. } =
     Baseline.of_announced(calendar, announce(entries))
   [told, promised, asked]
@@ -58,4 +59,30 @@ test "a one-room series asks for its earliest announced room, or else for none" 
 test "a one-room series that has come to overlap itself asks for no room" {
   series = daily(once("a", 3, 9, 34), 2, one_room: true)
   expect claims_of(series, [("a", 9, 10, "Nook"), ("a", 33, 34, "Nook")]) == "Nook Nook | - - | - -"
+}
+
+test "a meeting that's over only has a claim to its room if it passes step 1" {
+  entries = [("a", 9, 10, "Nook")]
+  expect claims_of(once("a", 3, 9, 10), entries, hour(11)) == "Nook | Nook | Nook"
+  expect claims_of(once("a", 3, 9, 11), entries, hour(11)) == "Nook | - | -"
+}
+
+test "a one-room series passes step 1 by its dates that aren't over" {
+  series = daily(once("a", 3, 9, 10), 4, one_room: true)
+  entries = [
+    ("a", 9, 10, "Hall"),
+    ("a", 33, 34, "Nook"),
+    ("a", 57, 58, "Nook"),
+    ("a", 81, 82, "Nook"),
+  ]
+  expect claims_of(series, entries, hour(each(34, 100)))
+    == "Hall Nook Nook Nook | - Nook Nook Nook | - Nook Nook Nook"
+}
+
+test "a one-room series asks for its next announced room, or failing that for its last" {
+  series = daily(once("a", 3, 9, 10), 4, one_room: true)
+  entries = [("a", 9, 10, "Nook"), ("a", 33, 34, "Hall"), ("a", 57, 58, "Nook")]
+  expect claims_of(series, entries, hour(10)) == "Nook Hall Nook - | - - - - | - Hall Hall Hall"
+  expect claims_of(series, entries[..2], hour(34)) == "Nook Hall - - | - - - - | - Hall Hall Hall"
+  expect claims_of(series, entries, hour(100)) == "Nook Hall Nook - | - - - - | Nook - Nook -"
 }

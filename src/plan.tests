@@ -78,3 +78,22 @@ test "a displaced meeting has to get the room that it asked for if that's free" 
     :needless_move("few@2027-01-12T09:00")
   )
 }
+
+test "a meeting that's over can't be given a room, even a free one, and needn't be" {
+  before: Schedule = [none, none, hall]
+  baseline = Baseline.of_first_fit(sample(), before)
+  expect Plan(sample(hour(10)), baseline, before, before).gained() == []
+  expect Plan(sample(hour(10)), baseline, before, [none, hall, hall]) fails :too_late(
+    "many@2027-01-11T09:00"
+  )
+}
+
+test "a one-room series can't move once its first date has started, even without a room" {
+  bookings = [daily(once("few", 3, 9, 10), 2, one_room: true), once("many", 30, 33, 34)]
+  calendar = expand(Office { rooms: [room("Hall", 30), room("Nook", 4)], bookings }, hour(10))
+  before: Schedule = [none, hall, none]
+  baseline = Baseline.of_first_fit(calendar, before)
+  expect Plan(calendar, baseline, before, [none, nook, hall]) fails :interrupted(
+    "few@2027-01-12T09:00"
+  )
+}

@@ -1,13 +1,14 @@
 // These tests read the report back, and compare it with what the two schedules say.
 import ./announced { Announced }
 import ./json_report
-import ./helpers { changed_office, crowded_office, daily, once, room }
+import ./helpers { changed_office, crowded_office, daily, hour, once, room }
 import ./office { Office }
 import ./reshuffle { reshuffle }
 import ./search { Bounds }
+import ./wall_time { WallTime }
 
-fn outcome_of(office: Office, from: Announced? = none) -> Outcome {
-  reshuffle(office, Bounds { max_chain: 2, max_tries: 100 }, from)
+fn outcome_of(office: Office, from: Announced? = none, now: WallTime? = none) -> Outcome {
+  reshuffle(office, Bounds { max_chain: 2, max_tries: 100 }, from, now)
 }
 
 // Keeps a line's indent, and drops the padding between its columns.
@@ -19,6 +20,7 @@ fn expected_lines(outcome: Outcome, is_announced: Bool) -> List<Text> {
   Outcome { plan, obstacles } = outcome
   rooms = plan.calendar.office.rooms
   var gains = List<Text>(), moves = Map<Text, List<Text>>(), waits = List<Text>(), had = 0
+  var over = 0
   for index, meeting in plan.calendar.meetings {
     booking = plan.calendar.office.bookings[meeting.booking]
     (start, end) = ("{meeting.start}".replace("T", " "), "{meeting.end}".replace("T", " "))
@@ -31,13 +33,16 @@ fn expected_lines(outcome: Outcome, is_announced: Bool) -> List<Text> {
     }
 
     to = plan.after[index].map(room => Text(rooms[room].name))
-    if to is none {
+    is_over = plan.calendar.now is some(now) and meeting.end.minutes <= now.minutes
+    if to is none and is_over {
+      over += 1
+    } else if to is none {
       waits.push("  {what} {booking.organizer} {obstacles[index].message}")
     }
 
     if from is some(name) {
       had += 1
-      if from == to { continue }
+      if from == to or is_over { continue }
       moves.get_or_insert(booking.organizer, []).push("    {what} {name} -> {to else "no room"}")
     } else if to is some(name) {
       gains.push("  {what} {booking.organizer} {name}")
@@ -45,16 +50,15 @@ fn expected_lines(outcome: Outcome, is_announced: Bool) -> List<Text> {
   }
 
   total = plan.after.size
+  placed_now = total - waits.size - over
   opening = if is_announced {
     "The new schedule is valid. Of {total.with_commas()} meetings, {had.with_commas()} had a room"
   } else {
     "Both schedules are valid. Of {total.with_commas()} meetings, first fit placed "
-      + (total - waits.size - gains.size).with_commas()
+      + (placed_now - gains.size).with_commas()
   }
 
-  var lines: List<Text> = [
-    "{opening} and the reshuffle places {(total - waits.size).with_commas()}.",
-  ]
+  var lines: List<Text> = ["{opening} and the reshuffle places {placed_now.with_commas()}."]
   lines += ["", "Meetings gained: {gains.size.with_commas()}"]
   lines += gains
   lines += ["", "Organizers to tell: {moves.size.with_commas()}"]
@@ -64,7 +68,9 @@ fn expected_lines(outcome: Outcome, is_announced: Bool) -> List<Text> {
   }
 
   lines += ["", "Still without a room: {waits.size.with_commas()}"]
-  lines + waits
+  lines += waits
+  if over > 0 { lines += ["", "Over, with no room: {over.with_commas()}"] }
+  lines
 }
 
 fn expect_full_report(outcome: Outcome, is_announced: Bool = false) {
@@ -82,6 +88,14 @@ test "from an announced schedule, it also has each closed room and each lost one
   office = crowded_office(seed, 10, 30)
   told = Announced.read(json_report.as_json(outcome_of(office)))
   expect_full_report(outcome_of(changed_office(seed, office), told), is_announced: true)
+}
+
+test "at any time, it only counts the meetings that are over and have no room" (seed: u64) {
+  office = crowded_office(seed, 10, 30)
+  told = Announced.read(json_report.as_json(outcome_of(office)))
+  now = hour(each(12, 35))
+  expect_full_report(outcome_of(office, now: now))
+  expect_full_report(outcome_of(changed_office(seed, office), told, now), is_announced: true)
 }
 
 test "nothing is left out for an organizer with many moves, or when there are many to tell" {

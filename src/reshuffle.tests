@@ -513,6 +513,63 @@ test "a room with a started meeting is passed over at any link, and costs no try
     == "first:A second:C later:D last:Spare new:B"
 }
 
+test "a meeting is over from the minute that it ends, and until then it waits" {
+  (rooms, bookings, from) = (hall_and_nook(), [once("few", 3, 9, 10)], announce([]))
+  expect new_rooms(rooms, bookings, from: from, now: WallTime { minutes: hour(10).minutes - 1 })
+    == "few:Nook"
+  expect new_rooms(rooms, bookings, from: from, now: hour(10)) == "few:-"
+}
+
+test "a one-room series counts its people on just the dates that aren't over" {
+  bookings = [daily(once("class", 12, 9, 10), 3, one_room: true), once("many", 30, 57, 58)]
+  expect new_rooms(hall_and_nook(), bookings, from: announce([]), now: hour(9))
+    == "class:Hall class:Hall class:Hall many:-"
+  expect new_rooms(hall_and_nook(), bookings, from: announce([]), now: hour(10))
+    == "class:- class:- class:- many:Hall"
+}
+
+test "a one-room series that's turned away waits ahead, and its dates that are over have no room" {
+  bookings = [
+    daily(once("series", 3, 9, 10), 2, one_room: true),
+    once("holder", 30, 33, 34),
+    once("new", 4, 33, 34),
+  ]
+  from = announce([("series", 9, 10, "Hall"), ("holder", 33, 34, "Hall")])
+  expect new_rooms(hall_and_nook(), bookings, from: from, now: hour(20))
+    == "series:- series:Nook holder:Hall new:-"
+}
+
+test "a one-room series stays once its first date has started, even if that date had no room" {
+  bookings = [daily(once("few", 3, 9, 10), 2, one_room: true), once("many", 30, 33, 34)]
+  from = announce([("few", 33, 34, "Hall")])
+  expect new_rooms(hall_and_nook(), bookings, from: from, now: hour(20)) == "few:- few:Hall many:-"
+}
+
+test "a one-room series gets a room once the dates that overlapped are over" {
+  bookings = [daily(once("retreat", 3, 9, 34), 2, one_room: true)]
+  expect new_rooms(hall_and_nook(), bookings, now: hour(33)) == "retreat:- retreat:-"
+  expect new_rooms(hall_and_nook(), bookings, now: hour(34)) == "retreat:- retreat:Nook"
+
+  from = announce([("retreat", 9, 34, "Hall")])
+  expect new_rooms(hall_and_nook(), bookings, from: from, now: hour(34)) == "retreat:- retreat:Hall"
+}
+
+// `long` has been stretched back across the series' first date. If the series adds a second, that's
+// taken, so it's displaced.
+test "a date that's over holds its room against a meeting under way, unless it loses its claim" {
+  from = announce([("series", 9, 10, "Hall"), ("long", 10, 12, "Hall"), ("rival", 33, 34, "Hall")])
+  others: List<Booking> = [once("long", 4, 8, 12), once("new", 30, 11, 12)]
+  bookings = others + [daily(once("series", 1, 9, 10), 2, one_room: true)]
+  expect new_rooms(hall_and_nook(), bookings, from: from, now: hour(10))
+    == "long:Nook series:Hall new:Hall series:Hall"
+  expect new_rooms(
+    hall_and_nook(),
+    bookings + [once("rival", 30, 33, 34)],
+    from: from,
+    now: hour(10),
+  ) == "long:Hall series:- new:- series:Nook rival:Hall"
+}
+
 // The rest is a plain model, which works on a bare schedule and shares no code with the search.
 
 fn model_is_over(plan: Plan, meeting: Size) -> Bool {
@@ -702,11 +759,16 @@ test "a meeting is only called impossible if no rearrangement at all has space f
 }
 
 // Runs the daily round on a crowded office, and returns yesterday's plan and today's.
-fn two_days(seed: u64, bounds: Bounds, change: fn(Office) -> Office) -> (Plan, Plan) {
+fn two_days(
+  seed: u64,
+  bounds: Bounds,
+  change: fn(Office) -> Office,
+  now: WallTime? = none,
+) -> (Plan, Plan) {
   office = crowded_office(seed, 6, 16)
   yesterday = reshuffle(office, bounds)
   told = Announced.read(json_report.as_json(yesterday))
-  (yesterday.plan, reshuffle(change(office), bounds, told).plan)
+  (yesterday.plan, reshuffle(change(office), bounds, told, now).plan)
 }
 
 // Returns a meeting's hours and room as they were announced, or none if it had no room.
@@ -721,10 +783,12 @@ fn model_entry(yesterday: Plan, today: Plan, meeting: Size) -> (Meeting, Text)? 
   none
 }
 
-// Returns the room that a meeting's party asks for, if that exists and suits it.
+// Returns the room that a meeting or its one-room series asks for, if that exists and suits it.
 fn model_asked(yesterday: Plan, today: Plan, meeting: Size) -> Size? {
-  (_, name) =
-    try model_party(today, meeting).filter_map(date => model_entry(yesterday, today, date)).first()
+  dates =
+    model_series(today, meeting).filter(date => model_entry(yesterday, today, date) is not none)
+  date = dates.first_where(each => not model_is_over(today, each)) else try dates.last()
+  (_, name) = try model_entry(yesterday, today, date)
   today.calendar.office.rooms.find_where(
     room => room.name == name and model_suits(room, today.calendar.booking(meeting))
   )
@@ -751,8 +815,11 @@ fn model_kept(yesterday: Plan, today: Plan) -> (List<Size?>, List<Size>) {
         and today.calendar.office.rooms[room].name == name
     )
     kept.push(if passes { asked } else { none })
-    has_entry = party.any(date => model_entry(yesterday, today, date) is not none)
-    if has_entry and not passes and party[0] == meeting { others.push(meeting) }
+    has_entry =
+      model_series(today, meeting).any(date => model_entry(yesterday, today, date) is not none)
+    if has_entry and not passes and party[0] == meeting and not model_is_over(today, meeting) {
+      others.push(meeting)
+    }
   }
 
   others.sort_by(
@@ -761,12 +828,25 @@ fn model_kept(yesterday: Plan, today: Plan) -> (List<Size?>, List<Size>) {
       meetings[meeting].booking,
     )
   )
-  for meeting in others {
-    if model_asked(yesterday, today, meeting) is some(room)
-        and model_has_space(today, kept, room, meeting) {
-      for date in model_party(today, meeting) { kept[date] = room }
-    } else {
-      displaced.push(meeting)
+
+  // Those who are turned away ask once more, since the displaced let go of their past dates.
+  passing = copy kept
+  for is_last_turn in [false, true] {
+    for meeting in others {
+      if kept[meeting] is not none { continue }
+      series = model_series(today, meeting)
+      for date in series { kept[date] = none }
+      if model_asked(yesterday, today, meeting) is some(room)
+          and model_has_space(today, kept, room, meeting) {
+        for date in model_party(today, meeting) { kept[date] = room }
+        for date in series {
+          if passing[date] == room and model_has_space(today, kept, room, date) {
+            kept[date] = room
+          }
+        }
+      } else if is_last_turn {
+        displaced.push(meeting)
+      }
     }
   }
 
@@ -804,16 +884,27 @@ test "after any day's changes, rooms are kept as the steps say, and nothing is w
   }
 }
 
+test "at any time, rooms are kept as the steps say, by the dates that aren't over" {
+  for seed in 0..400 {
+    now = hour([10, 12, 20, 34, 36, 44, 60, 100][seed % 8])
+    (yesterday, today) =
+      two_days(u64(seed), ample, office => changed_office(u64(seed), office), now)
+    expect today.before == model_kept(yesterday, today).0
+    for meeting in 0..today.after.size { expect not model_can_be_spared(today, meeting) }
+  }
+}
+
 test "after any day's changes, the gains and notices compare each meeting with its own entry" (
   seed: u64,
 ) {
-  (yesterday, today) = two_days(seed, ample, office => changed_office(seed, office))
+  now = each(none, some(hour(34)))
+  (yesterday, today) = two_days(seed, ample, office => changed_office(seed, office), now)
   var gained = List<Size>(), notices = Map<Text, List<Size>>()
   for meeting, room in today.after {
     had = model_entry(yesterday, today, meeting).map(((_, name)) => name)
     has = room.map(number => Text(today.calendar.office.rooms[number].name))
     expect today.baseline.told[meeting].map(number => today.baseline.room_names[number]) == had
-    if had == has { continue }
+    if had == has or model_is_over(today, meeting) { continue }
     if had is none {
       gained.push(meeting)
     } else {

@@ -1,20 +1,23 @@
-import ./helpers { crowded_office, daily, expand, once, room }
+import ./helpers { crowded_office, daily, expand, hour, once, room }
 import ./office { Office }
 import ./roombook { Roombook }
+import ./wall_time { WallTime }
 
 const hall = 0
 const nook = 1
 
 // In order of time, the meetings are: long, series, next, and series again.
-fn sample() -> Calendar {
-  expand(Office {
+fn sample(now: WallTime? = none) -> Calendar {
+  office = Office {
     rooms: [room("Hall", 30, ["screen"]), room("Nook", 4)],
     bookings: [
       once("long", 5, 8, 11),
       daily(once("series", 4, 9, 10), 2, one_room: true),
       once("next", 1, 11, 12, ["screen"]),
     ],
-  })
+  }
+
+  expand(office, now)
 }
 
 test "a room can be used back to back, and a meeting can be without one" {
@@ -32,6 +35,13 @@ test "each kind of invalid schedule is refused" {
   )
   expect validate(sample(), [none, nook, none, hall]) fails :split_series("series@2027-01-12T09:00")
   expect validate(sample(), [none, nook, none, none]) fails :split_series("series@2027-01-12T09:00")
+}
+
+test "a one-room series' date that's over may go without, but can't have a room of its own" {
+  validate(sample(hour(10)), [none, none, none, nook])
+  expect validate(sample(hour(9)), [none, none, none, nook]) fails :split_series(_)
+  expect validate(sample(hour(10)), [none, nook, none, none]) fails :split_series(_)
+  expect validate(sample(hour(each(10, 100))), [none, nook, none, hall]) fails :split_series(_)
 }
 
 test "the old module's schedules are valid" (seed: u64) {
