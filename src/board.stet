@@ -1,9 +1,15 @@
 // The search's working copy of a schedule, in which it's quick to see who is in a room and to move
 // them.
-import sorted { SortedMap }
+//
+// The search tries millions of moves, so it can't afford to look up each date of a series in each
+// room. Whether a room is free is a matter of bits, in an Occupancy. Who is in the way is found
+// among a party's *rivals*, which are the parties that overlap it, and which don't change as anyone
+// moves.
 import ./baseline { Baseline }
 import ./calendar { Calendar }
+import ./occupancy { Occupancy, Times }
 import ./schedule { Schedule, is_valid }
+import ./timeline { Timeline }
 
 pub type PartyId = index of Board.parties
 
@@ -11,28 +17,36 @@ pub type PartyId = index of Board.parties
 pub data Party {
   booking: Size,
   meetings: List<Size>,  // in order of time
-  past: List<PartyId>,   // its one-room series' dates that are over, each a party of its own
-  was_announced: Bool,   // whether any of its meetings, or of those, has an announced room
-  has_started: Bool,     // whether any has started
+  times: Times,
+  told: List<Size>,     // the announced room of each that has one
+  past: List<PartyId>,  // its one-room series' dates that are over, each a party of its own
+  was_announced: Bool,  // whether any of its meetings, or of those, has an announced room
+  has_started: Bool,    // whether any has started
   is_over: Bool,
   asked_room: Size?,
-  old_room: Size?,  // the one that it kept, which it only leaves for a gain
-  room: Size?,
-  upset: Int = 0,  // how many meetings would be added to the notices if it left that room
+  old_room: Size? = none,  // the one that it kept, which it only leaves for a gain
+  is_on_timeline: Bool = false,
 }
 
-// A pinned party can't be moved.
-pub fn Party.is_pinned(self) -> Bool { @has_started and @old_room is not none }
-
-// A time for which a party needs a room, in minutes.
-pub data Slot { start: Int, end: Int, party: PartyId }
+// What the search reads of a party most often. It's kept apart, so that it fits in the cache.
+pub data Seat {
+  room: Size? = none,
+  upset: u32 = 0,           // how many meetings would be added to the notices if it left that room
+  is_pinned: Bool = false,  // A party that has started in its old room can't be moved.
+}
 
 pub type Board {
   pub readonly parties: List<Party>,
-  slots: List<Slot>,                    // for each meeting
-  told: Schedule,                       // for each meeting, its announced room
-  choices: List<List<Size>>,            // for each booking, its suitable rooms, smallest first
-  diaries: List<SortedMap<Int, Slot>>,  // for each room, the slots that are taken, by their ends
+  seats: List<Seat>,          // for each party
+  party_of: List<PartyId>,    // for each meeting
+  choices: List<List<Size>>,  // for each booking, its suitable rooms, smallest first
+  room_count: Size,
+  occupancy: Occupancy,
+
+  // This only has the parties that have been in a room, even on trial. So a crowd that's shut out
+  // costs the others nothing.
+  timeline: Timeline,
+  series_rivals: Map<PartyId, List<PartyId>>,  // for the series that have needed them
 }
 
 // Starts with just the rooms that were promised, and those that meetings that are over ask for.
@@ -42,27 +56,26 @@ pub fn Board.new(calendar: Calendar, baseline: Baseline) -> Board {
   rooms = calendar.office.rooms
   var board = Board {
     parties: [],
-    slots: [],
-    told: baseline.told,
+    party_of: [],
     choices: calendar.suitable.map(
       list => list.sorted_by(room => (rooms[room].seats, rooms[room].equipment.size))
     ),
-    diaries: List.filled_by(rooms.size, _ => SortedMap<Int, Slot>()),
+    room_count: rooms.size,
+    seats: [],
+    timeline: Timeline(calendar.meetings),
+    series_rivals: Map(),
+    occupancy: Occupancy(calendar.meetings, rooms.size),
   }
 
-  for index, meeting in calendar.meetings {
+  for index in 0..calendar.meetings.size {
     first = calendar.first_tied(index)
     party = if first < index {
-      board.slots[first].party
+      board.party_of[first]
     } else {
       board.add_party(calendar, baseline, index)
     }
 
-    room = board.parties[party].room
-    slot = Slot { start: meeting.start.minutes, end: meeting.end.minutes, party }
-    if room is not none and room == baseline.told[index] { board.parties[party].upset += 1 }
-    board.slots.push(slot)
-    if room is some(taken) { _ = board.diaries[taken].put(slot.end, slot) }
+    board.party_of.push(party)
   }
 
   board
@@ -80,82 +93,110 @@ fn Board.add_party(edit self, calendar: Calendar, baseline: Baseline, first: Siz
   room = if is_over { baseline.asked[first] } else { baseline.promised[first] }
   @parties.push(Party {
     booking,
-    past: past.map(date => @slots[date].party),
+    times: @occupancy.times_of(meetings.map(date => calendar.meetings[date])),
+    told: meetings.filter_map(date => baseline.told[date]),
+    past: past.map(date => @party_of[date]),
     was_announced: (past + meetings).any(date => baseline.told[date] is not none),
     meetings,
     has_started: calendar.has_begun(first),
     is_over,
     asked_room: baseline.asked[first],
-    old_room: room,
-    room,
   })
 
-  PartyId.at(@parties, @parties.size - 1)
+  @seats.push(Seat {})
+  party = PartyId.at(@parties, @parties.size - 1)
+  @keep(party, room)
+  party
 }
 
-pub fn Board.schedule(self) -> Schedule { @slots.map(slot => @parties[slot.party].room) }
+pub fn Board.schedule(self) -> Schedule { @party_of.map(party => @room(party)) }
+
+pub fn Board.room(self, party: PartyId) -> Size? { @seats[Int(party)].room }
+
+pub fn Board.seat(self, party: PartyId) -> Seat { @seats[Int(party)] }
 
 // Returns the rooms that suit a party, smallest first.
 pub fn Board.rooms_for(self, party: PartyId) -> [Size] { @choices[@parties[party].booking] }
 
-// Returns the first slot in a room that overlaps the time from `start` to `end`.
-fn Board.first_taken(self, room: Size, start: Int, end: Int) -> Slot? {
-  var later = @diaries[room].iter().greater_than(start)
-  slot = (try later.next()).value
-  if slot.start < end { slot } else { none }
-}
-
-// Visits each such slot.
-fn Board.each_taken(self, room: Size, start: Int, end: Int, visit: fn(Slot)) {
-  for entry in @diaries[room].iter().greater_than(start) {
-    if entry.value.start >= end { break }
-    visit(entry.value)
+// Lists the parties on the timeline that overlap this one, in order. It may be one of them.
+fn Board.find_rivals(self, party: PartyId) -> List<PartyId> {
+  var rivals = List<PartyId>()
+  for meeting in @parties[party].meetings {
+    for other in @timeline.during(meeting) { rivals.push(@party_of[other]) }
   }
+
+  rivals.sort_by_int(rival => Int(rival))
+  rivals.dedup()
+  rivals
 }
 
-pub fn Board.is_free(self, room: Size, party: PartyId) -> Bool {
-  @parties[party].meetings.all(
-    meeting => @first_taken(room, @slots[meeting].start, @slots[meeting].end) is none
-  )
+// Visits those that have a room, with that room.
+fn Board.each_rival(edit self, party: PartyId, visit: fn(PartyId, Size)) {
+  if @parties[party].meetings.size == 1 {
+    for rival in @find_rivals(party) { visit(rival, @room(rival) else continue) }
+    return
+  }
+
+  if not @series_rivals.has(party) { @series_rivals[party] = @find_rivals(party) }
+  for rival in @series_rivals[party] { visit(rival, @room(rival) else continue) }
 }
 
 // Lists the parties that would have to leave a room for this one to have it, each once.
-pub fn Board.blockers(self, room: Size, party: PartyId) -> List<PartyId> {
+pub fn Board.blockers(edit self, room: Size, party: PartyId) -> List<PartyId> {
   var blockers = List<PartyId>()
-  for meeting in @parties[party].meetings {
-    @each_taken(room, @slots[meeting].start, @slots[meeting].end, slot => blockers.push(slot.party))
-  }
+  @each_rival(party, (rival, taken) => {
+    if taken == room { blockers.push(rival) }
+  })
 
-  blockers.sort()
-  blockers.dedup()
   blockers
+}
+
+// Lists them for every room at once, which takes no longer.
+pub fn Board.blockers_by_room(edit self, party: PartyId) -> List<List<PartyId>> {
+  var blockers = List.filled(@room_count, List<PartyId>())
+  @each_rival(party, (rival, room) => blockers[room].push(rival))
+  blockers
+}
+
+pub fn Board.is_free(self, room: Size, party: PartyId) -> Bool {
+  @occupancy.is_free(room, @parties[party].times)
+}
+
+// Takes the smallest, which leaves the larger rooms for those who need them.
+pub fn Board.free_room(self, party: PartyId) -> Size? {
+  @occupancy.first_free(@rooms_for(party), @parties[party].times)
 }
 
 // Returns true if no rearrangement could fit a party in, because at some minute of it, every room
 // that a chain could reach is in use. Placing more meetings can't make that false again.
 pub fn Board.is_shut_out(self, party: PartyId) -> Bool {
-  @parties[party].meetings.any(meeting => {
-    Slot { start, end, .. } = @slots[meeting]
-
+  var last_in: List<Size?> = List.filled(@room_count, none)
+  for meeting in @parties[party].meetings {
     // Space only gets tighter when a meeting starts. That may be in any room, since a chain may
     // need it.
-    var minutes = Set.of([start])
-    for room in 0..@diaries.size {
-      @each_taken(room, start, end, slot => { _ = minutes.add(max(slot.start, start)) })
+    start = @timeline.spans[meeting].start
+    for starters in @timeline.during(meeting)
+        .chunks_by(other => max(@timeline.spans[other].start, start)) {
+      for other in starters { last_in[@room(@party_of[other]) else continue] = other }
+      minute = max(@timeline.spans[starters[0]].start, start)
+      if not @reaches_empty_room(party, minute, last_in) { return true }
     }
+  }
 
-    minutes.any(minute => not @reaches_empty_room(party, minute))
-  })
+  false
 }
 
 // Looks at a party's rooms, then at the rooms that suit whoever could leave those, and so on.
-fn Board.reaches_empty_room(self, party: PartyId, minute: Int) -> Bool {
-  var is_seen = List.filled(@diaries.size, false), movers: List<PartyId> = [party]
+// `last_in` has the last meeting to have started in each room by that minute.
+fn Board.reaches_empty_room(self, party: PartyId, minute: Int, last_in: [Size?]) -> Bool {
+  var is_seen = List.filled(@room_count, false), movers: List<PartyId> = [party]
   while movers.pop() is some(mover) {
     for room in @rooms_for(mover) {
       if replace(edit is_seen[room], true) { continue }
-      occupant = @first_taken(room, minute, minute + 1) else return true
-      if not @parties[occupant.party].is_pinned() { movers.push(occupant.party) }
+      meeting = last_in[room] else return true
+      if @timeline.spans[meeting].end <= minute { return true }
+      occupant = @party_of[meeting]
+      if not @seat(occupant).is_pinned { movers.push(occupant) }
     }
   }
 
@@ -164,18 +205,26 @@ fn Board.reaches_empty_room(self, party: PartyId, minute: Int) -> Bool {
 
 // Takes a party out of its room, if it has one, and puts it in another, which has to be free.
 pub fn Board.move(edit self, party: PartyId, to: Size?) {
-  from = replace(edit @parties[party].room, to)
-  var upset = 0
-  for meeting in @parties[party].meetings {
-    slot = @slots[meeting]
-    if from is some(room) { _ = @diaries[room].remove(slot.end) }
-    if to is some(room) {
-      _ = @diaries[room].put(slot.end, slot)
-      if @told[meeting] == room { upset += 1 }
-    }
-  }
+  if to is not none and not @parties[party].is_on_timeline { @add_to_timeline(party) }
 
-  @parties[party].upset = upset
+  moved = @parties[party]
+  edit seat = @seats[Int(party)]
+  if replace(edit seat.room, to) is some(room) { @occupancy.toggle(room, moved.times) }
+  seat.upset = 0
+  if to is some(room) {
+    @occupancy.toggle(room, moved.times)
+    seat.upset = u32(moved.told.count(told => told == room))
+  }
+}
+
+fn Board.add_to_timeline(edit self, party: PartyId) {
+  @parties[party].is_on_timeline = true
+  for meeting in @parties[party].meetings { @timeline.add(meeting) }
+  if @series_rivals.is_empty() { return }
+  for rival in @find_rivals(party) {
+    edit theirs = @series_rivals.get(rival) else continue
+    theirs.insert(theirs.partition_point(other => other < party), party)
+  }
 }
 
 // Lets a party that has no room keep the one that it asks for, if that's free. Its dates that are
@@ -193,4 +242,5 @@ pub fn Board.keep_asked_room(edit self, party: PartyId) {
 fn Board.keep(edit self, party: PartyId, room: Size?) {
   @move(party, room)
   @parties[party].old_room = room
+  @seats[Int(party)].is_pinned = room is not none and @parties[party].has_started
 }

@@ -145,7 +145,7 @@ fn shut_out_meetings(calendar: Calendar, board: Board) -> Set<Size> {
 fn waiting_list(calendar: Calendar, board: Board) -> List<PartyId> {
   var waiting = List<PartyId>()
   for id: PartyId, party in board.parties {
-    if party.room is not none or party.is_over or board.rooms_for(id).is_empty() { continue }
+    if board.room(id) is not none or party.is_over or board.rooms_for(id).is_empty() { continue }
     if not calendar.overlaps_itself(party.booking) { waiting.push(id) }
   }
 
@@ -191,7 +191,7 @@ fn place_waiting(edit board: Board, take waiting: List<PartyId>, bounds: Bounds)
 fn return_displaced(edit board: Board, displaced: [PartyId]) -> Bool {
   var has_returned = false
   for party in displaced {
-    Party { asked_room: some(asked), room: some(given), .. } = board.parties[party] else continue
+    (some(asked), some(given)) = (board.parties[party].asked_room, board.room(party)) else continue
     if given == asked or not board.is_free(asked, party) { continue }
     board.move(party, asked)
     has_returned = true
@@ -218,12 +218,13 @@ fn spare_moves(edit board: Board) -> Bool {
 
 // Sends a moved party back if just one other is in its way, and that one can have another room.
 fn spare_move(edit board: Board, party: PartyId) -> Bool {
-  Party { old_room: some(from), room: some(to), .. } = board.parties[party] else return false
+  (some(from), some(to)) = (board.parties[party].old_room, board.room(party)) else return false
   if to == from { return false }
   [other] = board.blockers(from, party) else return false
-  other_room = board.rooms_for(other).first_where(
-    room => board.is_free(room, other) or (room == to and board.blockers(to, other) == [party])
-  ) else return false
+  in_way = board.blockers_by_room(other)
+  other_room = board.rooms_for(other)
+      .first_where(room => in_way[room].is_empty() or in_way[room] == [party])
+    else return false
 
   board.move(party, none)
   board.move(other, other_room)
@@ -237,7 +238,8 @@ type Move { party: PartyId, from: Size, to: Size? }
 // their organizers needn't be told. They go together, since they may be in each other's old rooms.
 fn undo_needless_moves(edit board: Board) {
   var returning = List<Move>()
-  for party: PartyId, Party { old_room, room, .. } in board.parties {
+  for party: PartyId, Party { old_room, .. } in board.parties {
+    room = board.room(party)
     if old_room is some(from) and room != from { returning.push(Move { party, from, to: room }) }
   }
 

@@ -26,14 +26,14 @@ pub fn make_space(edit board: Board, party: PartyId, bounds: Bounds) -> Bool {
 
 // Takes a free room if there is one, and otherwise tries each length of chain, shortest first.
 fn Search.place(edit self, edit board: Board, party: PartyId, shortest: Int, longest: Int) -> Bool {
-  if free_room(board, party) is some(room) {
+  if board.free_room(party) is some(room) {
     @move(edit board, party, room)
     return true
   }
 
   for length in max(shortest, 1)..=longest {
     if @tries_left == 0 { break }
-    for (room, blockers) in @rooms_to_clear(board, party) {
+    for (room, blockers) in @rooms_to_clear(edit board, party) {
       if @tries_left == 0 { break }
       if @try_room(edit board, party, room, blockers, length) { return true }
     }
@@ -42,24 +42,17 @@ fn Search.place(edit self, edit board: Board, party: PartyId, shortest: Int, lon
   false
 }
 
-// Takes the smallest, which leaves the larger rooms for those who need them.
-fn free_room(board: Board, party: PartyId) -> Size? {
-  board.rooms_for(party).first_where(room => board.is_free(room, party))
-}
-
 // Lists the rooms that could be cleared, with who is in each. Those that upset fewest come first.
-fn Search.rooms_to_clear(self, board: Board, party: PartyId) -> List<(Size, List<PartyId>)> {
-  var rooms = List<(Size, List<PartyId>)>()
+fn Search.rooms_to_clear(self, edit board: Board, party: PartyId) -> List<(Size, List<PartyId>)> {
+  var rooms = List<(Size, List<PartyId>)>(), in_way = board.blockers_by_room(party)
   for room in board.rooms_for(party) {
-    blockers = board.blockers(room, party)
-    if blockers.any(blocker => @chain.has(blocker) or board.parties[blocker].is_pinned()) {
-      continue
-    }
+    blockers = replace(edit in_way[room], [])
+    if blockers.any(blocker => @chain.has(blocker) or board.seat(blocker).is_pinned) { continue }
 
     rooms.push((room, blockers))
   }
 
-  rooms.sort_by_int(((_, blockers)) => blockers.sum(blocker => board.parties[blocker].upset))
+  rooms.sort_by_int(((_, blockers)) => blockers.sum(blocker => Int(board.seat(blocker).upset)))
   rooms
 }
 
@@ -74,7 +67,7 @@ fn Search.try_room(
   @tries_left -= 1
 
   // Most tries are of a chain's last link, and fail. Moving a long series to learn that is slow.
-  if length == 1 and blockers.any(blocker => free_room(board, blocker) is none) { return false }
+  if length == 1 and blockers.any(blocker => board.free_room(blocker) is none) { return false }
 
   moves_before = @undo.size
   for blocker in blockers { @move(edit board, blocker, none) }
@@ -96,6 +89,6 @@ fn Search.try_room(
 }
 
 fn Search.move(edit self, edit board: Board, party: PartyId, to: Size?) {
-  @undo.push((party, board.parties[party].room))
+  @undo.push((party, board.room(party)))
   board.move(party, to)
 }
