@@ -85,6 +85,25 @@ def term():
     return {"rooms": rooms, "bookings": [booking(number) for number in range(3_800)]}
 
 
+# 200,000 single meetings in 1,000 rooms.
+def month():
+    rng = random.Random(1)
+
+    def booking(number):
+        start = MONDAY + timedelta(
+            weeks=rng.randrange(4), days=rng.randrange(5), minutes=30 * rng.randrange(18)
+        )
+        attendees, minutes = rng.choice(OFFICE_PEOPLE), rng.choice(OFFICE_LENGTHS)
+        return make_booking(number, start, minutes, attendees, kit(rng, "screen video", 0.2))
+
+    rooms = make_rooms(rng, 1_000, OFFICE_SEATS, "screen video", 0.6)
+    return {"rooms": rooms, "bookings": [booking(number) for number in range(200_000)]}
+
+
+site = month()
+assert len(run(site)["gained"]) >= 61
+assert run(site, "--max-chain", "0", "--max-tries", "0")["gained"] == []
+
 for office, meetings, gains, now in [
     (year(), 104_432, 1_937, "2027-01-06T09:15"),
     (term(), 86_880, 2_445, "2027-01-01T09:00"),
