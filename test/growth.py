@@ -74,5 +74,19 @@ def check_longer_series(seed, step):
     expect_below(10, measure_ratio, f"with seed {seed}, longer series")
 
 
+# The same number of meetings crowd 50 rooms for 40 days, or 1,000 rooms for two. Nobody may move,
+# so each only has to find a free room, or learn that there's none.
+def check_more_rooms(seed, step):
+    rng = random.Random(seed)
+
+    def office(rooms, days):
+        bookings = [draw_booking(rng, n, rng.randrange(days), step) for n in range(20_000)]
+        return draw_rooms(rng, rooms), bookings, "--max-chain", "0"
+
+    few, many = office(50, 40), office(1_000, 2)
+    expect_below(10, lambda: seconds(*many) / seconds(*few), f"with seed {seed}, more rooms")
+
+
 for seed, step in enumerate([5, 15, 30, 60]):
     check_longer_series(seed, step)
+    check_more_rooms(seed, step)
