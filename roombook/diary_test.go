@@ -8,25 +8,27 @@ import (
 )
 
 func TestDiaryAgreesWithAPlainList(t *testing.T) {
-	const minutes = 50 * maxPageSize
+	const minutes, rooms = 12_800, 2
 	rng := rand.New(rand.NewSource(1))
-	var pages diary
-	var plain []Span
-	for range minutes {
+	spans := make([]Span, minutes)
+	for i := range spans {
 		start := day("1969-12-28").Add(time.Duration(rng.Intn(minutes)) * time.Minute)
-		span := Span{start, start.Add(time.Duration(1+rng.Intn(1<<rng.Intn(10))) * time.Minute)}
-		want := slices.ContainsFunc(plain, func(taken Span) bool {
-			return taken.Start.Before(span.End) && span.Start.Before(taken.End)
+		spans[i] = Span{start, start.Add(time.Duration(1+rng.Intn(1<<rng.Intn(10))) * time.Minute)}
+	}
+
+	taken := newDiary(rooms, [][]Span{spans})
+	var plain [rooms][]Span
+	for i, span := range spans {
+		room, marks := rng.Intn(rooms), taken.marks([]Span{span})
+		want := slices.ContainsFunc(plain[room], func(held Span) bool {
+			return held.Start.Before(span.End) && span.Start.Before(held.End)
 		})
-		if pages.isBusy(span) != want {
-			t.Fatalf("after %d spans, isBusy(%v) should be %v", len(plain), span, want)
+		if taken.isBusy(room, marks) != want {
+			t.Fatalf("after %d spans, isBusy(%d, %v) should be %v", i, room, span, want)
 		}
 		if !want {
-			pages.add(span)
-			plain = append(plain, span)
+			taken.add(room, marks)
+			plain[room] = append(plain[room], span)
 		}
-	}
-	if len(pages) < 4 {
-		t.Errorf("only %d pages were filled", len(pages))
 	}
 }

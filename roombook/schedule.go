@@ -44,21 +44,26 @@ func Suitable(rooms []Room, booking Booking) []int {
 // free. A one-room series gets the first that is free on all its dates, or none on any of them.
 // It returns every meeting, placed or not, in order of start and then of booking.
 func Schedule(rooms []Room, bookings []Booking) ([]Meeting, error) {
-	diaries := make([]diary, len(rooms))
-	var meetings []Meeting
+	series := make([][]Span, len(bookings))
 	for index, booking := range bookings {
 		spans, err := Expand(booking)
 		if err != nil {
 			return nil, &BookingError{index, err}
 		}
+		series[index] = spans
+	}
 
+	taken := newDiary(len(rooms), series)
+	var meetings []Meeting
+	for index, booking := range bookings {
+		spans := series[index]
 		suitable := Suitable(rooms, booking)
 		datesTogether := 1
 		if booking.OneRoom {
 			datesTogether = max(len(spans), 1)
 		}
 		for together := range slices.Chunk(spans, datesTogether) {
-			room := takeFirstFree(diaries, suitable, together)
+			room := takeFirstFree(taken, suitable, together)
 			for _, span := range together {
 				meetings = append(meetings, Meeting{span, index, room})
 			}
@@ -70,17 +75,16 @@ func Schedule(rooms []Room, bookings []Booking) ([]Meeting, error) {
 }
 
 // takeFirstFree books the first of the suitable rooms that is free for all the spans.
-func takeFirstFree(diaries []diary, suitable []int, spans []Span) int {
+func takeFirstFree(taken diary, suitable []int, spans []Span) int {
 	for i := 1; i < len(spans); i++ {
 		if spans[i].Start.Before(spans[i-1].End) {
 			return NoRoom // The series overlaps itself, so no one room can hold it.
 		}
 	}
+	marks := taken.marks(spans)
 	for _, room := range suitable {
-		if !slices.ContainsFunc(spans, diaries[room].isBusy) {
-			for _, span := range spans {
-				diaries[room].add(span)
-			}
+		if !taken.isBusy(room, marks) {
+			taken.add(room, marks)
 			return room
 		}
 	}
