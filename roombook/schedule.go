@@ -40,6 +40,23 @@ func Suitable(rooms []Room, booking Booking) []int {
 	return suitable
 }
 
+// SuitableLists filters the rooms once for all the bookings that need the same seats and equipment.
+// It returns the lists, and the index of each booking's.
+func SuitableLists(rooms []Room, bookings []Booking) (lists [][]int, listOf []int) {
+	indexes := map[string]int{}
+	for _, booking := range bookings {
+		needs := fmt.Sprintf("%d %q", booking.Attendees, booking.Equipment)
+		index, isKnown := indexes[needs]
+		if !isKnown {
+			index = len(lists)
+			indexes[needs] = index
+			lists = append(lists, Suitable(rooms, booking))
+		}
+		listOf = append(listOf, index)
+	}
+	return lists, listOf
+}
+
 // Schedule serves the bookings in order, and gives each meeting the first suitable room that is
 // free. A one-room series gets the first that is free on all its dates, or none on any of them.
 // It returns every meeting, placed or not, in order of start and then of booking.
@@ -53,11 +70,11 @@ func Schedule(rooms []Room, bookings []Booking) ([]Meeting, error) {
 		series[index] = spans
 	}
 
+	lists, listOf := SuitableLists(rooms, bookings)
 	taken := newDiary(len(rooms), series)
 	var meetings []Meeting
 	for index, booking := range bookings {
-		spans := series[index]
-		suitable := Suitable(rooms, booking)
+		spans, suitable := series[index], lists[listOf[index]]
 		datesTogether := 1
 		if booking.OneRoom {
 			datesTogether = max(len(spans), 1)

@@ -18,6 +18,7 @@ pub data Party {
   booking: Size,
   meetings: List<Size>,  // in order of time
   times: Times,
+  choices: Size,        // the index of the board's list of rooms that suit it
   told: List<Size>,     // the announced room of each that has one
   past: List<PartyId>,  // its one-room series' dates that are over, each a party of its own
   was_announced: Bool,  // whether any of its meetings, or of those, has an announced room
@@ -39,7 +40,7 @@ pub type Board {
   pub readonly parties: List<Party>,
   seats: List<Seat>,          // for each party
   party_of: List<PartyId>,    // for each meeting
-  choices: List<List<Size>>,  // for each booking, its suitable rooms, smallest first
+  choices: List<List<Size>>,  // the filter's lists of rooms, smallest first
   room_count: Size,
   occupancy: Occupancy,
 
@@ -57,14 +58,18 @@ pub fn Board.new(calendar: Calendar, baseline: Baseline) -> Board {
   var board = Board {
     parties: [],
     party_of: [],
-    choices: calendar.suitable.map(
-      list => list.sorted_by(room => (rooms[room].seats, rooms[room].equipment.size))
-    ),
+    choices: List.filled(calendar.suitable.lists.size, []),
     room_count: rooms.size,
     seats: [],
     timeline: Timeline(calendar.meetings),
     series_rivals: Map(),
     occupancy: Occupancy(calendar.meetings, rooms.size),
+  }
+
+  for booking, list in calendar.suitable.list_of {
+    if not board.choices[list].is_empty() { continue }
+    board.choices[list] =
+      calendar.rooms_for(booking).sorted_by(room => (rooms[room].seats, rooms[room].equipment.size))
   }
 
   for index in 0..calendar.meetings.size {
@@ -94,6 +99,7 @@ fn Board.add_party(edit self, calendar: Calendar, baseline: Baseline, first: Siz
   @parties.push(Party {
     booking,
     times: @occupancy.times_of(meetings.map(date => calendar.meetings[date])),
+    choices: calendar.suitable.list_of[booking],
     told: meetings.filter_map(date => baseline.told[date]),
     past: past.map(date => @party_of[date]),
     was_announced: (past + meetings).any(date => baseline.told[date] is not none),
@@ -116,7 +122,7 @@ pub fn Board.room(self, party: PartyId) -> Size? { @seats[Int(party)].room }
 pub fn Board.seat(self, party: PartyId) -> Seat { @seats[Int(party)] }
 
 // Returns the rooms that suit a party, smallest first.
-pub fn Board.rooms_for(self, party: PartyId) -> [Size] { @choices[@parties[party].booking] }
+pub fn Board.rooms_for(self, party: PartyId) -> [Size] { @choices[@parties[party].choices] }
 
 // Lists the parties on the timeline that overlap this one, in order. It may be one of them.
 fn Board.find_rivals(self, party: PartyId) -> List<PartyId> {

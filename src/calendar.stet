@@ -5,15 +5,15 @@ import time { DayNumber }
 import ./office { Booking, Office }
 import ./recurrence { booked_days, is_booked_on }
 import ./roombook { Meeting }
-import ./suitable { check_lists, lists_suitable_rooms }
+import ./suitable { Filter, check_lists, is_right_list, lists_suitable_rooms }
 import ./wall_time { WallTime }
 
 pub type Calendar {
   pub readonly office: Office,
   pub readonly meetings: List<Meeting>,
   pub readonly by_booking: List<List<Size>>,  // for each booking, the indexes of its meetings
-  pub readonly suitable: List<List<Size>>,    // for each booking, the rooms that suit it
-  pub readonly now: WallTime?,                // the time that the user gave, if any
+  pub readonly suitable: Filter,
+  pub readonly now: WallTime?,  // the time that the user gave, if any
 }
   claim lists_suitable_rooms(@office, @suitable)
   claim have_booked_times(@office.bookings, @meetings)
@@ -91,7 +91,7 @@ pub BadMeeting is Shown {
 pub fn Calendar.new(
   take office: Office,
   take meetings: List<Meeting>,
-  take suitable: List<List<Size>>,
+  take suitable: Filter,
   now: WallTime? = none,
 ) -> Calendar {
   claim succeeds
@@ -166,6 +166,14 @@ pub fn Calendar.booking(self, meeting: Size) -> read Booking {
   require meeting < @meetings.size
 
   @office.bookings[@meetings[meeting].booking]
+}
+
+// Returns the rooms that suit a booking.
+pub fn Calendar.rooms_for(self, booking: Size) -> [Size] {
+  require booking < @office.bookings.size
+  claim is_right_list(@office.rooms, @office.bookings[booking], result)
+
+  @suitable.lists[@suitable.list_of[booking]]
 }
 
 // Names a meeting for a message, as in "standup@2027-01-11T09:00".

@@ -1,9 +1,9 @@
-import ./helpers { daily, expand, hour, once }
+import ./helpers { daily, expand, hour, once, one_each }
 import ./office { Repeat }
 
 fn calendar_of(meetings: List<Meeting>) -> Calendar {
   bookings = [daily(once("series", 1, 9, 10), 2), once("single", 1, 9, 11)]
-  Calendar(Office { rooms: [], bookings }, meetings, [[], []])
+  Calendar(Office { rooms: [], bookings }, meetings, one_each([[], []]))
 }
 
 fn meeting(booking: Size, from: Int, to: Int) -> Meeting {
@@ -31,7 +31,7 @@ test "meetings that nobody booked, or that are out of order, are refused" {
 fn weekly_on(days: List<Int>) -> Calendar {
   repeat = Repeat { period: :week, count: 3, canceled: [hour(7 * 24).date()] }
   office = Office { rooms: [], bookings: [Booking { ..once("weekly", 1, 9, 10), repeat }] }
-  Calendar(office, days.map(day => meeting(0, 24 * day + 9, 24 * day + 10)), [[]])
+  Calendar(office, days.map(day => meeting(0, 24 * day + 9, 24 * day + 10)), one_each([[]]))
 }
 
 test "a series has to have each date that was booked, once, and no other" {

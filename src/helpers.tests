@@ -4,6 +4,7 @@ import ./announced { Announced, Place }
 import ./calendar { Calendar }
 import ./office { Booking, Name, Office, Positive, Repeat, Room }
 import ./roombook { Roombook }
+import ./suitable { Filter }
 import ./wall_time { WallTime }
 
 // Returns the time that's so many hours after midnight on Monday, 2027-01-11.
@@ -56,6 +57,11 @@ fn some_equipment(edit rng: random.Rng, odds: Positive) -> List<Name> {
   }
 
   equipment
+}
+
+// Gives each booking a list of rooms to itself.
+pub fn one_each(lists: List<List<Size>>) -> Filter {
+  Filter { lists, list_of: List.filled_by(lists.size, index => index) }
 }
 
 // Runs the real Go module, and returns the meetings that it expanded.

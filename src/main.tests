@@ -130,7 +130,7 @@ test "an invalid schedule exits with 1 and prints no report" with scenarios {
   _ = short.meetings.pop()
   _ = short.first_fit.pop()
   var picky = right
-  picky.suitable[3].clear()
+  picky.suitable.lists[right.suitable.list_of[3]].clear()
 
   with_tool(() => {
     Roombook.schedule.answer_next(late)
@@ -158,7 +158,8 @@ test "an invalid schedule exits with 1 and prints no report" with scenarios {
 
 test "a list with a room that doesn't exist exits with 1" with scenarios {
   var answer = Roombook.schedule(Office.read(example))
-  answer.suitable[3].push(3)
+  list = answer.suitable.list_of[3]
+  answer.suitable.lists[list].push(3)
 
   with_tool(() => {
     Roombook.schedule.answer_next(answer)

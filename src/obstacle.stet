@@ -65,7 +65,7 @@ fn has_suitable_room(calendar: Calendar, booking: Size) -> Bool {
   claim result
     == any room in calendar.office.rooms { meets_needs(room, calendar.office.bookings[booking]) }
 
-  listed = calendar.suitable[booking]
+  listed = calendar.rooms_for(booking)
   prove if listed.first() is some(room) {
     meets_needs(calendar.office.rooms[room], calendar.office.bookings[booking])
   }

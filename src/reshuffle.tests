@@ -1,5 +1,7 @@
 import ./calendar { BadMeeting }
-import ./helpers { announce, changed_office, crowded_office, daily, expand, hour, once, room }
+import ./helpers {
+  announce, changed_office, crowded_office, daily, expand, hour, once, one_each, room,
+}
 import ./json_report
 import ./office { Booking, Name, Repeat, Room }
 import ./roombook { Meeting }
@@ -335,11 +337,11 @@ test "a wrong answer from the old module is refused" {
     :double_booked("many@2027-01-11T09:00")
   )
 
-  Roombook.schedule.answer_next(Answer { ..right, suitable: [[0, 1], [1]] })
+  Roombook.schedule.answer_next(Answer { ..right, suitable: one_each([[0, 1], [1]]) })
   expect reshuffle(office, ample) fails BadFilter.wrong_rooms("many")
 
   // With this list, `few` would have nowhere to go.
-  Roombook.schedule.answer_next(Answer { ..right, suitable: [[0], [0]] })
+  Roombook.schedule.answer_next(Answer { ..right, suitable: one_each([[0], [0]]) })
   expect reshuffle(office, ample) fails BadFilter.wrong_rooms("few")
 }
 
@@ -352,7 +354,9 @@ test "whatever the old module answers, a wrong part of it is refused by its chec
   expect refuser(office) == if meetings_pass { "nobody" } else { "calendar" }
 
   Roombook.schedule.answer_next(Answer { ..right, suitable: drawn.suitable })
-  lists_pass = drawn.suitable is [rooms] and Set.of(rooms).keys() == [0]
+  lists_pass = drawn.suitable.list_of is [list]
+    and drawn.suitable.lists.get(list) is some(rooms)
+    and Set.of(rooms).keys() == [0]
   expect refuser(office) == if lists_pass { "nobody" } else { "filter" }
 
   Roombook.schedule.answer_next(Answer { ..right, first_fit: drawn.first_fit })

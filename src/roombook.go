@@ -28,10 +28,10 @@ func Schedule(office Office) (Answer, error) {
 		return Answer{}, err
 	}
 
-	suitable := func(booking roombook.Booking) []int { return roombook.Suitable(rooms, booking) }
+	lists, listOf := roombook.SuitableLists(rooms, bookings)
 	return Answer{
 		Meetings: convertEach(meetings, fromMeeting),
-		Suitable: convertEach(bookings, suitable),
+		Suitable: Filter{Lists: lists, ListOf: listOf},
 		FirstFit: convertEach(meetings, roomOf),
 	}, nil
 }

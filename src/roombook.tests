@@ -75,7 +75,8 @@ test "each booking in turn takes the first suitable room that's free" (seed: u64
 
   var rooms = List<Size?>.filled(meetings.size, none)
   for number, booking in office.bookings {
-    expect suitable[number] == List
+    listed = suitable.lists[suitable.list_of[number]]
+    expect listed == List
       .filled_by(4, room => room)
       .filter(
         room => office.rooms[room].seats >= booking.attendees
@@ -84,7 +85,7 @@ test "each booking in turn takes the first suitable room that's free" (seed: u64
 
     dates = indexes.filter(index => meetings[index].booking == number)
     for together in dates.chunks(if booking.one_room { dates.size } else { 1 }) {
-      free = suitable[number].first_where(
+      free = listed.first_where(
         room => together.all(
           a => indexes.all(
             b => a == b

@@ -139,7 +139,7 @@ fn has_other_room(
   proved require meeting < schedule.size and moved < schedule.size
   claim result == can_give_way(calendar, schedule, meeting, moved)
 
-  for room in calendar.suitable[calendar.meetings[meeting].booking] {
+  for room in calendar.rooms_for(calendar.meetings[meeting].booking) {
     if schedule[meeting] == room { continue }
     if could_take(calendar, schedule, diaries[room], room, meeting, moved) { return true }
   }

@@ -6,9 +6,17 @@ pub spec fn meets_needs(room: Room, booking: Booking) -> Bool {
   booking.attendees <= room.seats and every item in booking.equipment { room.equipment.has(item) }
 }
 
-pub spec fn lists_suitable_rooms(office: Office, lists: [List<Size>]) -> Bool {
-  lists.size == office.bookings.size and every booking, listed in lists {
-    is_right_list(office.rooms, office.bookings[booking], listed)
+// The rooms that passed the old module's filter. Bookings with the same needs share a list, since a
+// large site has too many of both to keep one for each.
+pub data Filter {
+  lists: List<List<Size>>,
+  list_of: List<Size>,  // for each booking, the index of its list
+}
+
+pub spec fn lists_suitable_rooms(office: Office, filter: Filter) -> Bool {
+  filter.list_of.size == office.bookings.size and every booking, list in filter.list_of {
+    list < filter.lists.size
+      and is_right_list(office.rooms, office.bookings[booking], filter.lists[list])
   }
 }
 
@@ -28,14 +36,27 @@ pub BadFilter is Shown {
   }
 }
 
-pub fn check_lists(office: Office, lists: [List<Size>]) {
-  claim succeeds == lists_suitable_rooms(office, lists)
+pub fn check_lists(office: Office, filter: Filter) {
+  claim succeeds == lists_suitable_rooms(office, filter)
 
-  if lists.size != office.bookings.size { fail BadFilter.wrong_size }
-  for number, booking in office.bookings {
-    if not has_right_rooms(office.rooms, booking, lists[number]) {
-      fail BadFilter.wrong_rooms(booking.id)
+  Office { rooms, bookings } = office
+  if filter.list_of.size != bookings.size { fail BadFilter.wrong_size }
+  var checked_for = Map<Size, Size>()  // By a list's index, a booking that it's right for.
+  for number, booking in bookings {
+    invariant every list, earlier in checked_for {
+      earlier < number and filter.list_of[earlier] == list
     }
+
+    list = filter.list_of[number]
+    if checked_for.get(list) is some(earlier)
+        and bookings[earlier].attendees == booking.attendees
+        and bookings[earlier].equipment == booking.equipment {
+      continue
+    }
+
+    listed = filter.lists.get(list) else fail BadFilter.wrong_size
+    if not has_right_rooms(rooms, booking, listed) { fail BadFilter.wrong_rooms(booking.id) }
+    checked_for[list] = number
   }
 }
 

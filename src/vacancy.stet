@@ -112,7 +112,7 @@ fn has_free_room(
 
   booking = calendar.meetings[meeting].booking
   if calendar.overlaps_itself(booking) { return false }
-  for room in calendar.suitable[booking] {
+  for room in calendar.rooms_for(booking) {
     if could_take(calendar, schedule, diaries[room], room, meeting) { return true }
   }
 
