@@ -5,6 +5,7 @@
 // room. Whether a room is free is a matter of bits, in an Occupancy. Who is in the way is found
 // among a party's *rivals*, which are the parties that overlap it, and which don't change as anyone
 // moves.
+import bitset { BitSet }
 import ./baseline { Baseline }
 import ./calendar { Calendar }
 import ./occupancy { Occupancy, Times }
@@ -36,11 +37,14 @@ pub data Seat {
   is_pinned: Bool = false,  // A party that has started in its old room can't be moved.
 }
 
+// The rooms in one of the filter's lists.
+type Choices { smallest_first: List<Size> = [], set: BitSet = BitSet() }
+
 pub type Board {
   pub readonly parties: List<Party>,
-  seats: List<Seat>,          // for each party
-  party_of: List<PartyId>,    // for each meeting
-  choices: List<List<Size>>,  // the filter's lists of rooms, smallest first
+  seats: List<Seat>,        // for each party
+  party_of: List<PartyId>,  // for each meeting
+  choices: List<Choices>,
   room_count: Size,
   occupancy: Occupancy,
 
@@ -58,7 +62,7 @@ pub fn Board.new(calendar: Calendar, baseline: Baseline) -> Board {
   var board = Board {
     parties: [],
     party_of: [],
-    choices: List.filled(calendar.suitable.lists.size, []),
+    choices: List.filled(calendar.suitable.lists.size, Choices {}),
     room_count: rooms.size,
     seats: [],
     timeline: Timeline(calendar.meetings),
@@ -67,9 +71,12 @@ pub fn Board.new(calendar: Calendar, baseline: Baseline) -> Board {
   }
 
   for booking, list in calendar.suitable.list_of {
-    if not board.choices[list].is_empty() { continue }
-    board.choices[list] =
-      calendar.rooms_for(booking).sorted_by(room => (rooms[room].seats, rooms[room].equipment.size))
+    if not board.choices[list].set.is_empty() { continue }
+    listed = calendar.rooms_for(booking)
+    board.choices[list] = Choices {
+      smallest_first: listed.sorted_by(room => (rooms[room].seats, rooms[room].equipment.size)),
+      set: BitSet.of(listed),
+    }
   }
 
   for index in 0..calendar.meetings.size {
@@ -122,7 +129,9 @@ pub fn Board.room(self, party: PartyId) -> Size? { @seats[Int(party)].room }
 pub fn Board.seat(self, party: PartyId) -> Seat { @seats[Int(party)] }
 
 // Returns the rooms that suit a party, smallest first.
-pub fn Board.rooms_for(self, party: PartyId) -> [Size] { @choices[@parties[party].choices] }
+pub fn Board.rooms_for(self, party: PartyId) -> [Size] {
+  @choices[@parties[party].choices].smallest_first
+}
 
 // Lists the parties on the timeline that overlap this one, in order. It may be one of them.
 fn Board.find_rivals(self, party: PartyId) -> List<PartyId> {
@@ -195,14 +204,16 @@ pub fn Board.is_shut_out(self, party: PartyId) -> Bool {
 // Looks at a party's rooms, then at the rooms that suit whoever could leave those, and so on.
 // `last_in` has the last meeting to have started in each room by that minute.
 fn Board.reaches_empty_room(self, party: PartyId, minute: Int, last_in: [Size?]) -> Bool {
-  var is_seen = List.filled(@room_count, false), movers: List<PartyId> = [party]
-  while movers.pop() is some(mover) {
-    for room in @rooms_for(mover) {
-      if replace(edit is_seen[room], true) { continue }
+  var reached = @choices[@parties[party].choices].set, seen = BitSet()
+  while not seen.has_all(reached) {
+    var fresh = copy reached
+    fresh.remove_all(seen)
+    seen.add_all(fresh)
+    for room in fresh.iter() {
       meeting = last_in[room] else return true
       if @timeline.spans[meeting].end <= minute { return true }
       occupant = @party_of[meeting]
-      if not @seat(occupant).is_pinned { movers.push(occupant) }
+      if not @seat(occupant).is_pinned { reached.add_all(@choices[@parties[occupant].choices].set) }
     }
   }
 
