@@ -6,11 +6,12 @@
 // among a party's *rivals*, which are the parties that overlap it, and which don't change as anyone
 // moves.
 import bitset { BitSet }
+import sorted { SortedSet }
 import ./baseline { Baseline }
 import ./calendar { Calendar }
 import ./occupancy { Occupancy, Times }
 import ./schedule { Schedule, is_valid }
-import ./timeline { Timeline }
+import ./timeline { Span, Timeline }
 
 pub type PartyId = index of Board.parties
 
@@ -38,7 +39,11 @@ pub data Seat {
 }
 
 // The rooms in one of the filter's lists.
-type Choices { smallest_first: List<Size> = [], set: BitSet = BitSet() }
+type Choices {
+  smallest_first: List<Size> = [],
+  set: BitSet = BitSet(),
+  full_minutes: SortedSet<Int> = SortedSet(),  // when a party that needs one was found shut out
+}
 
 pub type Board {
   pub readonly parties: List<Party>,
@@ -183,8 +188,22 @@ pub fn Board.free_room(self, party: PartyId) -> Size? {
 }
 
 // Returns true if no rearrangement could fit a party in, because at some minute of it, every room
-// that a chain could reach is in use. Placing more meetings can't make that false again.
-pub fn Board.is_shut_out(self, party: PartyId) -> Bool {
+// that a chain could reach is in use. Placing more meetings can't make that false again, so such a
+// minute is remembered for all who have the same choices. Don't ask in the middle of a chain.
+pub fn Board.is_shut_out(edit self, party: PartyId) -> Bool {
+  choices = @parties[party].choices
+  for meeting in @parties[party].meetings {
+    Span { start, end } = @timeline.spans[meeting]
+    var later = @choices[choices].full_minutes.iter().at_least(start)
+    if later.next() is some(minute) and minute < end { return true }
+  }
+
+  minute = @find_full_minute(party) else return false
+  _ = @choices[choices].full_minutes.add(minute)
+  true
+}
+
+fn Board.find_full_minute(self, party: PartyId) -> Int? {
   var last_in: List<Size?> = List.filled(@room_count, none)
   for meeting in @parties[party].meetings {
     // Space only gets tighter when a meeting starts. That may be in any room, since a chain may
@@ -194,11 +213,11 @@ pub fn Board.is_shut_out(self, party: PartyId) -> Bool {
         .chunks_by(other => max(@timeline.spans[other].start, start)) {
       for other in starters { last_in[@room(@party_of[other]) else continue] = other }
       minute = max(@timeline.spans[starters[0]].start, start)
-      if not @reaches_empty_room(party, minute, last_in) { return true }
+      if not @reaches_empty_room(party, minute, last_in) { return minute }
     }
   }
 
-  false
+  none
 }
 
 // Looks at a party's rooms, then at the rooms that suit whoever could leave those, and so on.

@@ -117,7 +117,7 @@ pub fn reshuffle(
   before = board.schedule()
 
   place_waiting(edit board, waiting_list(calendar, board), bounds)
-  shut_out = shut_out_meetings(calendar, board)
+  shut_out = shut_out_meetings(calendar, edit board)
   plan = Plan(calendar, baseline, before, board.schedule())
   obstacles = find_obstacles(plan, shut_out)
   Outcome { plan, obstacles }
@@ -131,7 +131,7 @@ fn keep_asked_rooms(calendar: Calendar, edit board: Board) {
   }
 }
 
-fn shut_out_meetings(calendar: Calendar, board: Board) -> Set<Size> {
+fn shut_out_meetings(calendar: Calendar, edit board: Board) -> Set<Size> {
   var meetings = Set<Size>()
   for party in waiting_list(calendar, board) {
     if board.is_shut_out(party) { meetings.extend(board.parties[party].meetings) }
