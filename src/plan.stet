@@ -9,7 +9,9 @@ import ./schedule {
   Fault, Schedule, booking_of, is_valid, is_valid_request, validate, validate_request,
 }
 import ./sparing { AvoidableMove, check_sparing, no_move_can_be_spared }
+import ./suitable { meets_needs }
 import ./vacancy { Waste, check_vacancies, wastes_no_room }
+import ./wall_time { WallTime }
 
 pub type Plan {
   pub readonly calendar: Calendar,
@@ -279,5 +281,44 @@ pub proof fn nobody_is_turned_out(plan: Plan, announced: Announced, mine: Size, 
       and plan.after[other] is some(room)
       and plan.calendar.office.rooms[room].name == place.room {
     are_apart(plan.calendar.meetings[mine], plan.calendar.meetings[other])
+  }
+}
+
+// Whether a meeting isn't over, and a room that suits it could hold all of the dates that it needs.
+pub spec fn could_still_have(plan: Plan, now: WallTime, mine: Int, room: Int) -> Bool {
+  require 0 <= mine < plan.after.size and 0 <= room < plan.calendar.office.rooms.size
+
+  Plan { calendar, after, .. } = plan
+  still_needs(calendar, now, mine, mine)
+    and meets_needs(calendar.office.rooms[room], booking_of(calendar, mine))
+    and every date in 0..after.size {
+      every other in 0..after.size {
+        if still_needs(calendar, now, mine, date)
+            and other != date
+            and (after[other] == room or still_needs(calendar, now, mine, other)) {
+          are_apart(calendar.meetings[date], calendar.meetings[other])
+        }
+      }
+    }
+}
+
+// Whether a date isn't over, and is my meeting or another of my one-room series.
+spec fn still_needs(calendar: Calendar, now: WallTime, mine: Int, date: Int) -> Bool {
+  require 0 <= mine < calendar.meetings.size and 0 <= date < calendar.meetings.size
+
+  calendar.meetings[date].end.minutes > now.minutes
+    and (date == mine
+      or (calendar.meetings[date].booking == calendar.meetings[mine].booking
+        and booking_of(calendar, mine).one_room))
+}
+
+// I'm not left without a room while a suitable one is free for all of my dates that aren't over.
+pub proof fn nobody_waits_on_the_past(plan: Plan) {
+  claim if plan.calendar.now is some(now) {
+    every i in 0..plan.after.size {
+      every room in 0..plan.calendar.office.rooms.size {
+        if plan.after[i] is none { not could_still_have(plan, now, i, room) }
+      }
+    }
   }
 }

@@ -3,14 +3,13 @@
 import ./announced { Announced }
 import ./baseline { Baseline, follows, is_first_fit }
 import ./board { Board, Party, PartyId }
-import ./calendar { Calendar, are_apart }
+import ./calendar { Calendar }
 import ./obstacle { Obstacle, explains, find_obstacles }
 import ./office { Office, have_distinct_names }
-import ./plan { BadPlan, Plan }
+import ./plan { BadPlan, Plan, could_still_have, nobody_waits_on_the_past }
 import ./roombook { Answer, Roombook }
-import ./schedule { booking_of, validate }
+import ./schedule { validate }
 import ./search { Bounds, make_space }
-import ./suitable { meets_needs }
 import ./wall_time { WallTime }
 
 pub type Outcome {
@@ -18,34 +17,6 @@ pub type Outcome {
   pub readonly obstacles: Map<Size, Obstacle>,  // for each meeting that still has no room
 }
   claim explains(@plan, @obstacles)
-
-// Whether a meeting isn't over, and a room that suits it could hold all of the dates that it needs.
-spec fn could_still_have(plan: Plan, now: WallTime, mine: Int, room: Int) -> Bool {
-  require 0 <= mine < plan.after.size and 0 <= room < plan.calendar.office.rooms.size
-
-  Plan { calendar, after, .. } = plan
-  still_needs(calendar, now, mine, mine)
-    and meets_needs(calendar.office.rooms[room], booking_of(calendar, mine))
-    and every date in 0..after.size {
-      every other in 0..after.size {
-        if still_needs(calendar, now, mine, date)
-            and other != date
-            and (after[other] == room or still_needs(calendar, now, mine, other)) {
-          are_apart(calendar.meetings[date], calendar.meetings[other])
-        }
-      }
-    }
-}
-
-// Whether a date isn't over, and is my meeting or another of my one-room series.
-spec fn still_needs(calendar: Calendar, now: WallTime, mine: Int, date: Int) -> Bool {
-  require 0 <= mine < calendar.meetings.size and 0 <= date < calendar.meetings.size
-
-  calendar.meetings[date].end.minutes > now.minutes
-    and (date == mine
-      or (calendar.meetings[date].booking == calendar.meetings[mine].booking
-        and booking_of(calendar, mine).one_room))
-}
 
 pub fn reshuffle(
   take office: Office,
@@ -119,6 +90,7 @@ pub fn reshuffle(
   place_waiting(edit board, waiting_list(calendar, board), bounds)
   shut_out = shut_out_meetings(calendar, edit board)
   plan = Plan(calendar, baseline, before, board.schedule())
+  proof nobody_waits_on_the_past(plan)
   obstacles = find_obstacles(plan, shut_out)
   Outcome { plan, obstacles }
 }
