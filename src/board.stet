@@ -53,8 +53,8 @@ pub type Board {
   room_count: Size,
   occupancy: Occupancy,
 
-  // This only has the parties that have been in a room, even on trial. So a crowd that's shut out
-  // costs the others nothing.
+  // This only has the parties that have been in a room, even on trial, and the series that have
+  // looked for one. So a crowd that's shut out costs the others nothing.
   timeline: Timeline,
   series_rivals: Map<PartyId, List<PartyId>>,  // for the series that have needed them
 }
@@ -157,7 +157,11 @@ fn Board.each_rival(edit self, party: PartyId, visit: fn(PartyId, Size)) {
     return
   }
 
-  if not @series_rivals.has(party) { @series_rivals[party] = @find_rivals(party) }
+  if not @series_rivals.has(party) {
+    @add_to_timeline(party)  // That's how a later rival finds this list, to add itself.
+    @series_rivals[party] = @find_rivals(party)
+  }
+
   for rival in @series_rivals[party] { visit(rival, @room(rival) else continue) }
 }
 
@@ -241,7 +245,7 @@ fn Board.reaches_empty_room(self, party: PartyId, minute: Int, last_in: [Size?])
 
 // Takes a party out of its room, if it has one, and puts it in another, which has to be free.
 pub fn Board.move(edit self, party: PartyId, to: Size?) {
-  if to is not none and not @parties[party].is_on_timeline { @add_to_timeline(party) }
+  if to is not none { @add_to_timeline(party) }
 
   moved = @parties[party]
   edit seat = @seats[Int(party)]
@@ -254,7 +258,7 @@ pub fn Board.move(edit self, party: PartyId, to: Size?) {
 }
 
 fn Board.add_to_timeline(edit self, party: PartyId) {
-  @parties[party].is_on_timeline = true
+  if replace(edit @parties[party].is_on_timeline, true) { return }
   for meeting in @parties[party].meetings { @timeline.add(meeting) }
   if @series_rivals.is_empty() { return }
   for rival in @find_rivals(party) {

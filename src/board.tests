@@ -117,6 +117,9 @@ test "after any moves, the board knows who is in the way and which room is free"
       room = rng.below(2)
       expect board.blockers(room, party) == blockers[room]
       expect board.is_free(room, party) == blockers[room].is_empty()
+
+      // Asking may come to nothing, as in a search that runs out of tries.
+      if rng.below(2) == 0 { continue }
       for blocker in blockers[room] { board.move(blocker, none) }
       board.move(party, room)
     }
