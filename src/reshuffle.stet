@@ -42,7 +42,15 @@ pub fn reshuffle(
     follows(result.plan.calendar, schedule, result.plan.baseline)
   }
 
-  claim if succeeds { result.plan.calendar.now == now }
+  // The plan's checks go by the time that was given. Without one, nothing has started or is over.
+  claim if succeeds {
+    every i, meeting in result.plan.calendar.meetings {
+      result.plan.calendar.has_started(i)
+          == (now is some(moment) and meeting.start.minutes <= moment.minutes)
+        and result.plan.calendar.is_over(i)
+          == (now is some(moment) and meeting.end.minutes <= moment.minutes)
+    }
+  }
 
   // Once a meeting has started in its old room, it stays there, whoever needs the space.
   claim if succeeds and now is some(moment) {
