@@ -37,6 +37,8 @@ grep -q '832,000 had a room and the reshuffle places 832,000' out
 grep -q 'Organizers to tell: 0' out
 
 # The first 120 one-room series have started by 02:00, and keep the hall on all of their dates.
+# Of the meetings that they keep out, 119 are over.
 timeout 60 "$PROGRAM" --now "$(clock 120)" full.json > out
 grep -q 'first fit placed 416,000 and the reshuffle places 712,000' out
-test "$(grep -c "can't be spared" out)" = 120000
+test "$(grep -c "can't be spared" out)" = 119881
+grep -qx 'Over, with no room: 119' out
