@@ -169,7 +169,7 @@ fn number_rooms(rooms: [Room], places: [Place?]) -> (List<Text>, Schedule) {
   (names, told)
 }
 
-// Step 1 of rule 12 in NOTES.md. These can't clash, since each lies within an entry of its own.
+// Step 1 of rule 7 in NOTES.md. These can't clash, since each lies within an entry of its own.
 // `could_stay` says whether each meeting would pass by itself.
 fn promised_rooms(calendar: Calendar, told: [Size?], could_stay: [Bool]) -> Schedule {
   series_rooms = calendar.by_booking.map(dates => {

@@ -103,7 +103,7 @@ pub fn reshuffle(
   Outcome { plan, obstacles }
 }
 
-// Step 2 of rule 12 in NOTES.md. A series that's turned away lets go of its dates that are over,
+// Step 2 of rule 7 in NOTES.md. A series that's turned away lets go of its dates that are over,
 // and those may be all that turned away a meeting that's under way. So everyone gets a second turn.
 fn keep_asked_rooms(calendar: Calendar, edit board: Board) {
   for _ in 0..2 {
