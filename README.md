@@ -46,7 +46,7 @@ Nobody is moved if just one meeting is in the way in their old room, and it coul
 The search isn't exhaustive, so it may not find the most gains or the fewest moves. If a meeting is listed with "no chain of moves was found", higher bounds may help. Any other reason means that it's over, or can't fit beside the meetings that now have rooms, by any moves that are allowed.
 
 ## How long it takes
-These were measured with `--json` and the default bounds, on a shared Xeon server. At busy times they took up to twice as long. The last three are the offices in REVIEWS.md.
+These were measured with `--json` and the default bounds, on a shared Xeon server. At busy times they took up to twice as long.
 
 | Office | Rooms | Meetings | Gained | First run | Rerun with `--from` and `--now` |
 |-|-:|-:|-:|-:|-:|
@@ -162,4 +162,4 @@ The rest is **only tested**:
 - Reading the rooms, the bookings, REPORT and TIME, and refusing bad ones.
 - The rest of both reports, including that they print the right gains, times, rooms and reasons, and that the one for people names nobody else as needing to be told. That one is read back line by line on generated offices.
 
-A script also runs the built program on the first of the offices that are timed above. It checks the times, both schedules' rooms, the gains and the notices in the JSON, and that the report for people has the same rows, and then does so for the next day, with `--from`, both with and without `--now`. Another stretches offices' hours to centuries, and checks that they get the same rooms without taking long. A third checks that up to a hundred endless series are refused quickly. Two more run the reviews' three offices, and check their gains and that no run takes 30 seconds of the processor's time. The last draws offices, and checks that they don't slow down in step with the length of their series or the number of their rooms.
+A script also runs the built program on the first of the offices that are timed above. It checks the times, both schedules' rooms, the gains and the notices in the JSON, and that the report for people has the same rows, and then does so for the next day, with `--from`, both with and without `--now`. Another stretches offices' hours to centuries, and checks that they get the same rooms without taking long. A third checks that up to a hundred endless series are refused quickly. Two more run the other three offices, and check their gains and that no run takes 30 seconds of the processor's time. The last draws offices, and checks that they don't slow down in step with the length of their series or the number of their rooms.

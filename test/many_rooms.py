@@ -1,6 +1,6 @@
 #!/usr/bin/env python3
 # A month in 1,000 rooms has to be quick whatever the bounds, and gain as much as when it was slow.
-from reviewed import month, run
+from offices import month, run
 
 site = month()
 assert len(run(site)["gained"]) >= 61

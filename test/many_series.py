@@ -3,7 +3,7 @@
 # So do reruns from their own reports.
 import json
 
-from reviewed import run, term, year
+from offices import run, term, year
 
 for office, meetings, gains, now in [
     (year(), 104_432, 1_937, "2027-01-06T09:15"),

@@ -1,4 +1,4 @@
-# The large offices in REVIEWS.md, and a way to run the built program, $PROGRAM, on one in 30 seconds.
+# Three large offices, and a way to run the built program, $PROGRAM, on one in 30 seconds.
 import json
 import os
 import random
