@@ -71,7 +71,7 @@ func Schedule(rooms []Room, bookings []Booking) ([]Meeting, error) {
 	}
 
 	lists, listOf := SuitableLists(rooms, bookings)
-	taken := newDiary(len(rooms), series)
+	taken := newOccupancy(len(rooms), series)
 	var meetings []Meeting
 	for index, booking := range bookings {
 		spans, suitable := series[index], lists[listOf[index]]
@@ -92,7 +92,7 @@ func Schedule(rooms []Room, bookings []Booking) ([]Meeting, error) {
 }
 
 // takeFirstFree books the first of the suitable rooms that is free for all the spans.
-func takeFirstFree(taken diary, suitable []int, spans []Span) int {
+func takeFirstFree(taken occupancy, suitable []int, spans []Span) int {
 	for i := 1; i < len(spans); i++ {
 		if spans[i].Start.Before(spans[i-1].End) {
 			return NoRoom // The series overlaps itself, so no one room can hold it.

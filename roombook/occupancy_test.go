@@ -7,7 +7,7 @@ import (
 	"time"
 )
 
-func TestDiaryAgreesWithAPlainList(t *testing.T) {
+func TestOccupancyAgreesWithAPlainList(t *testing.T) {
 	const minutes, rooms = 12_800, 2
 	rng := rand.New(rand.NewSource(1))
 	spans := make([]Span, minutes)
@@ -16,7 +16,7 @@ func TestDiaryAgreesWithAPlainList(t *testing.T) {
 		spans[i] = Span{start, start.Add(time.Duration(1+rng.Intn(1<<rng.Intn(10))) * time.Minute)}
 	}
 
-	taken := newDiary(rooms, [][]Span{spans})
+	taken := newOccupancy(rooms, [][]Span{spans})
 	var plain [rooms][]Span
 	for i, span := range spans {
 		room, marks := rng.Intn(rooms), taken.marks([]Span{span})
