@@ -1,5 +1,5 @@
 // What a reshuffle starts from: the rooms that people know of, and the claim that each meeting has.
-import ./announced { Announced, Place }
+import ./announcement { Announcement, Place }
 import ./calendar { Calendar, are_in_one_series }
 import ./office { Room, have_distinct_names }
 import ./schedule { Schedule, booking_of }
@@ -11,13 +11,13 @@ pub type Source = first_fit | report
 pub data Baseline {
   source: Source,
   room_names: List<Text>,  // the office's rooms, and then any announced ones that no longer exist
-  told: Schedule,          // the announced room, in `room_names`, which the report compares with
+  announced: Schedule,     // the announced room, in `room_names`, which the report compares with
   promised: Schedule,      // the room that it starts in, whatever others have booked
   asked: Schedule,         // the room that it asks to keep, if it could use it
 }
 
 pub spec fn is_first_fit(baseline: Baseline, first_fit: [Size?]) -> Bool {
-  baseline.told == first_fit and baseline.promised == first_fit and baseline.asked == first_fit
+  baseline.announced == first_fit and baseline.promised == first_fit and baseline.asked == first_fit
 }
 
 pub fn Baseline.of_first_fit(calendar: Calendar, first_fit: Schedule) -> Baseline {
@@ -26,17 +26,17 @@ pub fn Baseline.of_first_fit(calendar: Calendar, first_fit: Schedule) -> Baselin
   Baseline {
     source: :first_fit,
     room_names: calendar.office.rooms.map(room => Text(room.name)),
-    told: first_fit,
+    announced: first_fit,
     promised: first_fit,
     asked: first_fit,
   }
 }
 
 // Where a meeting was announced: in the entry with its booking's id that starts on the same date.
-pub spec fn place_of(calendar: Calendar, announced: Announced, meeting: Int) -> Place? {
+pub spec fn place_of(calendar: Calendar, announcement: Announcement, meeting: Int) -> Place? {
   require 0 <= meeting < calendar.meetings.size
 
-  try announced.places.get(
+  try announcement.places.get(
     (booking_of(calendar, meeting).id, calendar.meetings[meeting].start.day())
   )
 }
@@ -44,13 +44,13 @@ pub spec fn place_of(calendar: Calendar, announced: Announced, meeting: Int) -> 
 // Whether a meeting lies within hours for which a room was announced, and that room suits it.
 spec fn fits_as_announced(
   calendar: Calendar,
-  announced: Announced,
+  announcement: Announcement,
   meeting: Int,
   room: Room,
 ) -> Bool {
   require 0 <= meeting < calendar.meetings.size
 
-  place_of(calendar, announced, meeting) is some(place)
+  place_of(calendar, announcement, meeting) is some(place)
     and place.room == room.name
     and place.start.minutes <= calendar.meetings[meeting].start.minutes
     and calendar.meetings[meeting].end.minutes <= place.end.minutes
@@ -65,66 +65,75 @@ spec fn speaks_for_series(calendar: Calendar, date: Size) -> Bool {
 }
 
 // Step 1. For a one-room series, it also has to be so on each of those dates.
-pub spec fn asks_for_no_more(calendar: Calendar, announced: Announced, meeting: Int) -> Bool {
+pub spec fn asks_for_no_more(calendar: Calendar, announcement: Announcement, meeting: Int) -> Bool {
   require 0 <= meeting < calendar.meetings.size
 
   any room in calendar.office.rooms {
     every date in 0..calendar.meetings.size {
       if date == meeting
           or (are_in_one_series(calendar, meeting, date) and speaks_for_series(calendar, date)) {
-        fits_as_announced(calendar, announced, date, room)
+        fits_as_announced(calendar, announcement, date, room)
       }
     }
   }
 }
 
-// Whether `told` stands for a place's room, and is one of the office's just if that has its name.
-spec fn is_number_of(rooms: [Room], names: [Text], place: Place?, told: Size?) -> Bool {
-  some(Place { room: name, .. }) = place else return told is none
-  told is some(number)
+// Whether `announced` stands for a place's room, and is one of the office's just if that has its
+// name.
+spec fn is_number_of(rooms: [Room], names: [Text], place: Place?, announced: Size?) -> Bool {
+  some(Place { room: name, .. }) = place else return announced is none
+  announced is some(number)
     and number < names.size
     and names[number] == name
     and every other, room in rooms { (other == number) == (room.name == name) }
 }
 
 // Each meeting has its own entry's room, which it's promised just if it passes step 1.
-pub spec fn follows(calendar: Calendar, announced: Announced, baseline: Baseline) -> Bool {
-  Baseline { room_names, told, promised, .. } = baseline
-  told.size == calendar.meetings.size and promised.size == told.size and every i in 0..told.size {
-    is_number_of(calendar.office.rooms, room_names, place_of(calendar, announced, i), told[i])
-      and promised[i] == if asks_for_no_more(calendar, announced, i) { told[i] } else { none }
-  }
+pub spec fn follows(calendar: Calendar, announcement: Announcement, baseline: Baseline) -> Bool {
+  Baseline { room_names, announced, promised, .. } = baseline
+  announced.size == calendar.meetings.size
+    and promised.size == announced.size
+    and every i in 0..announced.size {
+      is_number_of(
+        calendar.office.rooms,
+        room_names,
+        place_of(calendar, announcement, i),
+        announced[i],
+      )
+        and promised[i]
+          == if asks_for_no_more(calendar, announcement, i) { announced[i] } else { none }
+    }
 }
 
-pub fn Baseline.of_announced(calendar: Calendar, announced: Announced) -> Baseline {
-  claim if have_distinct_names(calendar.office.rooms) { follows(calendar, announced, result) }
+pub fn Baseline.of_announcement(calendar: Calendar, announcement: Announcement) -> Baseline {
+  claim if have_distinct_names(calendar.office.rooms) { follows(calendar, announcement, result) }
 
   places =
-    List.filled_by(calendar.meetings.size, meeting => match_entry(calendar, announced, meeting))
-  (room_names, told) = number_rooms(calendar.office.rooms, places)
+    List.filled_by(calendar.meetings.size, meeting => match_entry(calendar, announcement, meeting))
+  (room_names, announced) = number_rooms(calendar.office.rooms, places)
   could_stay = List.filled_by(
-    told.size,
+    announced.size,
     meeting => places[meeting] is some(place)
       and place.start.minutes <= calendar.meetings[meeting].start.minutes
       and calendar.meetings[meeting].end.minutes <= place.end.minutes
-      and could_use(calendar, meeting, told[meeting]),
+      and could_use(calendar, meeting, announced[meeting]),
   )
 
   Baseline {
     source: :report,
     room_names,
-    told,
-    promised: promised_rooms(calendar, told, could_stay),
-    asked: asked_rooms(calendar, told, could_stay),
+    announced,
+    promised: promised_rooms(calendar, announced, could_stay),
+    asked: asked_rooms(calendar, announced, could_stay),
   }
 }
 
-fn match_entry(calendar: Calendar, announced: Announced, meeting: Size) -> Place? {
+fn match_entry(calendar: Calendar, announcement: Announcement, meeting: Size) -> Place? {
   require meeting < calendar.meetings.size
-  claim result == place_of(calendar, announced, meeting)
+  claim result == place_of(calendar, announcement, meeting)
 
   key = (Text(calendar.booking(meeting).id), calendar.meetings[meeting].start.day())
-  try announced.places.get(key)
+  try announcement.places.get(key)
 }
 
 // Returns the names of the rooms and of any others that the places have, and each place's index.
@@ -142,9 +151,9 @@ fn number_rooms(rooms: [Room], places: [Place?]) -> (List<Text>, Schedule) {
     numbers[name] = number
   }
 
-  var told = List<Size?>()
+  var announced = List<Size?>()
   for meeting, place in places {
-    invariant told.size == meeting and names.size >= rooms.size
+    invariant announced.size == meeting and names.size >= rooms.size
     invariant every i, room in rooms { names[i] == room.name and numbers.has(room.name) }
     invariant every known, at in numbers { at < names.size and names[at] == known }
     invariant every i in rooms.size..names.size {
@@ -153,8 +162,8 @@ fn number_rooms(rooms: [Room], places: [Place?]) -> (List<Text>, Schedule) {
 
     invariant every i in 0..meeting {
       match places[i] {
-        some(earlier) => told[i] is some(at) and at < names.size and names[at] == earlier.room
-        none => told[i] is none
+        some(earlier) => announced[i] is some(at) and at < names.size and names[at] == earlier.room
+        none => announced[i] is none
       }
     }
 
@@ -163,51 +172,53 @@ fn number_rooms(rooms: [Room], places: [Place?]) -> (List<Text>, Schedule) {
       names.push(room)
     }
 
-    told.push(place.map(announced => numbers[announced.room]))
+    announced.push(place.map(entry => numbers[entry.room]))
   }
 
-  (names, told)
+  (names, announced)
 }
 
 // Step 1 of rule 7 in NOTES.md. These can't clash, since each lies within an entry of its own.
 // `could_stay` says whether each meeting would pass by itself.
-fn promised_rooms(calendar: Calendar, told: [Size?], could_stay: [Bool]) -> Schedule {
+fn promised_rooms(calendar: Calendar, announced: [Size?], could_stay: [Bool]) -> Schedule {
   series_rooms = calendar.by_booking.map(dates => {
     last = try dates.last()
     passes = could_stay[last]
       and dates.all(
-        date => calendar.is_over(date) or (could_stay[date] and told[date] == told[last])
+        date => calendar.is_over(date) or (could_stay[date] and announced[date] == announced[last])
       )
-    if passes { told[last] } else { none }
+    if passes { announced[last] } else { none }
   })
 
-  List.filled_by(told.size, meeting => {
+  List.filled_by(announced.size, meeting => {
     stays = could_stay[meeting]
       and (not calendar.booking(meeting).one_room
-        or told[meeting] == series_rooms[calendar.meetings[meeting].booking])
-    if stays { told[meeting] } else { none }
+        or announced[meeting] == series_rooms[calendar.meetings[meeting].booking])
+    if stays { announced[meeting] } else { none }
   })
 }
 
 // A one-room series asks for its next announced room, or else for its last, and for no other if
 // that won't do. A meeting that's over only asks for its own, and only if it would pass step 1 by
 // itself.
-fn asked_rooms(calendar: Calendar, told: [Size?], could_stay: [Bool]) -> Schedule {
+fn asked_rooms(calendar: Calendar, announced: [Size?], could_stay: [Bool]) -> Schedule {
   series_rooms = List.filled_by(calendar.by_booking.size, booking => {
     if calendar.overlaps_itself(booking) { return none }
-    next = calendar.dates_left(booking).first_where(date => told[date] is not none)
-    told[next else try calendar.by_booking[booking].last_where(date => told[date] is not none)]
+    next = calendar.dates_left(booking).first_where(date => announced[date] is not none)
+    announced[
+      next else try calendar.by_booking[booking].last_where(date => announced[date] is not none)
+    ]
   })
 
-  List.filled_by(told.size, meeting => {
+  List.filled_by(announced.size, meeting => {
     room = if calendar.booking(meeting).one_room {
       series_rooms[calendar.meetings[meeting].booking]
     } else {
-      told[meeting]
+      announced[meeting]
     }
 
     may_ask = if calendar.is_over(meeting) {
-      could_stay[meeting] and room == told[meeting]
+      could_stay[meeting] and room == announced[meeting]
     } else {
       could_use(calendar, meeting, room)
     }
@@ -217,8 +228,8 @@ fn asked_rooms(calendar: Calendar, told: [Size?], could_stay: [Bool]) -> Schedul
 }
 
 // Returns true if an announced room still exists, and suits a meeting.
-fn could_use(calendar: Calendar, meeting: Size, told: Size?) -> Bool {
-  told is some(number)
+fn could_use(calendar: Calendar, meeting: Size, announced: Size?) -> Bool {
+  announced is some(number)
     and calendar.office.rooms.get(number) is some(room)
     and suits(room, calendar.booking(meeting))
 }

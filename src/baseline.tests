@@ -6,9 +6,9 @@ import ./wall_time { WallTime }
 fn claims_of(booking: Booking, entries: [(Str, Int, Int, Str)], now: WallTime? = none) -> Text {
   rooms = [room("Hall", 30, ["screen"]), room("Nook", 4)]
   calendar = expand(Office { rooms, bookings: [booking] }, now)
-  Baseline { room_names, told, promised, asked, .. } =
-    Baseline.of_announced(calendar, announce(entries))
-  [told, promised, asked]
+  Baseline { room_names, announced, promised, asked, .. } =
+    Baseline.of_announcement(calendar, announce(entries))
+  [announced, promised, asked]
     .map(
       schedule => schedule.map(room => room.map(number => room_names[number]) else "-").join(" ")
     )

@@ -20,14 +20,14 @@ pub data Party {
   booking: Size,
   meetings: List<Size>,  // in order of time
   times: Times,
-  choices: Size,        // the index of the board's list of rooms that suit it
-  told: List<Size>,     // the announced room of each that has one
-  past: List<PartyId>,  // its one-room series' dates that are over, each a party of its own
-  was_announced: Bool,  // whether any of its meetings, or of those, has an announced room
-  has_started: Bool,    // whether any has started
+  choices: Size,          // the index of the board's list of rooms that suit it
+  announced: List<Size>,  // the announced room of each that has one
+  past: List<PartyId>,    // its one-room series' dates that are over, each a party of its own
+  was_announced: Bool,    // whether any of its meetings, or of those, has an announced room
+  is_too_late_to_move: Bool,
   is_over: Bool,
   asked_room: Size?,
-  old_room: Size? = none,  // the one that it kept, which it only leaves for a gain
+  kept_room: Size? = none,  // It only leaves this for a gain.
   is_on_timeline: Bool = false,
 }
 
@@ -35,7 +35,7 @@ pub data Party {
 pub data Seat {
   room: Size? = none,
   upset: u32 = 0,           // how many meetings would be added to the notices if it left that room
-  is_pinned: Bool = false,  // A party that has started in its old room can't be moved.
+  is_pinned: Bool = false,  // whether it has a kept room, and is too late to move
 }
 
 // The rooms in one of the filter's lists.
@@ -112,11 +112,11 @@ fn Board.add_party(edit self, calendar: Calendar, baseline: Baseline, first: Siz
     booking,
     times: @occupancy.times_of(meetings.map(date => calendar.meetings[date])),
     choices: calendar.suitable.list_of[booking],
-    told: meetings.filter_map(date => baseline.told[date]),
+    announced: meetings.filter_map(date => baseline.announced[date]),
     past: past.map(date => @party_of[date]),
-    was_announced: (past + meetings).any(date => baseline.told[date] is not none),
+    was_announced: (past + meetings).any(date => baseline.announced[date] is not none),
     meetings,
-    has_started: calendar.has_begun(first),
+    is_too_late_to_move: calendar.is_too_late_to_move(first),
     is_over,
     asked_room: baseline.asked[first],
   })
@@ -253,7 +253,7 @@ pub fn Board.move(edit self, party: PartyId, to: Size?) {
   seat.upset = 0
   if to is some(room) {
     @occupancy.toggle(room, moved.times)
-    seat.upset = u32(moved.told.count(told => told == room))
+    seat.upset = u32(moved.announced.count(theirs => theirs == room))
   }
 }
 
@@ -281,6 +281,6 @@ pub fn Board.keep_asked_room(edit self, party: PartyId) {
 
 fn Board.keep(edit self, party: PartyId, room: Size?) {
   @move(party, room)
-  @parties[party].old_room = room
-  @seats[Int(party)].is_pinned = room is not none and @parties[party].has_started
+  @parties[party].kept_room = room
+  @seats[Int(party)].is_pinned = room is not none and @parties[party].is_too_late_to_move
 }

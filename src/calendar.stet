@@ -199,8 +199,9 @@ pub fn Calendar.is_over(self, meeting: Size) -> Bool {
   @now is some(moment) and @meetings[meeting].end.minutes <= moment.minutes
 }
 
-// Returns true if a meeting has started, or the first date of its one-room series has.
-pub fn Calendar.has_begun(self, meeting: Size) -> Bool {
+// Returns true if a meeting has started, or the first date of its one-room series has. It then has
+// to stay in its kept room, if it has one.
+pub fn Calendar.is_too_late_to_move(self, meeting: Size) -> Bool {
   require meeting < @meetings.size
 
   @has_started(meeting)

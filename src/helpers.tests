@@ -1,6 +1,6 @@
 // Ways to build offices for the other tests.
 import random
-import ./announced { Announced, Place }
+import ./announcement { Announcement, Place }
 import ./calendar { Calendar }
 import ./office { Booking, Name, Office, Positive, Repeat, Room }
 import ./roombook { Roombook }
@@ -71,28 +71,28 @@ pub fn expand(office: Office, now: WallTime? = none) -> Calendar {
 }
 
 // Each entry has a booking's id, the hours of its start and its end, and a room.
-pub fn announce(entries: [(Str, Int, Int, Str)]) -> Announced {
-  var announced = Announced { places: Map() }
+pub fn announce(entries: [(Str, Int, Int, Str)]) -> Announcement {
+  var announcement = Announcement { places: Map() }
   for (id, from, to, name) in entries {
-    announced.places[(Text(id), hour(from).day())] = Place {
+    announcement.places[(Text(id), hour(from).day())] = Place {
       room: name,
       start: hour(from),
       end: hour(to),
     }
   }
 
-  announced
+  announcement
 }
 
 // Returns an office after a busy day. Rooms close and shrink, and bookings are made, canceled,
 // reordered and changed in every way.
 pub fn changed_office(seed: u64, office: Office) -> Office {
   var rng = random.new(seed), rooms = List<Room>(), bookings = List<Booking>()
-  for old_room in office.rooms {
+  for existing in office.rooms {
     match rng.below(12) {
       0 => {}
-      1 => rooms.push(Room { ..old_room, seats: 2 })
-      else => rooms.push(old_room)
+      1 => rooms.push(Room { ..existing, seats: 2 })
+      else => rooms.push(existing)
     }
   }
 

@@ -9,7 +9,7 @@ data Entry {
   organizer: Text,
   start: WallTime,
   end: WallTime,
-  old_room: Text?,
+  announced_room: Text?,
   room: Text?,
   obstacle: Obstacle?,
 }
@@ -17,7 +17,11 @@ data Entry {
 data Notice { organizer: Text, moved: List<Entry> }
 data Report { gained: List<Entry>, notices: List<Notice>, meetings: List<Entry> }
 
-Entry is Json { writes_null = true }
+Entry is Json {
+  writes_null = true
+  announced_room as "old_room"
+}
+
 Report is Json
 
 pub fn as_json(outcome: Outcome) -> Text { json.encode(report_of(outcome)) + "\n" }
@@ -55,7 +59,7 @@ fn entry(outcome: Outcome, meeting: Size) -> Entry {
     organizer: booking.organizer,
     start: plan.calendar.meetings[meeting].start,
     end: plan.calendar.meetings[meeting].end,
-    old_room: plan.baseline.told[meeting].map(room => plan.baseline.room_names[room]),
+    announced_room: plan.baseline.announced[meeting].map(room => plan.baseline.room_names[room]),
     room: plan.after[meeting].map(room => rooms[room].name),
     obstacle: obstacles.get(meeting),
   }

@@ -1,7 +1,7 @@
 // reshuffle [--from REPORT] [--now TIME] [--json] [--max-chain N] [--max-tries N] [FILE]
 import cli
 import io
-import ./announced { Announced }
+import ./announcement { Announcement }
 import ./calendar { BadMeeting }
 import ./json_report
 import ./office { Office, have_distinct_names }
@@ -34,14 +34,14 @@ fn read_office(file: cli.File?) -> Office {
   Office.read(io.reader_or_stdin(file?.path()).read_all())
 }
 
-fn read_announced(file: cli.File) -> Announced { Announced.read(io.read(file.path())) }
+fn read_announcement(file: cli.File) -> Announcement { Announcement.read(io.read(file.path())) }
 
 fn main() -> u8 {
   // The report that's written is the whole of one, for a reshuffle of the office that was read.
   claim before io.write_stdout(written) {
-    any reshuffle(asked, _, told, _) returned planned {
+    any reshuffle(asked, _, start, _) returned planned {
       (read_office returned asked)
-        and (if told is some(schedule) { read_announced returned schedule })
+        and (if start is some(announcement) { read_announcement returned announcement })
         and (written == report.as_text(planned).bytes
           or written == json_report.as_json(planned).bytes)
     }
@@ -66,9 +66,9 @@ fn main() -> u8 {
   options = cli.read<Options>("reshuffle") catch e { return cli.report(e) }
   office = read_office(options.file) catch e { return io.report(bad_input, "reshuffle: {e}") }
 
-  var announced: Announced? = none
+  var from: Announcement? = none
   if options.from is some(file) {
-    announced = read_announced(file) catch e {
+    from = read_announcement(file) catch e {
       return match e {
         io.Error(unreadable) => io.report(bad_input, "reshuffle: {unreadable}")
         else => io.report(bad_input, "reshuffle: {file}: {e}")
@@ -77,7 +77,7 @@ fn main() -> u8 {
   }
 
   bounds = Bounds { max_chain: options.max_chain, max_tries: options.max_tries }
-  outcome = reshuffle(office, bounds, announced, options.now) catch e {
+  outcome = reshuffle(office, bounds, from, options.now) catch e {
     return match e {
       BadSeries(series) => io.report(bad_input, "reshuffle: {series}")
       BadMeeting(fault) =>

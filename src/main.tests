@@ -201,17 +201,17 @@ fn entry(id: Str, when: Str, name: Str?) -> Text {
 }
 
 fn run_from(
-  told: [Text],
+  entries: [Text],
   rooms: List<Room>,
   bookings: List<Booking>,
   options: Str = "",
 ) -> CommandResult {
-  write_file("told.json", "\{\"meetings\": [{told.join(", ")}]}")
+  write_file("told.json", "\{\"meetings\": [{entries.join(", ")}]}")
   run_command("--from told.json {options}", input: json.encode(Office { rooms, bookings }))
 }
 
 test "a canceled meeting's room is free, and nobody is told" with scenarios {
-  told = [
+  entries = [
     entry("town-hall", "11 09:00-10:00", "Atrium"),
     entry("review", "11 09:00-10:00", "Library"),
     entry("check-in", "11 09:00-10:00", "Nook"),
@@ -235,12 +235,12 @@ test "a canceled meeting's room is free, and nobody is told" with scenarios {
 
     """
   with_tool(() => {
-    expect run_from(told, rooms, bookings) == CommandResult { stdout }
+    expect run_from(entries, rooms, bookings) == CommandResult { stdout }
   })
 }
 
 test "what first fit would choose today gives no claim to a room" with scenarios {
-  told = [
+  entries = [
     entry("design-sync", "11 09:00-10:00", "Nook"),
     entry("all-hands", "11 09:00-10:00", "Atrium"),
   ]
@@ -262,13 +262,13 @@ test "what first fit would choose today gives no claim to a room" with scenarios
 
     """
   with_tool(() => {
-    expect run_from(told, rooms, bookings) == CommandResult { stdout }
+    expect run_from(entries, rooms, bookings) == CommandResult { stdout }
   })
 }
 
 test "a meeting on a new date is new, and one that kept its room may be moved for it"
     with scenarios {
-  told = [
+  entries = [
     entry("review", "11 09:00-10:00", "Library"),
     entry("check-in", "11 09:00-10:00", "Nook"),
     entry("all-hands", "11 09:00-10:00", "Atrium"),
@@ -295,12 +295,12 @@ test "a meeting on a new date is new, and one that kept its room may be moved fo
 
     """
   with_tool(() => {
-    expect run_from(told, rooms, bookings) == CommandResult { stdout }
+    expect run_from(entries, rooms, bookings) == CommandResult { stdout }
   })
 }
 
 test "a meeting that grows keeps its room only if that's still free" with scenarios {
-  told = [
+  entries = [
     entry("planning", "11 09:00-10:00", "Ash"),
     entry("audit", "11 09:00-16:00", "Birch"),
     entry("one-to-one", "11 10:00-11:00", "Ash"),
@@ -332,13 +332,13 @@ test "a meeting that grows keeps its room only if that's still free" with scenar
 
     """
   with_tool(() => {
-    expect run_from(told, rooms, bookings) == CommandResult { stdout }
+    expect run_from(entries, rooms, bookings) == CommandResult { stdout }
   })
 }
 
 test "the displaced go first, and one that's left with no room is both told and listed"
     with scenarios {
-  told = [
+  entries = [
     entry("check-in", "11 09:00-10:00", "Nook"),
     entry("training", "11 09:00-10:00", "Library"),
     entry("all-hands", "11 09:00-10:00", "Atrium"),
@@ -367,12 +367,12 @@ test "the displaced go first, and one that's left with no room is both told and 
 
     """
   with_tool(() => {
-    expect run_from(told, rooms, bookings) == CommandResult { stdout }
+    expect run_from(entries, rooms, bookings) == CommandResult { stdout }
   })
 }
 
 test "a one-room series asks for its earliest announced room on every date" with scenarios {
-  told = [
+  entries = [
     entry("standup", "11 09:00-09:30", "Birch"),
     entry("design-sync", "11 11:00-12:00", "Ash"),
     entry("retro", "11 15:00-16:00", "Birch"),
@@ -406,12 +406,12 @@ test "a one-room series asks for its earliest announced room on every date" with
 
     """
   with_tool(() => {
-    expect run_from(told, rooms, bookings) == CommandResult { stdout }
+    expect run_from(entries, rooms, bookings) == CommandResult { stdout }
   })
 }
 
 test "the JSON has the announced room, even one that no longer exists" with scenarios {
-  told = [
+  entries = [
     entry("check-in", "11 09:00-10:00", "Atrium"),
     entry("all-hands", "11 11:00-12:00", "Atrium"),
     entry("review", "11 13:00-14:00", none),
@@ -432,7 +432,7 @@ test "the JSON has the announced room, even one that no longer exists" with scen
     "\{\"gained\":[{gained}],\"notices\":[\{\"organizer\":\"ann\",\"moved\":[{moved},{lost}]}],"
       + "\"meetings\":[{moved},{lost},{gained}]}\n"
   with_tool(() => {
-    expect run_from(told, rooms, bookings, "--json") == CommandResult { stdout }
+    expect run_from(entries, rooms, bookings, "--json") == CommandResult { stdout }
   })
 }
 
@@ -489,7 +489,7 @@ const all_hands_waits = """
   """
 
 test "--now leaves a meeting that's under way, and moves one that's about to start" with scenarios {
-  told = [entry("check-in", "11 09:00-10:00", "Atrium")]
+  entries = [entry("check-in", "11 09:00-10:00", "Atrium")]
   bookings = [check_in(), all_hands()]
   left = "The new schedule is valid. Of 2 meetings, 1 had a room and the reshuffle places 1.\n\n"
     + all_hands_waits
@@ -507,9 +507,9 @@ test "--now leaves a meeting that's under way, and moves one that's about to sta
 
     """
   with_tool(() => {
-    expect run_from(told, atrium_and_nook(), bookings, "--now 2027-01-11T09:15")
+    expect run_from(entries, atrium_and_nook(), bookings, "--now 2027-01-11T09:15")
       == CommandResult { stdout: left }
-    expect run_from(told, atrium_and_nook(), bookings, "--now 2027-01-11T08:59")
+    expect run_from(entries, atrium_and_nook(), bookings, "--now 2027-01-11T08:59")
       == CommandResult { stdout: moved }
   })
 }
@@ -527,7 +527,10 @@ test "a meeting that starts at TIME stays in first fit's room" with scenarios {
 }
 
 test "another room is cleared in place of a started meeting's" with scenarios {
-  told = [entry("check-in", "11 09:00-10:00", "Atrium"), entry("review", "11 09:30-10:00", "Hall")]
+  entries = [
+    entry("check-in", "11 09:00-10:00", "Atrium"),
+    entry("review", "11 09:30-10:00", "Hall"),
+  ]
   rooms = [room("Atrium", 40), room("Hall", 60), room("Nook", 4)]
   bookings = [check_in(), booked("review", "bo", 3, "11 09:30-10:00"), all_hands()]
   stdout = """
@@ -544,12 +547,12 @@ test "another room is cleared in place of a started meeting's" with scenarios {
 
     """
   with_tool(() => {
-    expect run_from(told, rooms, bookings, "--now 2027-01-11T09:15") == CommandResult { stdout }
+    expect run_from(entries, rooms, bookings, "--now 2027-01-11T09:15") == CommandResult { stdout }
   })
 }
 
 test "each date of a series goes by its own start" with scenarios {
-  told = [
+  entries = [
     entry("check-in", "11 09:00-10:00", "Atrium"),
     entry("check-in", "18 09:00-10:00", "Atrium"),
   ]
@@ -570,7 +573,7 @@ test "each date of a series goes by its own start" with scenarios {
 
     """
   with_tool(() => {
-    expect run_from(told, atrium_and_nook(), bookings, "--now 2027-01-11T09:15")
+    expect run_from(entries, atrium_and_nook(), bookings, "--now 2027-01-11T09:15")
       == CommandResult { stdout }
   })
 }
@@ -590,7 +593,10 @@ test "a chain's later link can't move a started meeting either" with scenarios {
 }
 
 test "a started meeting that's displaced or new still gets a room" with scenarios {
-  told = [entry("check-in", "11 09:00-10:00", "Ash"), entry("workshop", "11 09:45-10:45", "Atrium")]
+  entries = [
+    entry("check-in", "11 09:00-10:00", "Ash"),
+    entry("workshop", "11 09:45-10:45", "Atrium"),
+  ]
   rooms = [room("Atrium", 40), room("Library", 8), room("Nook", 4)]
   bookings = [check_in(), booked("workshop", "bo", 7, "11 09:45-10:45"), all_hands()]
   stdout = """
@@ -609,7 +615,7 @@ test "a started meeting that's displaced or new still gets a room" with scenario
 
     """
   with_tool(() => {
-    expect run_from(told, rooms, bookings, "--now 2027-01-11T09:35") == CommandResult { stdout }
+    expect run_from(entries, rooms, bookings, "--now 2027-01-11T09:35") == CommandResult { stdout }
   })
 }
 
@@ -698,7 +704,7 @@ test "in the next round it keeps that room, and the date that's over still has n
 }
 
 test "a one-room series can change to an hour that was only taken in the past" with scenarios {
-  told = monday_entries("sync", ["Ash", "Ash", "Ash", "Ash"])
+  entries = monday_entries("sync", ["Ash", "Ash", "Ash", "Ash"])
     + [entry("interview", "04 10:00-11:00", "Ash")]
   bookings = [
     weekly_in_one_room(booked("sync", "ann", 3, "04 10:00-11:00"), 4),
@@ -717,13 +723,13 @@ test "a one-room series can change to an hour that was only taken in the past" w
 
     """
   with_tool(() => {
-    expect run_from(told, [room("Ash", 8)], bookings, "--now 2027-01-06T09:00")
+    expect run_from(entries, [room("Ash", 8)], bookings, "--now 2027-01-06T09:00")
       == CommandResult { stdout }
   })
 }
 
 test "a room that opens goes to the dates to come, and not to a party that's over" with scenarios {
-  told = monday_entries("party", [none]) + monday_entries("class", [none, none, none, none])
+  entries = monday_entries("party", [none]) + monday_entries("class", [none, none, none, none])
   bookings = [
     booked("party", "cy", 30, "04 09:00-10:00"),
     weekly_in_one_room(booked("class", "dee", 6, "04 09:00-10:00"), 4),
@@ -744,13 +750,13 @@ test "a room that opens goes to the dates to come, and not to a party that's ove
 
     """
   with_tool(() => {
-    expect run_from(told, atrium_and_nook().reversed(), bookings, "--now 2027-01-06T09:00")
+    expect run_from(entries, atrium_and_nook().reversed(), bookings, "--now 2027-01-06T09:00")
       == CommandResult { stdout }
   })
 }
 
 test "nobody is told to move a meeting that ended at or before TIME" with scenarios {
-  told = monday_entries("sync", ["Ash", "Ash", "Ash", "Ash"])
+  entries = monday_entries("sync", ["Ash", "Ash", "Ash", "Ash"])
     + [entry("review", "18 10:00-10:30", "Ash")]
   bookings = [Booking { ..sync(), one_room: false }, booked("review", "bo", 3, "18 10:00-10:30")]
   stdout = """
@@ -770,13 +776,13 @@ test "nobody is told to move a meeting that ended at or before TIME" with scenar
 
     """
   with_tool(() => {
-    expect run_from(told, [room("Birch", 8)], bookings, "--now 2027-01-18T10:00")
+    expect run_from(entries, [room("Birch", 8)], bookings, "--now 2027-01-18T10:00")
       == CommandResult { stdout }
   })
 }
 
 test "a series that's marked one_room keeps the room of its dates that aren't over" with scenarios {
-  told = monday_entries("all-hands", ["Atrium"])
+  entries = monday_entries("all-hands", ["Atrium"])
     + monday_entries("sync", ["Nook", "Atrium", "Atrium", "Atrium"])
   bookings = [booked("all-hands", "cy", 30, "04 09:00-10:00"), sync()]
   meetings = [
@@ -788,13 +794,13 @@ test "a series that's marked one_room keeps the room of its dates that aren't ov
   ]
   stdout = "\{\"gained\":[],\"notices\":[],\"meetings\":[{meetings.join(",")}]}\n"
   with_tool(() => {
-    expect run_from(told, atrium_and_nook(), bookings, "--now 2027-01-11T09:15 --json")
+    expect run_from(entries, atrium_and_nook(), bookings, "--now 2027-01-11T09:15 --json")
       == CommandResult { stdout }
   })
 }
 
 test "a one-room series that's extended after its last date keeps that date's room" with scenarios {
-  told = monday_entries("sync", ["Atrium", "Atrium"])
+  entries = monday_entries("sync", ["Atrium", "Atrium"])
   bookings = [sync(), booked("all-hands", "cy", 30, "25 09:00-10:00")]
   stdout = """
     The new schedule is valid. Of 5 meetings, 2 had a room and the reshuffle places 4.
@@ -810,7 +816,7 @@ test "a one-room series that's extended after its last date keeps that date's ro
 
     """
   with_tool(() => {
-    expect run_from(told, atrium_and_nook(), bookings, "--now 2027-01-12T09:00")
+    expect run_from(entries, atrium_and_nook(), bookings, "--now 2027-01-12T09:00")
       == CommandResult { stdout }
   })
 }

@@ -1,5 +1,5 @@
 // The schedules before and after the search, and how the new one differs from what people know.
-import ./announced { Announced }
+import ./announcement { Announcement }
 import ./baseline { Baseline, asks_for_no_more, follows, place_of }
 import ./calendar { Calendar, are_apart, are_in_one_series }
 import ./moves {
@@ -16,49 +16,49 @@ import ./wall_time { WallTime }
 pub type Plan {
   pub readonly calendar: Calendar,
   pub readonly baseline: Baseline,
-  pub readonly before: Schedule,  // the rooms that were kept, which the search started from
+  pub readonly kept: Schedule,  // the rooms that the search started from
   pub readonly after: Schedule,
 }
-  claim is_valid(@calendar, @before) and is_valid(@calendar, @after)
-  claim is_valid_request(@calendar, @baseline.asked) and starts_from(@baseline, @before)
-  claim nobody_loses_a_room(@before, @after)
-  claim started_meetings_stay(@calendar, @before, @after)
-  claim leaves_the_past(@calendar, @before, @after)
-    and past_is_as_told(@calendar, @baseline, @after)
+  claim is_valid(@calendar, @kept) and is_valid(@calendar, @after)
+  claim is_valid_request(@calendar, @baseline.asked) and starts_from(@baseline, @kept)
+  claim nobody_loses_a_room(@kept, @after)
+  claim started_meetings_stay(@calendar, @kept, @after)
+  claim leaves_the_past(@calendar, @kept, @after)
+    and past_is_as_announced(@calendar, @baseline, @after)
   claim wastes_no_room(@calendar, @baseline.asked, @after)
-  claim every_move_is_needed(@calendar, @before, @after)
-  claim no_move_can_be_spared(@calendar, @before, @after)
+  claim every_move_is_needed(@calendar, @kept, @after)
+  claim no_move_can_be_spared(@calendar, @kept, @after)
 
 // A meeting starts in any room that it was promised, and in none but the one that it asked for.
-spec fn starts_from(baseline: Baseline, before: [Size?]) -> Bool {
-  baseline.told.size == before.size
-    and baseline.promised.size == before.size
-    and baseline.asked.size == before.size
-    and every i in 0..before.size {
-      (baseline.promised[i] is none or before[i] == baseline.promised[i])
-        and (before[i] is none or before[i] == baseline.asked[i])
+spec fn starts_from(baseline: Baseline, kept: [Size?]) -> Bool {
+  baseline.announced.size == kept.size
+    and baseline.promised.size == kept.size
+    and baseline.asked.size == kept.size
+    and every i in 0..kept.size {
+      (baseline.promised[i] is none or kept[i] == baseline.promised[i])
+        and (kept[i] is none or kept[i] == baseline.asked[i])
     }
 }
 
-spec fn nobody_loses_a_room(before: [Size?], after: [Size?]) -> Bool {
-  before.size == after.size and every i in 0..before.size {
-    if before[i] is not none { after[i] is not none }
+spec fn nobody_loses_a_room(kept: [Size?], after: [Size?]) -> Bool {
+  kept.size == after.size and every i in 0..kept.size {
+    if kept[i] is not none { after[i] is not none }
   }
 }
 
 // That goes for every date of a one-room series, once its first has started.
-spec fn started_meetings_stay(calendar: Calendar, before: [Size?], after: [Size?]) -> Bool {
-  before.size == calendar.meetings.size and after.size == before.size and every i in 0..after.size {
-    if calendar.has_begun(i) and before[i] is not none { after[i] == before[i] }
+spec fn started_meetings_stay(calendar: Calendar, kept: [Size?], after: [Size?]) -> Bool {
+  kept.size == calendar.meetings.size and after.size == kept.size and every i in 0..after.size {
+    if calendar.is_too_late_to_move(i) and kept[i] is not none { after[i] == kept[i] }
   }
 }
 
 // A meeting that's over has its announced room, or none.
-spec fn past_is_as_told(calendar: Calendar, baseline: Baseline, after: [Size?]) -> Bool {
+spec fn past_is_as_announced(calendar: Calendar, baseline: Baseline, after: [Size?]) -> Bool {
   after.size == calendar.meetings.size
-    and baseline.told.size == after.size
+    and baseline.announced.size == after.size
     and every i in 0..after.size {
-      if calendar.is_over(i) { after[i] is none or after[i] == baseline.told[i] }
+      if calendar.is_over(i) { after[i] is none or after[i] == baseline.announced[i] }
     }
 }
 
@@ -93,61 +93,61 @@ pub BadPlan is Shown {
 pub fn Plan.new(
   take calendar: Calendar,
   take baseline: Baseline,
-  take before: Schedule,
+  take kept: Schedule,
   take after: Schedule,
 ) -> Plan {
   claim succeeds
-    == (is_valid(old calendar, old before)
+    == (is_valid(old calendar, old kept)
       and is_valid(old calendar, old after)
       and is_valid_request(old calendar, (old baseline).asked)
-      and starts_from(old baseline, old before)
-      and nobody_loses_a_room(old before, old after)
-      and started_meetings_stay(old calendar, old before, old after)
-      and leaves_the_past(old calendar, old before, old after)
-      and past_is_as_told(old calendar, old baseline, old after)
+      and starts_from(old baseline, old kept)
+      and nobody_loses_a_room(old kept, old after)
+      and started_meetings_stay(old calendar, old kept, old after)
+      and leaves_the_past(old calendar, old kept, old after)
+      and past_is_as_announced(old calendar, old baseline, old after)
       and wastes_no_room(old calendar, (old baseline).asked, old after)
-      and every_move_is_needed(old calendar, old before, old after)
-      and no_move_can_be_spared(old calendar, old before, old after))
+      and every_move_is_needed(old calendar, old kept, old after)
+      and no_move_can_be_spared(old calendar, old kept, old after))
   claim if succeeds {
     result.calendar == old calendar
       and result.baseline == old baseline
-      and result.before == old before
+      and result.kept == old kept
       and result.after == old after
   }
 
-  validate(calendar, before) catch fault { fail BadPlan.old_schedule(fault) }
+  validate(calendar, kept) catch fault { fail BadPlan.old_schedule(fault) }
   validate(calendar, after) catch fault { fail BadPlan.new_schedule(fault) }
   validate_request(calendar, baseline.asked) catch fault { fail BadPlan.old_schedule(fault) }
-  check_start(calendar, baseline, before)
-  for meeting, room in before {
+  check_start(calendar, baseline, kept)
+  for meeting, room in kept {
     if room is none or after[meeting] == room { continue }
     if after[meeting] is none { fail BadPlan.lost_room(calendar.label(meeting)) }
-    if calendar.has_begun(meeting) { fail BadPlan.interrupted(calendar.label(meeting)) }
+    if calendar.is_too_late_to_move(meeting) { fail BadPlan.interrupted(calendar.label(meeting)) }
   }
 
   for meeting, room in after {
     if room is none or not calendar.is_over(meeting) { continue }
-    if room != before[meeting] or room != baseline.told[meeting] {
+    if room != kept[meeting] or room != baseline.announced[meeting] {
       fail BadPlan.too_late(calendar.label(meeting))
     }
   }
 
   check_vacancies(calendar, baseline.asked, after) catch waste { fail BadPlan.wasteful(waste) }
-  check_moves(calendar, before, after) catch needless { fail BadPlan.disruptive(needless) }
-  check_sparing(calendar, before, after) catch avoidable { fail BadPlan.unsparing(avoidable) }
-  Plan { calendar, baseline, before, after }
+  check_moves(calendar, kept, after) catch needless { fail BadPlan.disruptive(needless) }
+  check_sparing(calendar, kept, after) catch avoidable { fail BadPlan.unsparing(avoidable) }
+  Plan { calendar, baseline, kept: kept, after }
 }
 
-fn check_start(calendar: Calendar, baseline: Baseline, before: [Size?]) {
-  proved require before.size == calendar.meetings.size and baseline.asked.size == before.size
-  claim succeeds == starts_from(baseline, before)
+fn check_start(calendar: Calendar, baseline: Baseline, kept: [Size?]) {
+  proved require kept.size == calendar.meetings.size and baseline.asked.size == kept.size
+  claim succeeds == starts_from(baseline, kept)
 
-  Baseline { told, promised, asked, .. } = baseline
-  if told.size != before.size or promised.size != before.size {
+  Baseline { announced, promised, asked, .. } = baseline
+  if announced.size != kept.size or promised.size != kept.size {
     fail BadPlan.old_schedule(:wrong_size)
   }
 
-  for meeting, room in before {
+  for meeting, room in kept {
     if (promised[meeting] is not none and room != promised[meeting])
         or (room is not none and room != asked[meeting]) {
       fail BadPlan.wrong_start(calendar.label(meeting))
@@ -158,14 +158,14 @@ fn check_start(calendar: Calendar, baseline: Baseline, before: [Size?]) {
 // Lists the meetings that had no announced room and now have one, in order of time.
 pub fn Plan.gained(self) -> List<Size> {
   claim every i: Size {
-    result.has(i) == (i < @after.size and @baseline.told[i] is none and @after[i] is not none)
+    result.has(i) == (i < @after.size and @baseline.announced[i] is none and @after[i] is not none)
   }
 
   claim every i in 1..result.size { result[i - 1] < result[i] }
 
   var gained = List<Size>()
   for meeting, room in @after {
-    if room is not none and @baseline.told[meeting] is none { gained.push(meeting) }
+    if room is not none and @baseline.announced[meeting] is none { gained.push(meeting) }
   }
 
   gained
@@ -174,8 +174,8 @@ pub fn Plan.gained(self) -> List<Size> {
 spec fn Plan.is_move_of(self, organizer: Text, meeting: Size) -> Bool {
   meeting < @after.size
     and not @calendar.is_over(meeting)
-    and @baseline.told[meeting] is not none
-    and @baseline.told[meeting] != @after[meeting]
+    and @baseline.announced[meeting] is not none
+    and @baseline.announced[meeting] != @after[meeting]
     and booking_of(@calendar, meeting).organizer == organizer
 }
 
@@ -192,7 +192,7 @@ pub fn Plan.notices(self) -> Map<Text, List<Size>> {
   }
 
   var notices = Map<Text, List<Size>>()
-  for meeting, room in @baseline.told {
+  for meeting, room in @baseline.announced {
     invariant every organizer: Text, i: Size {
       (notices.get(organizer) is some(moved) and moved.has(i))
         == (i < meeting and @is_move_of(organizer, i))
@@ -223,10 +223,10 @@ pub proof fn nobody_finds_their_room_taken(plan: Plan, mine: Size, other: Size, 
 
 // And from an organizer's side: if nobody tells me anything, I can go to the room that I had.
 pub proof fn no_news_means_the_same_room(plan: Plan, mine: Size) {
-  require mine < plan.after.size and plan.baseline.told[mine] is not none
+  require mine < plan.after.size and plan.baseline.announced[mine] is not none
   require not plan.calendar.is_over(mine)
   claim plan.notices().has(booking_of(plan.calendar, mine).organizer)
-    or plan.after[mine] == plan.baseline.told[mine]
+    or plan.after[mine] == plan.baseline.announced[mine]
 }
 
 // My one-room series is never in two rooms, even on dates that are over.
@@ -239,45 +239,45 @@ pub proof fn no_series_has_two_rooms(plan: Plan, mine: Size, other: Size) {
 }
 
 // If I ask for no more than was announced, and my room still exists and suits me, I have a room.
-pub proof fn nobody_is_booked_out(plan: Plan, announced: Announced, mine: Size) {
-  require follows(plan.calendar, announced, plan.baseline) and mine < plan.after.size
-  require asks_for_no_more(plan.calendar, announced, mine)
+pub proof fn nobody_is_booked_out(plan: Plan, announcement: Announcement, mine: Size) {
+  require follows(plan.calendar, announcement, plan.baseline) and mine < plan.after.size
+  require asks_for_no_more(plan.calendar, announcement, mine)
   claim plan.after[mine] is not none
 }
 
 // I'm told of a meeting just when it isn't over, and its room's name isn't the announced one.
-pub proof fn news_means_another_room(plan: Plan, announced: Announced, mine: Size) {
-  require follows(plan.calendar, announced, plan.baseline) and mine < plan.after.size
+pub proof fn news_means_another_room(plan: Plan, announcement: Announcement, mine: Size) {
+  require follows(plan.calendar, announcement, plan.baseline) and mine < plan.after.size
   claim (plan.notices().get(booking_of(plan.calendar, mine).organizer) is some(moved)
       and moved.has(mine))
     == (not plan.calendar.is_over(mine)
-      and place_of(plan.calendar, announced, mine) is some(place)
+      and place_of(plan.calendar, announcement, mine) is some(place)
       and not (plan.after[mine] is some(room)
         and plan.calendar.office.rooms[room].name == place.room))
 }
 
 // If every announced meeting is canceled or asks for no more, and nothing is gained, nobody moves.
-pub proof fn a_quiet_day_moves_nobody(plan: Plan, announced: Announced) {
-  require follows(plan.calendar, announced, plan.baseline)
+pub proof fn a_quiet_day_moves_nobody(plan: Plan, announcement: Announcement) {
+  require follows(plan.calendar, announcement, plan.baseline)
   require every i in 0..plan.after.size {
-    if place_of(plan.calendar, announced, i) is not none {
-      asks_for_no_more(plan.calendar, announced, i)
+    if place_of(plan.calendar, announcement, i) is not none {
+      asks_for_no_more(plan.calendar, announcement, i)
     } else {
       plan.after[i] is none
     }
   }
 
-  claim plan.after == plan.baseline.told
+  claim plan.after == plan.baseline.announced
 
-  no_gain_means_no_move(plan.calendar, plan.before, plan.after)
+  no_gain_means_no_move(plan.calendar, plan.kept, plan.after)
 }
 
 // If I've sat down where I was told to, and ask for no more, nobody else is sent there meanwhile.
-pub proof fn nobody_is_turned_out(plan: Plan, announced: Announced, mine: Size, other: Size) {
-  require follows(plan.calendar, announced, plan.baseline)
+pub proof fn nobody_is_turned_out(plan: Plan, announcement: Announcement, mine: Size, other: Size) {
+  require follows(plan.calendar, announcement, plan.baseline)
   require mine < plan.after.size and other < plan.after.size and mine != other
-  require plan.calendar.has_started(mine) and asks_for_no_more(plan.calendar, announced, mine)
-  claim if place_of(plan.calendar, announced, mine) is some(place)
+  require plan.calendar.has_started(mine) and asks_for_no_more(plan.calendar, announcement, mine)
+  claim if place_of(plan.calendar, announcement, mine) is some(place)
       and plan.after[other] is some(room)
       and plan.calendar.office.rooms[room].name == place.room {
     are_apart(plan.calendar.meetings[mine], plan.calendar.meetings[other])

@@ -11,8 +11,8 @@ fn sample(now: WallTime? = none) -> Calendar {
   expand(Office { rooms: [room("Hall", 30), room("Nook", 4)], bookings }, now)
 }
 
-fn plan_of(before: Schedule, after: Schedule) -> Plan {
-  Plan(sample(), Baseline.of_first_fit(sample(), before), before, after)
+fn plan_of(kept: Schedule, after: Schedule) -> Plan {
+  Plan(sample(), Baseline.of_first_fit(sample(), kept), kept, after)
 }
 
 test "a plan lists what was gained, and only the dates that moved" {
@@ -33,9 +33,9 @@ test "a fault in either schedule is refused, and so is a lost room" {
 
 // The first date of `few` gives up the hall.
 fn plan_at(now: WallTime?) -> Plan {
-  before: Schedule = [hall, none, hall]
-  baseline = Baseline.of_first_fit(sample(), before)
-  Plan(sample(now), baseline, before, [nook, hall, hall])
+  kept: Schedule = [hall, none, hall]
+  baseline = Baseline.of_first_fit(sample(), kept)
+  Plan(sample(now), baseline, kept, [nook, hall, hall])
 }
 
 test "a plan can't move a meeting from the minute that it starts, even once it's over" {
@@ -80,10 +80,10 @@ test "a displaced meeting has to get the room that it asked for if that's free" 
 }
 
 test "a meeting that's over can't be given a room, even a free one, and needn't be" {
-  before: Schedule = [none, none, hall]
-  baseline = Baseline.of_first_fit(sample(), before)
-  expect Plan(sample(hour(10)), baseline, before, before).gained() == []
-  expect Plan(sample(hour(10)), baseline, before, [none, hall, hall]) fails :too_late(
+  kept: Schedule = [none, none, hall]
+  baseline = Baseline.of_first_fit(sample(), kept)
+  expect Plan(sample(hour(10)), baseline, kept, kept).gained() == []
+  expect Plan(sample(hour(10)), baseline, kept, [none, hall, hall]) fails :too_late(
     "many@2027-01-11T09:00"
   )
 }
@@ -91,9 +91,9 @@ test "a meeting that's over can't be given a room, even a free one, and needn't 
 test "a one-room series can't move once its first date has started, even without a room" {
   bookings = [daily(once("few", 3, 9, 10), 2, one_room: true), once("many", 30, 33, 34)]
   calendar = expand(Office { rooms: [room("Hall", 30), room("Nook", 4)], bookings }, hour(10))
-  before: Schedule = [none, hall, none]
-  baseline = Baseline.of_first_fit(calendar, before)
-  expect Plan(calendar, baseline, before, [none, nook, hall]) fails :interrupted(
+  kept: Schedule = [none, hall, none]
+  baseline = Baseline.of_first_fit(calendar, kept)
+  expect Plan(calendar, baseline, kept, [none, nook, hall]) fails :interrupted(
     "few@2027-01-12T09:00"
   )
 }

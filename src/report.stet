@@ -14,7 +14,8 @@ pub fn as_text(outcome: Outcome) -> Text {
 }
 
 fn summary(plan: Plan) -> Text {
-  (meetings, had) = (plan.after.size.with_noun("meeting", "meetings"), placed(plan.baseline.told))
+  (meetings, had) =
+    (plan.after.size.with_noun("meeting", "meetings"), placed(plan.baseline.announced))
   opening = match plan.baseline.source {
     :first_fit => "Both schedules are valid. Of {meetings}, first fit placed {had}"
     :report => "The new schedule is valid. Of {meetings}, {had} had a room"
@@ -41,8 +42,8 @@ fn to_tell(plan: Plan) -> Text {
   organizers = notices.keys().sorted()
   var text = "\nOrganizers to tell: {notices.size.with_commas()}\n"
   for at, organizer in organizers {
-    invariant every told in organizers[..at] {
-      text.contains("  {told}\n" + moves(plan, notices[told]))
+    invariant every listed in organizers[..at] {
+      text.contains("  {listed}\n" + moves(plan, notices[listed]))
     }
 
     text += "  {organizer}\n" + moves(plan, notices[organizer])
@@ -53,7 +54,7 @@ fn to_tell(plan: Plan) -> Text {
 
 fn moves(plan: Plan, moved: [Size]) -> Text {
   columns("    ", moved.map(meeting => row(plan, meeting, [
-    "{room_name(plan, plan.baseline.told[meeting])} -> {room_name(plan, plan.after[meeting])}",
+    "{room_name(plan, plan.baseline.announced[meeting])} -> {room_name(plan, plan.after[meeting])}",
   ])))
 }
 

@@ -1,5 +1,5 @@
 // These tests read the report back, and compare it with what the two schedules say.
-import ./announced { Announced }
+import ./announcement { Announcement }
 import ./json_report
 import ./helpers { changed_office, crowded_office, daily, hour, once, room }
 import ./office { Office }
@@ -7,7 +7,7 @@ import ./reshuffle { reshuffle }
 import ./search { Bounds }
 import ./wall_time { WallTime }
 
-fn outcome_of(office: Office, from: Announced? = none, now: WallTime? = none) -> Outcome {
+fn outcome_of(office: Office, from: Announcement? = none, now: WallTime? = none) -> Outcome {
   reshuffle(office, Bounds { max_chain: 2, max_tries: 100 }, from, now)
 }
 
@@ -27,9 +27,9 @@ fn expected_lines(outcome: Outcome, is_announced: Bool) -> List<Text> {
     span = if start[..10] == end[..10] { "{start}-{end[11..]}" } else { "{start} to {end}" }
     what = "{span} {booking.id}"
     from = if is_announced {
-      plan.baseline.told[index].map(room => plan.baseline.room_names[room])
+      plan.baseline.announced[index].map(room => plan.baseline.room_names[room])
     } else {
-      plan.before[index].map(room => Text(rooms[room].name))
+      plan.kept[index].map(room => Text(rooms[room].name))
     }
 
     to = plan.after[index].map(room => Text(rooms[room].name))
@@ -86,16 +86,16 @@ test "the report has each gain, each move under its organizer, and each meeting 
 
 test "from an announced schedule, it also has each closed room and each lost one" (seed: u64) {
   office = crowded_office(seed, 10, 30)
-  told = Announced.read(json_report.as_json(outcome_of(office)))
-  expect_full_report(outcome_of(changed_office(seed, office), told), is_announced: true)
+  from = Announcement.read(json_report.as_json(outcome_of(office)))
+  expect_full_report(outcome_of(changed_office(seed, office), from), is_announced: true)
 }
 
 test "at any time, it only counts the meetings that are over and have no room" (seed: u64) {
   office = crowded_office(seed, 10, 30)
-  told = Announced.read(json_report.as_json(outcome_of(office)))
+  from = Announcement.read(json_report.as_json(outcome_of(office)))
   now = hour(each(12, 35))
   expect_full_report(outcome_of(office, now: now))
-  expect_full_report(outcome_of(changed_office(seed, office), told, now), is_announced: true)
+  expect_full_report(outcome_of(changed_office(seed, office), from, now), is_announced: true)
 }
 
 test "nothing is left out for an organizer with many moves, or when there are many to tell" {

@@ -1,6 +1,6 @@
 // Starts from the old module's schedule or an announced one, and makes space for the meetings that
 // it leaves out.
-import ./announced { Announced }
+import ./announcement { Announcement }
 import ./baseline { Baseline, follows, is_first_fit }
 import ./board { Board, Party, PartyId }
 import ./calendar { Calendar }
@@ -21,7 +21,7 @@ pub type Outcome {
 pub fn reshuffle(
   take office: Office,
   bounds: Bounds,
-  announced: Announced? = none,
+  from: Announcement? = none,
   now: WallTime? = none,
 ) -> Outcome {
   // The plan has the old module's meetings at the old module's times. It starts from the old
@@ -31,15 +31,15 @@ pub fn reshuffle(
       and any Roombook.schedule(asked) returned answer {
         asked == old office
           and result.plan.calendar.meetings == answer.meetings
-          and if announced is none {
-            result.plan.before == answer.first_fit
+          and if from is none {
+            result.plan.kept == answer.first_fit
               and is_first_fit(result.plan.baseline, answer.first_fit)
           }
       }
   }
 
-  claim if succeeds and announced is some(schedule) and have_distinct_names((old office).rooms) {
-    follows(result.plan.calendar, schedule, result.plan.baseline)
+  claim if succeeds and from is some(announcement) and have_distinct_names((old office).rooms) {
+    follows(result.plan.calendar, announcement, result.plan.baseline)
   }
 
   // The plan's checks go by the time that was given. Without one, nothing has started or is over.
@@ -52,11 +52,11 @@ pub fn reshuffle(
     }
   }
 
-  // Once a meeting has started in its old room, it stays there, whoever needs the space.
+  // Once a meeting has started in its kept room, it stays there, whoever needs the space.
   claim if succeeds and now is some(moment) {
     every i, meeting in result.plan.calendar.meetings {
-      if meeting.start.minutes <= moment.minutes and result.plan.before[i] is not none {
-        result.plan.after[i] == result.plan.before[i]
+      if meeting.start.minutes <= moment.minutes and result.plan.kept[i] is not none {
+        result.plan.after[i] == result.plan.kept[i]
       }
     }
   }
@@ -66,7 +66,7 @@ pub fn reshuffle(
   claim if succeeds and now is some(moment) {
     every i, meeting in result.plan.calendar.meetings {
       if meeting.end.minutes <= moment.minutes {
-        (result.plan.after[i] is none or result.plan.after[i] == result.plan.baseline.told[i])
+        (result.plan.after[i] is none or result.plan.after[i] == result.plan.baseline.announced[i])
           and not result.plan.gained().has(i)
           and every _, moved in result.plan.notices() { not moved.has(i) }
       }
@@ -84,8 +84,8 @@ pub fn reshuffle(
 
   Answer { meetings, suitable, first_fit } = Roombook.schedule(office)
   calendar = Calendar(office, meetings, suitable, now)
-  baseline = match announced {
-    some(schedule) => Baseline.of_announced(calendar, schedule)
+  baseline = match from {
+    some(announcement) => Baseline.of_announcement(calendar, announcement)
     none => Baseline.of_first_fit(calendar, first_fit)
   }
 
@@ -93,11 +93,11 @@ pub fn reshuffle(
 
   var board = Board(calendar, baseline)
   keep_asked_rooms(calendar, edit board)
-  before = board.schedule()
+  kept = board.schedule()
 
   place_waiting(edit board, waiting_list(calendar, board), bounds)
   shut_out = shut_out_meetings(calendar, edit board)
-  plan = Plan(calendar, baseline, before, board.schedule())
+  plan = Plan(calendar, baseline, kept, board.schedule())
   proof nobody_waits_on_the_past(plan)
   obstacles = find_obstacles(plan, shut_out)
   Outcome { plan, obstacles }
@@ -198,7 +198,7 @@ fn spare_moves(edit board: Board) -> Bool {
 
 // Sends a moved party back if just one other is in its way, and that one can have another room.
 fn spare_move(edit board: Board, party: PartyId) -> Bool {
-  (some(from), some(to)) = (board.parties[party].old_room, board.room(party)) else return false
+  (some(from), some(to)) = (board.parties[party].kept_room, board.room(party)) else return false
   if to == from { return false }
   [other] = board.blockers(from, party) else return false
   in_way = board.blockers_by_room(other)
@@ -215,17 +215,18 @@ fn spare_move(edit board: Board, party: PartyId) -> Bool {
 type Move { party: PartyId, from: Size, to: Size? }
 
 // A later chain may take away the reason for an earlier one's moves. Those parties go back, so that
-// their organizers needn't be told. They go together, since they may be in each other's old rooms.
+// their organizers needn't be told. They go together, since they may be in each other's kept rooms.
 fn undo_needless_moves(edit board: Board) {
   var returning = List<Move>()
-  for party: PartyId, Party { old_room, .. } in board.parties {
+  for party: PartyId, Party { kept_room: old_room, .. } in board.parties {
     room = board.room(party)
     if old_room is some(from) and room != from { returning.push(Move { party, from, to: room }) }
   }
 
   for move in returning { board.move(move.party, none) }
 
-  // Whoever finds their old room taken keeps the new one, which may in turn be another's old room.
+  // Whoever finds their kept room taken keeps the new one, which may in turn be another's kept
+  // room.
   loop {
     var still_returning = List<Move>()
     for move in returning {

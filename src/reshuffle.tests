@@ -14,7 +14,7 @@ fn new_rooms(
   rooms: List<Room>,
   bookings: List<Booking>,
   bounds: Bounds = ample,
-  from: Announced? = none,
+  from: Announcement? = none,
   now: WallTime? = none,
 ) -> Text {
   plan = reshuffle(Office { rooms, bookings }, bounds, from, now).plan
@@ -187,7 +187,7 @@ test "a one-room series gets its tries for each date" {
   expect reshuffle(office, Bounds { max_chain: 2, max_tries: 1 }).plan.gained().size == 0
 }
 
-test "a meeting that goes back to its old room lets another go back too" {
+test "a meeting that goes back to its kept room lets another go back too" {
   calendar = expand(Office {
     rooms: [room("A", 1), room("B", 1), room("C", 1)],
     bookings: [once("a", 1, 9, 10), once("b", 1, 9, 10)],
@@ -312,7 +312,7 @@ test "whoever gets a room from a search that spares no moves has one in the plan
   bounds = Bounds { max_chain: each(1, 4), max_tries: 100 }
   for seed in 0..100 {
     plan = reshuffle(crowded_office(u64(seed), 16, 50), bounds).plan
-    var board = Board(plan.calendar, Baseline.of_first_fit(plan.calendar, plan.before))
+    var board = Board(plan.calendar, Baseline.of_first_fit(plan.calendar, plan.kept))
     loop {
       waiting = waiting_list(plan.calendar, board)
       for party in waiting { _ = make_space(edit board, party, bounds) }
@@ -674,12 +674,13 @@ test "nobody is moved out of a room that then stays free" {
   for seed in 0..100 {
     plan = reshuffle(crowded_office(u64(seed), 16, 50), Bounds { ..ample, max_tries: 100 }).plan
     meetings = plan.calendar.meetings
-    for meeting, old_room in plan.before {
-      if old_room is none or plan.after[meeting] == old_room { continue }
-      in_old_room =
-        List.filled_by(meetings.size, other => other).filter(other => plan.after[other] == old_room)
+    for meeting, kept_room in plan.kept {
+      if kept_room is none or plan.after[meeting] == kept_room { continue }
+      in_kept_room = List
+        .filled_by(meetings.size, other => other)
+        .filter(other => plan.after[other] == kept_room)
       expect model_party(plan, meeting)
-        .any(member => in_old_room.any(other => model_overlap(meetings[member], meetings[other])))
+        .any(member => in_kept_room.any(other => model_overlap(meetings[member], meetings[other])))
     }
   }
 }
@@ -696,14 +697,14 @@ fn model_in_way(plan: Plan, schedule: [Size?], room: Size, meeting: Size) -> Lis
 }
 
 fn model_can_be_spared(plan: Plan, meeting: Size) -> Bool {
-  old_room = plan.before[meeting] else return false
-  if plan.after[meeting] == old_room { return false }
-  in_way = model_in_way(plan, plan.after, old_room, meeting)
+  kept_room = plan.kept[meeting] else return false
+  if plan.after[meeting] == kept_room { return false }
+  in_way = model_in_way(plan, plan.after, kept_room, meeting)
   other = in_way.first() else return true
   if not in_way.all(each => model_party(plan, other).has(each)) { return false }
 
   var gone_back = copy plan.after
-  for member in model_party(plan, meeting) { gone_back[member] = old_room }
+  for member in model_party(plan, meeting) { gone_back[member] = kept_room }
   for number, room in plan.calendar.office.rooms {
     is_free = model_in_way(plan, gone_back, number, other).is_empty()
     if is_free and model_suits(room, plan.calendar.booking(other)) { return true }
@@ -726,7 +727,7 @@ fn model_can_fit(plan: Plan, wanted: [Size], edit given: List<Size>, pinned: [Si
   meeting = wanted.get(given.size) else return true
   booking = plan.calendar.booking(meeting)
   for number, room in plan.calendar.office.rooms {
-    if pinned.has(meeting) and plan.before[meeting] != number { continue }
+    if pinned.has(meeting) and plan.kept[meeting] != number { continue }
     var is_allowed = model_suits(room, booking)
     for at, other_room in given {
       other = wanted[at]
@@ -771,8 +772,8 @@ fn two_days(
 ) -> (Plan, Plan) {
   office = crowded_office(seed, 6, 16)
   yesterday = reshuffle(office, bounds)
-  told = Announced.read(json_report.as_json(yesterday))
-  (yesterday.plan, reshuffle(change(office), bounds, told, now).plan)
+  from = Announcement.read(json_report.as_json(yesterday))
+  (yesterday.plan, reshuffle(change(office), bounds, from, now).plan)
 }
 
 // Returns a meeting's hours and room as they were announced, or none if it had no room.
@@ -862,7 +863,7 @@ test "after any day's changes, rooms are kept as the steps say, and nothing is w
   for seed in 0..150 {
     (yesterday, today) = two_days(u64(seed), bounds, office => changed_office(u64(seed), office))
     (kept, displaced) = model_kept(yesterday, today)
-    expect today.before == kept
+    expect today.kept == kept
     for meeting, room in today.after {
       expect not model_can_be_spared(today, meeting)
       if room is none {
@@ -893,7 +894,7 @@ test "at any time, rooms are kept as the steps say, by the dates that aren't ove
     now = hour([10, 12, 20, 34, 36, 44, 60, 100][seed % 8])
     (yesterday, today) =
       two_days(u64(seed), ample, office => changed_office(u64(seed), office), now)
-    expect today.before == model_kept(yesterday, today).0
+    expect today.kept == model_kept(yesterday, today).0
     for meeting in 0..today.after.size { expect not model_can_be_spared(today, meeting) }
   }
 }
@@ -907,7 +908,7 @@ test "after any day's changes, the gains and notices compare each meeting with i
   for meeting, room in today.after {
     had = model_entry(yesterday, today, meeting).map(((_, name)) => name)
     has = room.map(number => Text(today.calendar.office.rooms[number].name))
-    expect today.baseline.told[meeting].map(number => today.baseline.room_names[number]) == had
+    expect today.baseline.announced[meeting].map(number => today.baseline.room_names[number]) == had
     if had == has or model_is_over(today, meeting) { continue }
     if had is none {
       gained.push(meeting)
@@ -931,19 +932,19 @@ test "cancellations move nobody unless something is gained" (seed: u64, canceled
 // Reshuffles a crowded office after a day's changes, from yesterday's rooms or from first fit.
 fn rerun(seed: u64, bounds: Bounds, is_announced: Bool, now: WallTime?) -> Outcome {
   office = crowded_office(seed, 5, 12)
-  told = Announced.read(json_report.as_json(reshuffle(office, bounds)))
-  reshuffle(changed_office(seed, office), bounds, if is_announced { told } else { none }, now)
+  from = Announcement.read(json_report.as_json(reshuffle(office, bounds)))
+  reshuffle(changed_office(seed, office), bounds, if is_announced { from } else { none }, now)
 }
 
 // Returns an hour of the first or second morning, when a crowded office's meetings start.
 fn busy_hour(seed: Int) -> WallTime { hour([9, 10, 11, 12, 33, 34, 35][seed % 7]) }
 
-// Lists the meetings that have an old room, and have started or are in a one-room series that has.
+// Lists the meetings that have an kept room, and have started or are in a one-room series that has.
 fn model_pinned(plan: Plan, now: WallTime) -> List<Size> {
   var pinned = List<Size>()
   for index, meeting in plan.calendar.meetings {
     if meeting.start.minutes <= now.minutes {
-      pinned.extend(model_series(plan, index).filter(date => plan.before[date] is not none))
+      pinned.extend(model_series(plan, index).filter(date => plan.kept[date] is not none))
     }
   }
 
@@ -959,12 +960,12 @@ test "at any time, started meetings stay, and no simple chain of the others is m
   for seed in 0..150 {
     plan = rerun(u64(seed), bounds, is_announced, busy_hour(seed)).plan
     if not is_announced or not model_has_past(plan) {
-      expect plan.before == rerun(u64(seed), bounds, is_announced, none).plan.before
+      expect plan.kept == rerun(u64(seed), bounds, is_announced, none).plan.kept
     }
 
     pinned = model_pinned(plan, busy_hour(seed))
     for meeting, room in plan.after {
-      expect room == plan.before[meeting] or not pinned.has(meeting)
+      expect room == plan.kept[meeting] or not pinned.has(meeting)
       expect room is not none
         or model_is_over(plan, meeting)
         or not model_has_chain(plan, plan.after, meeting, bounds.max_chain, pinned)
@@ -1038,7 +1039,8 @@ test "at any time, the past is left alone, and keeps no series out of a room or 
       expect Set.of(dates.filter_map(date => plan.after[date])).size <= 1
 
       if meetings[meeting].end.minutes <= now.minutes {
-        expect not listed.has(meeting) and (given is none or given == plan.baseline.told[meeting])
+        expect not listed.has(meeting)
+          and (given is none or given == plan.baseline.announced[meeting])
         continue
       }
 

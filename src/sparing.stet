@@ -5,20 +5,20 @@ import ./diary { are_diaries, is_diary, overlapping, write_diaries }
 import ./schedule { booking_of, is_valid }
 import ./suitable { meets_needs }
 
-pub spec fn no_move_can_be_spared(calendar: Calendar, before: [Size?], after: [Size?]) -> Bool {
+pub spec fn no_move_can_be_spared(calendar: Calendar, kept: [Size?], after: [Size?]) -> Bool {
   opaque
-  before.size == calendar.meetings.size
+  kept.size == calendar.meetings.size
     and after.size == calendar.meetings.size
-    and every i in 0..after.size { not can_be_spared(calendar, before, after, i) }
+    and every i in 0..after.size { not can_be_spared(calendar, kept, after, i) }
 }
 
-spec fn can_be_spared(calendar: Calendar, before: [Size?], after: [Size?], moved: Int) -> Bool {
+spec fn can_be_spared(calendar: Calendar, kept: [Size?], after: [Size?], moved: Int) -> Bool {
   require 0 <= moved < after.size and after.size == calendar.meetings.size
-  require before.size == after.size
+  require kept.size == after.size
 
-  before[moved] is some(old_room) and after[moved] != old_room and any other in 0..after.size {
-    is_in_way(calendar, after, old_room, moved, other)
-      and is_free_but_for(calendar, after, old_room, moved, other)
+  kept[moved] is some(kept_room) and after[moved] != kept_room and any other in 0..after.size {
+    is_in_way(calendar, after, kept_room, moved, other)
+      and is_free_but_for(calendar, after, kept_room, moved, other)
       and can_give_way(calendar, after, other, moved)
   }
 }
@@ -76,22 +76,22 @@ pub AvoidableMove is Shown {
   }
 }
 
-pub fn check_sparing(calendar: Calendar, before: [Size?], after: [Size?]) {
-  proved require is_valid(calendar, before) and is_valid(calendar, after)
-  claim succeeds == no_move_can_be_spared(calendar, before, after)
+pub fn check_sparing(calendar: Calendar, kept: [Size?], after: [Size?]) {
+  proved require is_valid(calendar, kept) and is_valid(calendar, after)
+  claim succeeds == no_move_can_be_spared(calendar, kept, after)
 
   diaries = write_diaries(calendar, after)
-  for meeting, given in before {
-    invariant every i in 0..meeting { not can_be_spared(calendar, before, after, i) }
+  for meeting, given in kept {
+    invariant every i in 0..meeting { not can_be_spared(calendar, kept, after, i) }
 
     // A one-room series' next date answers for the rest.
     if calendar.first_tied(meeting) != meeting { continue }
 
-    old_room = given else continue
-    if after[meeting] == old_room { continue }
-    other = first_in_way(calendar, after, diaries[old_room], old_room, meeting) else continue
+    kept_room = given else continue
+    if after[meeting] == kept_room { continue }
+    other = first_in_way(calendar, after, diaries[kept_room], kept_room, meeting) else continue
     proof tied_dates_give_way_alike(calendar, after, other, meeting)
-    if could_take(calendar, after, diaries[old_room], old_room, meeting, other)
+    if could_take(calendar, after, diaries[kept_room], kept_room, meeting, other)
         and has_other_room(calendar, after, diaries, other, meeting) {
       fail AvoidableMove { label: calendar.label(meeting) }
     }

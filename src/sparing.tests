@@ -6,12 +6,12 @@ const hall = 0
 const studio = 1
 const nook = 2
 
-fn check(bookings: List<Booking>, before: Schedule, after: Schedule) {
+fn check(bookings: List<Booking>, kept: Schedule, after: Schedule) {
   rooms = [room("Hall", 30), room("Studio", 10), room("Nook", 4)]
   calendar = expand(Office { rooms, bookings })
-  validate(calendar, before)
+  validate(calendar, kept)
   validate(calendar, after)
-  check_sparing(calendar, before, after)
+  check_sparing(calendar, kept, after)
 }
 
 test "a meeting may only be moved for one that has no other suitable room, free or to be freed" {
@@ -25,24 +25,24 @@ test "a meeting may only be moved for one that has no other suitable room, free 
 
 test "a meeting may be moved for two, unless they're dates of a one-room series" {
   (few, new) = (once("few", 3, 9, 34), once("new", 10, 9, 10))
-  before: Schedule = [hall, none, none]
+  kept: Schedule = [hall, none, none]
   after: Schedule = [nook, hall, hall]
-  check([few, daily(new, 2)], before, after)
-  expect check([few, daily(new, 2, one_room: true)], before, after) fails AvoidableMove { .. }
+  check([few, daily(new, 2)], kept, after)
+  expect check([few, daily(new, 2, one_room: true)], kept, after) fails AvoidableMove { .. }
 }
 
 test "a one-room series can only give way if the other room is free on every date" {
   (few, new, rival) = (once("few", 3, 9, 10), once("new", 10, 9, 10), once("rival", 10, 33, 34))
-  before: Schedule = [hall, none, none, studio]
+  kept: Schedule = [hall, none, none, studio]
   after: Schedule = [nook, hall, hall, studio]
-  check([few, daily(new, 2, one_room: true), rival], before, after)
-  expect check([few, daily(new, 2), rival], before, after) fails AvoidableMove { .. }
+  check([few, daily(new, 2, one_room: true), rival], kept, after)
+  expect check([few, daily(new, 2), rival], kept, after) fails AvoidableMove { .. }
 }
 
 test "a one-room series may be moved for a different meeting on each date" {
   (few, new) = (once("few", 3, 9, 10), daily(once("new", 10, 9, 10), 2))
-  before: Schedule = [hall, none, hall, none]
+  kept: Schedule = [hall, none, hall, none]
   after: Schedule = [nook, hall, nook, hall]
-  check([daily(few, 2, one_room: true), new], before, after)
-  expect check([daily(few, 2), new], before, after) fails AvoidableMove { .. }
+  check([daily(few, 2, one_room: true), new], kept, after)
+  expect check([daily(few, 2), new], kept, after) fails AvoidableMove { .. }
 }

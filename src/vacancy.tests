@@ -5,11 +5,11 @@ import ./schedule { validate }
 const hall = 0
 const nook = 1
 
-fn check(bookings: List<Booking>, before: List<Size?>, after: List<Size?>) {
+fn check(bookings: List<Booking>, asked: List<Size?>, after: List<Size?>) {
   calendar = expand(Office { rooms: [room("Hall", 30), room("Nook", 4)], bookings })
-  validate(calendar, before)
+  validate(calendar, asked)
   validate(calendar, after)
-  check_vacancies(calendar, before, after)
+  check_vacancies(calendar, asked, after)
 }
 
 test "a meeting may only wait if each room that suits it is taken for some of its time" {

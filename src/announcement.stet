@@ -21,7 +21,7 @@ Report is Json
 pub data Place { room: Text, start: WallTime, end: WallTime }
 
 // Has each entry's place, or none if it had no room, by its booking's id and the day it starts.
-pub data Announced { places: Map<(Text, DayNumber), Place?> }
+pub data Announcement { places: Map<(Text, DayNumber), Place?> }
 
 pub type BadReport =
   | repeated_date(id: Text, date: time.Date)
@@ -36,7 +36,7 @@ pub BadReport is Shown {
   }
 }
 
-pub fn Announced.read(source: [u8]) -> Announced {
+pub fn Announcement.read(source: [u8]) -> Announcement {
   entries = json.decode_strict<Report>(source, ignores_unknown_names: true).meetings
   var places = Map<(Text, DayNumber), Place?>()
   for Entry { booking, start, end, room } in entries {
@@ -46,7 +46,7 @@ pub fn Announced.read(source: [u8]) -> Announced {
   }
 
   check_unshared(entries)
-  Announced { places }
+  Announcement { places }
 }
 
 // In order of start, an entry can only clash with the latest one in its room.

@@ -7,12 +7,12 @@ const valid = `{"meetings": [`
 
 // Returns the message for the valid report with one part replaced.
 fn refusal(part: Str, replacement: Str) -> Text {
-  _ = Announced.read(valid.replace(part, replacement)) catch e { return "{e}" }
+  _ = Announcement.read(valid.replace(part, replacement)) catch e { return "{e}" }
   "accepted"
 }
 
 test "each entry is found by its booking and the day that it starts" {
-  places = Announced.read(valid).places
+  places = Announcement.read(valid).places
   expect places.keys()
     == [("late", hour(0).day()), ("sync", hour(0).day()), ("sync", hour(24).day())]
   expect places.values() == [
@@ -72,9 +72,9 @@ test "a report is refused just when two entries have the same date or overlap in
 
   source = "\{\"meetings\": [{entries.join(", ")}]}"
   if is_bad {
-    expect Announced.read(source) fails BadReport(_)
+    expect Announcement.read(source) fails BadReport(_)
   } else {
-    expect Announced.read(source).places.size == drawn.size
+    expect Announcement.read(source).places.size == drawn.size
   }
 }
 
@@ -82,5 +82,5 @@ test "a damaged report is read or refused, without a panic" (position: u16, new_
   var input = copy valid.bytes
   index = Int(position) % input.size
   if new_byte is some(byte) { input[index] = byte } else { input.truncate(index) }
-  _ = Announced.read(input) catch _ { return }
+  _ = Announcement.read(input) catch _ { return }
 }
