@@ -1,17 +1,14 @@
 import random
-import ./helpers { daily, hour, once, room }
+import ./helpers { daily, hall, hall_and_nook, hour, nook, once }
 import ./office { Booking, Office }
 import ./roombook { Roombook }
 import ./schedule { validate }
 import ./wall_time { WallTime }
 
-const hall = 0
-const nook = 1
-
 fn board_of(bookings: List<Booking>) -> Board { calendar_and_board(bookings).1 }
 
 fn calendar_and_board(bookings: List<Booking>) -> (Calendar, Board) {
-  office = Office { rooms: [room("Hall", 30), room("Nook", 4)], bookings }
+  office = Office { rooms: hall_and_nook(), bookings }
   answer = Roombook.schedule(office)
   calendar = Calendar(office, answer.meetings, answer.suitable)
   baseline = Baseline.of_first_fit(calendar, answer.first_fit)

@@ -17,6 +17,12 @@ pub fn room(name: Str, seats: Positive, equipment: List<Name> = []) -> Room {
   Room { name, seats, equipment }
 }
 
+pub fn hall_and_nook() -> List<Room> { [room("Hall", 30), room("Nook", 4)] }
+
+// Their indexes, for a schedule.
+pub const hall = 0
+pub const nook = 1
+
 // Returns a single meeting, whose organizer is named after it.
 pub fn once(
   id: Str,

@@ -1,4 +1,4 @@
-import ./helpers { daily, once, room }
+import ./helpers { daily, hall_and_nook, once }
 import ./office { Office }
 import ./reshuffle { reshuffle }
 import ./search { Bounds }
@@ -10,7 +10,7 @@ fn expected_entry(id: Str, rooms: Str) -> Text {
 
 test "the report has the gains, the notices and every meeting" {
   office = Office {
-    rooms: [room("Hall", 30), room("Nook", 4)],
+    rooms: hall_and_nook(),
     bookings: [once("few", 3, 9, 10), once("many", 30, 9, 10), once("horde", 31, 9, 10)],
   }
 
@@ -28,7 +28,7 @@ test "the organizers are in order of name, each with all their moves" {
     once("abe", 3, 10, 11),
     daily(once("many", 30, 9, 11), 5),
   ]
-  office = Office { rooms: [room("Hall", 30), room("Nook", 4)], bookings }
+  office = Office { rooms: hall_and_nook(), bookings }
   report = json.decode<Report>(as_json(reshuffle(office, Bounds { max_chain: 1, max_tries: 1 })))
   expect report.notices.map(notice => "{notice.organizer}:{notice.moved.size}")
     == ["abe-lead:1", "zed-lead:5"]

@@ -1,14 +1,11 @@
-import ./helpers { daily, expand, hour, once, room }
+import ./helpers { daily, expand, hall, hall_and_nook, hour, nook, once }
 import ./office { Office }
 import ./wall_time { WallTime }
-
-const hall = 0
-const nook = 1
 
 // In order of time, the meetings are: few, many, and few again.
 fn sample(now: WallTime? = none) -> Calendar {
   bookings = [daily(once("few", 3, 9, 10), 2), once("many", 30, 9, 10)]
-  expand(Office { rooms: [room("Hall", 30), room("Nook", 4)], bookings }, now)
+  expand(Office { rooms: hall_and_nook(), bookings }, now)
 }
 
 fn plan_of(kept: Schedule, after: Schedule) -> Plan {
@@ -90,7 +87,7 @@ test "a meeting that's over can't be given a room, even a free one, and needn't 
 
 test "a one-room series can't move once its first date has started, even without a room" {
   bookings = [daily(once("few", 3, 9, 10), 2, one_room: true), once("many", 30, 33, 34)]
-  calendar = expand(Office { rooms: [room("Hall", 30), room("Nook", 4)], bookings }, hour(10))
+  calendar = expand(Office { rooms: hall_and_nook(), bookings }, hour(10))
   kept: Schedule = [none, hall, none]
   baseline = Baseline.of_first_fit(calendar, kept)
   expect Plan(calendar, baseline, kept, [none, nook, hall]) fails :interrupted(

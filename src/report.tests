@@ -1,7 +1,7 @@
 // These tests read the report back, and compare it with what the two schedules say.
 import ./announcement { Announcement }
 import ./json_report
-import ./helpers { changed_office, crowded_office, daily, hour, once, room }
+import ./helpers { changed_office, crowded_office, daily, hall_and_nook, hour, once }
 import ./office { Office }
 import ./reshuffle { reshuffle }
 import ./search { Bounds }
@@ -100,7 +100,7 @@ test "at any time, it only counts the meetings that are over and have no room" (
 
 test "nothing is left out for an organizer with many moves, or when there are many to tell" {
   (organizers, dates) = each((1, 4), (1, 1100), (150, 1))
-  var office = Office { rooms: [room("Hall", 30), room("Nook", 4)], bookings: [] }
+  var office = Office { rooms: hall_and_nook(), bookings: [] }
   for n in 0..organizers {
     for (name, attendees) in [("few", 3), ("many", 30), ("crowd", 20)] {
       office.bookings.push(daily(once("{name}{n}", attendees, n, n + 1), dates))
@@ -121,7 +121,7 @@ test "each reason is put in its own words" {
     once("horde", 31, 13, 14),
     daily(once("retreat", 3, 15, 40), 2, one_room: true),
   ]
-  office = Office { rooms: [room("Hall", 30), room("Nook", 4)], bookings }
+  office = Office { rooms: hall_and_nook(), bookings }
   text = left_out(reshuffle(office, Bounds { max_chain: 0, max_tries: 1 }))
   expect text.lines()[2..6].map(line => (line.cut_text("-lead").1 else "").trim()) == [
     "no chain of moves was found within the bounds",

@@ -1,6 +1,7 @@
 import ./calendar { BadMeeting }
 import ./helpers {
-  announce, changed_office, crowded_office, daily, expand, hour, once, one_each, room,
+  announce, changed_office, crowded_office, daily, expand, hall_and_nook, hour, once, one_each,
+  room,
 }
 import ./json_report
 import ./office { Booking, Name, Repeat, Room }
@@ -25,8 +26,6 @@ fn new_rooms(
     })
     .join(" ")
 }
-
-fn hall_and_nook() -> List<Room> { [room("Hall", 30), room("Nook", 4)] }
 
 test "three people give up the large room to thirty" {
   expect new_rooms(hall_and_nook(), [once("few", 3, 9, 10), once("many", 30, 9, 10)])

@@ -1,12 +1,9 @@
-import ./helpers { crowded_office, daily, expand, hour, once, room }
+import ./helpers { crowded_office, daily, expand, hall, hour, nook, once, room }
 import ./office { Office }
 import ./roombook { Roombook }
 import ./wall_time { WallTime }
 
-const hall = 0
-const nook = 1
-
-// In order of time, the meetings are: long, series, next, and series again.
+// This hall has a screen. In order of time, the meetings are: long, series, next, and series again.
 fn sample(now: WallTime? = none) -> Calendar {
   office = Office {
     rooms: [room("Hall", 30, ["screen"]), room("Nook", 4)],

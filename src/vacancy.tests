@@ -1,12 +1,9 @@
-import ./helpers { daily, expand, once, room }
+import ./helpers { daily, expand, hall, hall_and_nook, nook, once }
 import ./office { Booking, Office }
 import ./schedule { validate }
 
-const hall = 0
-const nook = 1
-
 fn check(bookings: List<Booking>, asked: List<Size?>, after: List<Size?>) {
-  calendar = expand(Office { rooms: [room("Hall", 30), room("Nook", 4)], bookings })
+  calendar = expand(Office { rooms: hall_and_nook(), bookings })
   validate(calendar, asked)
   validate(calendar, after)
   check_vacancies(calendar, asked, after)
