@@ -2,7 +2,7 @@
 import server/scenarios { CommandResult, run_command, write_file }
 import ../helpers { room }
 import ../main { example, with_tool }
-import ./running { booked, entry, run_from, weekly_in_one_room }
+import ./running { atrium_and_nook, booked, entry, run_from, weekly_in_one_room }
 
 fn refused(reason: Str) -> CommandResult {
   CommandResult { exit_code: 2, stderr: "reshuffle: told.json: {reason}\n" }
@@ -94,6 +94,47 @@ test "a meeting on a new date is new, and one that kept its room may be moved fo
     """
   with_tool(() => {
     expect run_from(entries, rooms, bookings) == CommandResult { stdout }
+  })
+}
+
+test "a renamed room counts as closed, so its meeting may get another" with scenarios {
+  entries = [entry("check-in", "11 09:00-10:00", "Atrium")]
+  rooms = [room("Great Hall", 40), room("Nook", 4)]
+  bookings = [booked("check-in", "ann", 3, "11 09:00-10:00")]
+  stdout = """
+    The new schedule is valid. Of 1 meeting, 1 had a room and the reshuffle places 1.
+
+    Meetings gained: 0
+
+    Organizers to tell: 1
+      ann
+        2027-01-11 09:00-10:00  check-in  Atrium -> Nook
+
+    Still without a room: 0
+
+    """
+  with_tool(() => {
+    expect run_from(entries, rooms, bookings, "--now 2027-01-11T08:00") == CommandResult { stdout }
+  })
+}
+
+test "a booking whose id changes is new, and may get another room with no notice" with scenarios {
+  entries = [entry("check-in", "11 09:00-10:00", "Atrium")]
+  bookings = [booked("check-in-2", "ann", 3, "11 09:00-10:00")]
+  stdout = """
+    The new schedule is valid. Of 1 meeting, 0 had a room and the reshuffle places 1.
+
+    Meetings gained: 1
+      2027-01-11 09:00-10:00  check-in-2  ann  Nook
+
+    Organizers to tell: 0
+
+    Still without a room: 0
+
+    """
+  with_tool(() => {
+    expect run_from(entries, atrium_and_nook(), bookings, "--now 2027-01-11T08:00")
+      == CommandResult { stdout }
   })
 }
 

@@ -221,3 +221,66 @@ test "a one-room series that first fit left out waits with just its dates to com
     expect run_command("--now 2027-01-06T09:00", input: input) == CommandResult { stdout }
   })
 }
+
+// The workshop is stretched back across the first date of the series, which adds a second.
+test "a date that's over holds its room against a meeting under way, unless its series is displaced"
+    with scenarios {
+  entries = [
+    entry("sync", "11 09:00-10:00", "Atrium"),
+    entry("workshop", "11 10:00-12:00", "Atrium"),
+  ]
+  bookings: List<Booking> = [
+    booked("workshop", "bo", 4, "11 08:00-12:00"),
+    weekly_in_one_room(booked("sync", "ann", 3, "11 09:00-10:00"), 2),
+  ]
+  held = """
+    The new schedule is valid. Of 3 meetings, 2 had a room and the reshuffle places 3.
+
+    Meetings gained: 1
+      2027-01-18 09:00-10:00  sync  ann  Atrium
+
+    Organizers to tell: 1
+      bo
+        2027-01-11 08:00-12:00  workshop  Atrium -> Nook
+
+    Still without a room: 0
+
+    """
+  displaced = """
+    The new schedule is valid. Of 4 meetings, 3 had a room and the reshuffle places 3.
+
+    Meetings gained: 1
+      2027-01-18 09:00-10:00  sync  ann  Nook
+
+    Organizers to tell: 0
+
+    Still without a room: 0
+
+    Over, with no room: 1
+
+    """
+  with_tool(() => {
+    expect run_from(entries, atrium_and_nook(), bookings, "--now 2027-01-11T10:15")
+      == CommandResult { stdout: held }
+    expect run_from(
+      entries + [entry("all-hands", "18 09:00-10:00", "Atrium")],
+      atrium_and_nook(),
+      bookings + [booked("all-hands", "cy", 30, "18 09:00-10:00")],
+      "--now 2027-01-11T10:15",
+    ) == CommandResult { stdout: displaced }
+  })
+}
+
+test "a one-room series whose dates are all over keeps the room of its last" with scenarios {
+  entries = monday_entries("sync", ["Nook", "Atrium"])
+  bookings = [weekly_in_one_room(booked("sync", "ann", 3, "04 09:00-10:00"), 2)]
+  meetings = [
+    printed("sync", "ann", "04", `"old_room":"Nook","room":null,"obstacle":"over"`),
+    printed("sync", "ann", "11", kept_in("Atrium")),
+  ]
+  stdout = "\{\"gained\":[],\"notices\":[],\"meetings\":[{meetings.join(",")}]}\n"
+  with_tool(() => {
+    expect run_from(entries, atrium_and_nook(), bookings, "--now 2027-01-12T09:00 --json")
+      == CommandResult { stdout }
+  })
+}
