@@ -4,6 +4,7 @@ import ./helpers {
   room,
 }
 import ./json_report
+import ./model
 import ./office { Booking, Name, Repeat, Room }
 import ./roombook { Meeting }
 import ./suitable { BadFilter }
@@ -573,78 +574,6 @@ test "a date that's over holds its room against a meeting under way, unless it l
   ) == "long:Hall series:- new:- series:Nook rival:Hall"
 }
 
-// The rest is a plain model, which works on a bare schedule and shares no code with the search.
-
-fn model_is_over(plan: Plan, meeting: Size) -> Bool {
-  plan.calendar.now is some(now) and plan.calendar.meetings[meeting].end.minutes <= now.minutes
-}
-
-// Returns a meeting and the rest of its one-room series, even the dates that are over.
-fn model_series(plan: Plan, meeting: Size) -> List<Size> {
-  booking = plan.calendar.booking(meeting)
-  List
-    .filled_by(plan.after.size, other => Size(other))
-    .filter(
-      other => other == meeting or (booking.one_room and plan.calendar.booking(other) == booking)
-    )
-}
-
-// Returns the meetings that have to be in the same room as this one, itself included.
-fn model_party(plan: Plan, meeting: Size) -> List<Size> {
-  if model_is_over(plan, meeting) { return [meeting] }
-  model_series(plan, meeting).filter(date => not model_is_over(plan, date))
-}
-
-fn model_overlap(a: Meeting, b: Meeting) -> Bool {
-  max(a.start.minutes, b.start.minutes) < min(a.end.minutes, b.end.minutes)
-}
-
-fn model_suits(room: Room, booking: Booking) -> Bool {
-  room.seats >= booking.attendees and booking.equipment.all(item => room.equipment.has(item))
-}
-
-// Returns true if a meeting can get a room by a chain in which each party pushes out just one
-// other.
-fn model_has_chain(
-  plan: Plan,
-  schedule: [Size?],
-  meeting: Size,
-  length: Int,
-  pinned: [Size],
-) -> Bool {
-  party = model_party(plan, meeting)
-  booking = plan.calendar.booking(meeting)
-  for number, room in plan.calendar.office.rooms {
-    if not model_suits(room, booking) { continue }
-
-    var moved = copy schedule
-    for member in party { moved[member] = number }
-    clashing = List
-      .filled_by(moved.size, other => Size(other))
-      .filter(
-        other => moved[other] == number
-          and party.any(
-            member => member != other
-              and model_overlap(plan.calendar.meetings[member], plan.calendar.meetings[other])
-          )
-      )
-
-    first = clashing.first() else return true
-    pushed = model_party(plan, first)
-    if length == 0
-        or party.has(first)
-        or pinned.has(first)
-        or not clashing.all(other => pushed.has(other)) {
-      continue
-    }
-
-    for member in pushed { moved[member] = none }
-    if model_has_chain(plan, moved, first, length - 1, pinned + party) { return true }
-  }
-
-  false
-}
-
 type Short = Int where 0 <= it <= 4
 type Crowd = Int where 4 <= it <= 16
 
@@ -657,14 +586,14 @@ test "whoever is left without a room has no free room, and no simple chain to on
 ) {
   plan = reshuffle(crowded_office(seed, 5, crowd), Bounds { ..ample, max_chain }).plan
   for meeting, room in plan.after {
-    expect room is not none or not model_has_chain(plan, plan.after, meeting, max_chain, [])
+    expect room is not none or not model.has_chain(plan, plan.after, meeting, max_chain, [])
   }
 }
 
 test "a search that runs out of tries still leaves a valid plan" (seed: u64, max_tries: Short) {
   plan = reshuffle(crowded_office(seed, 6, 20), Bounds { ..ample, max_tries }).plan
   for meeting, room in plan.after {
-    expect room is not none or not model_has_chain(plan, plan.after, meeting, 0, [])
+    expect room is not none or not model.has_chain(plan, plan.after, meeting, 0, [])
   }
 }
 
@@ -678,38 +607,10 @@ test "nobody is moved out of a room that then stays free" {
       in_kept_room = List
         .filled_by(meetings.size, other => other)
         .filter(other => plan.after[other] == kept_room)
-      expect model_party(plan, meeting)
-        .any(member => in_kept_room.any(other => model_overlap(meetings[member], meetings[other])))
+      expect model.party_of(plan, meeting)
+        .any(member => in_kept_room.any(other => model.overlap(meetings[member], meetings[other])))
     }
   }
-}
-
-// Returns the meetings that a schedule has in a room while this one's party would need it.
-fn model_in_way(plan: Plan, schedule: [Size?], room: Size, meeting: Size) -> List<Size> {
-  (meetings, party) = (plan.calendar.meetings, model_party(plan, meeting))
-  List
-    .filled_by(meetings.size, other => Size(other))
-    .filter(
-      other => schedule[other] == room
-        and party.any(member => model_overlap(meetings[member], meetings[other]))
-    )
-}
-
-fn model_can_be_spared(plan: Plan, meeting: Size) -> Bool {
-  kept_room = plan.kept[meeting] else return false
-  if plan.after[meeting] == kept_room { return false }
-  in_way = model_in_way(plan, plan.after, kept_room, meeting)
-  other = in_way.first() else return true
-  if not in_way.all(each => model_party(plan, other).has(each)) { return false }
-
-  var gone_back = copy plan.after
-  for member in model_party(plan, meeting) { gone_back[member] = kept_room }
-  for number, room in plan.calendar.office.rooms {
-    is_free = model_in_way(plan, gone_back, number, other).is_empty()
-    if is_free and model_suits(room, plan.calendar.booking(other)) { return true }
-  }
-
-  false
 }
 
 // These are rare too.
@@ -717,33 +618,8 @@ test "nobody is moved when the one meeting in their way could have another room"
   bounds = each(Bounds { max_chain: 1, max_tries: 2 }, Bounds { max_chain: 4, max_tries: 100 })
   for seed in 100..200 {
     plan = reshuffle(crowded_office(u64(seed), 16, 40), bounds).plan
-    for meeting in 0..plan.after.size { expect not model_can_be_spared(plan, meeting) }
+    for meeting in 0..plan.after.size { expect not model.can_be_spared(plan, meeting) }
   }
-}
-
-// Tries every way to give rooms to the wanted meetings, of which the first few have been given one.
-fn model_can_fit(plan: Plan, wanted: [Size], edit given: List<Size>, pinned: [Size] = []) -> Bool {
-  meeting = wanted.get(given.size) else return true
-  booking = plan.calendar.booking(meeting)
-  for number, room in plan.calendar.office.rooms {
-    if pinned.has(meeting) and plan.kept[meeting] != number { continue }
-    var is_allowed = model_suits(room, booking)
-    for at, other_room in given {
-      other = wanted[at]
-      is_clash = other_room == number
-        and model_overlap(plan.calendar.meetings[meeting], plan.calendar.meetings[other])
-      is_split =
-        other_room != number and booking.one_room and plan.calendar.booking(other) == booking
-      if is_clash or is_split { is_allowed = false }
-    }
-
-    if not is_allowed { continue }
-    given.push(number)
-    if model_can_fit(plan, wanted, edit given, pinned) { return true }
-    _ = given.pop()
-  }
-
-  false
 }
 
 test "a meeting is only called impossible if no rearrangement at all has space for it" (seed: u64) {
@@ -753,12 +629,12 @@ test "a meeting is only called impossible if no rearrangement at all has space f
     expect obstacles.has(meeting) == (room is none)
     if room is not none or obstacles[meeting] is :no_chain_found { continue }
 
-    party = model_party(plan, meeting)
+    party = model.party_of(plan, meeting)
     wanted = List
       .filled_by(plan.after.size, other => Size(other))
       .filter(other => plan.after[other] is not none or party.has(other))
     var given = List<Size>()
-    expect not model_can_fit(plan, wanted, edit given)
+    expect not model.can_fit(plan, wanted, edit given)
   }
 }
 
@@ -775,113 +651,31 @@ fn two_days(
   (yesterday.plan, reshuffle(change(office), bounds, from, now).plan)
 }
 
-// Returns a meeting's hours and room as they were announced, or none if it had no room.
-fn model_entry(yesterday: Plan, today: Plan, meeting: Size) -> (Meeting, Text)? {
-  for index, entry in yesterday.calendar.meetings {
-    if yesterday.calendar.booking(index).id == today.calendar.booking(meeting).id
-        and entry.start.date() == today.calendar.meetings[meeting].start.date() {
-      return (entry, yesterday.calendar.office.rooms[try yesterday.after[index]].name)
-    }
-  }
-
-  none
-}
-
-// Returns the room that a meeting or its one-room series asks for, if that exists and suits it.
-fn model_asked(yesterday: Plan, today: Plan, meeting: Size) -> Size? {
-  dates =
-    model_series(today, meeting).filter(date => model_entry(yesterday, today, date) is not none)
-  date = dates.first_where(each => not model_is_over(today, each)) else try dates.last()
-  (_, name) = try model_entry(yesterday, today, date)
-  today.calendar.office.rooms.find_where(
-    room => room.name == name and model_suits(room, today.calendar.booking(meeting))
-  )
-}
-
-// Returns true if a room could hold a meeting's party beside whoever else a schedule has there.
-fn model_has_space(plan: Plan, schedule: [Size?], room: Size, meeting: Size) -> Bool {
-  (meetings, party) = (plan.calendar.meetings, model_party(plan, meeting))
-  model_in_way(plan, schedule, room, meeting).is_empty()
-    and party.all(a => party.all(b => a == b or not model_overlap(meetings[a], meetings[b])))
-}
-
-// Returns the rooms that are kept in steps 1 and 2, and the displaced meetings in their order.
-fn model_kept(yesterday: Plan, today: Plan) -> (List<Size?>, List<Size>) {
-  meetings = today.calendar.meetings
-  var kept = List<Size?>(), others = List<Size>(), displaced = List<Size>()
-  for meeting in 0..meetings.size {
-    (party, asked) = (model_party(today, meeting), model_asked(yesterday, today, meeting))
-    passes = party.all(
-      date => model_entry(yesterday, today, date) is some((entry, name))
-        and entry.start.minutes <= meetings[date].start.minutes
-        and meetings[date].end.minutes <= entry.end.minutes
-        and asked is some(room)
-        and today.calendar.office.rooms[room].name == name
-    )
-    kept.push(if passes { asked } else { none })
-    has_entry =
-      model_series(today, meeting).any(date => model_entry(yesterday, today, date) is not none)
-    if has_entry and not passes and party[0] == meeting and not model_is_over(today, meeting) {
-      others.push(meeting)
-    }
-  }
-
-  others.sort_by(
-    meeting => (
-      -today.calendar.booking(meeting).attendees * model_party(today, meeting).size,
-      meetings[meeting].booking,
-    )
-  )
-
-  // Those who are turned away ask once more, since the displaced let go of their past dates.
-  passing = copy kept
-  for is_last_turn in [false, true] {
-    for meeting in others {
-      if kept[meeting] is not none { continue }
-      series = model_series(today, meeting)
-      for date in series { kept[date] = none }
-      if model_asked(yesterday, today, meeting) is some(room)
-          and model_has_space(today, kept, room, meeting) {
-        for date in model_party(today, meeting) { kept[date] = room }
-        for date in series {
-          if passing[date] == room and model_has_space(today, kept, room, date) {
-            kept[date] = room
-          }
-        }
-      } else if is_last_turn {
-        displaced.push(meeting)
-      }
-    }
-  }
-
-  (kept, displaced)
-}
-
 test "after any day's changes, rooms are kept as the steps say, and nothing is wasted" {
   bounds = Bounds { ..ample, max_chain: each(0, 1, 3) }
   for seed in 0..150 {
     (yesterday, today) = two_days(u64(seed), bounds, office => changed_office(u64(seed), office))
-    (kept, displaced) = model_kept(yesterday, today)
+    (kept, displaced) = model.kept_rooms(yesterday, today)
     expect today.kept == kept
     for meeting, room in today.after {
-      expect not model_can_be_spared(today, meeting)
+      expect not model.can_be_spared(today, meeting)
       if room is none {
         expect kept[meeting] is none
-        expect not model_has_chain(today, today.after, meeting, bounds.max_chain, [])
+        expect not model.has_chain(today, today.after, meeting, bounds.max_chain, [])
       }
     }
 
     for meeting in displaced {
-      asked = model_asked(yesterday, today, meeting) else continue
+      asked = model.asked_room(yesterday, today, meeting) else continue
       expect today.after[meeting] == asked
-        or not model_has_space(today, today.after, asked, meeting)
+        or not model.has_space(today, today.after, asked, meeting)
     }
 
     // The first displaced meeting that has a free room is placed, whoever else wants it.
     first = displaced.first() else continue
     for number, room in today.calendar.office.rooms {
-      if model_suits(room, today.calendar.booking(first))
-          and model_has_space(today, kept, number, first) {
+      if model.suits(room, today.calendar.booking(first))
+          and model.has_space(today, kept, number, first) {
         expect today.after[first] is not none
       }
     }
@@ -893,8 +687,8 @@ test "at any time, rooms are kept as the steps say, by the dates that aren't ove
     now = hour([10, 12, 20, 34, 36, 44, 60, 100][seed % 8])
     (yesterday, today) =
       two_days(u64(seed), ample, office => changed_office(u64(seed), office), now)
-    expect today.kept == model_kept(yesterday, today).0
-    for meeting in 0..today.after.size { expect not model_can_be_spared(today, meeting) }
+    expect today.kept == model.kept_rooms(yesterday, today).0
+    for meeting in 0..today.after.size { expect not model.can_be_spared(today, meeting) }
   }
 }
 
@@ -905,10 +699,10 @@ test "after any day's changes, the gains and notices compare each meeting with i
   (yesterday, today) = two_days(seed, ample, office => changed_office(seed, office), now)
   var gained = List<Size>(), notices = Map<Text, List<Size>>()
   for meeting, room in today.after {
-    had = model_entry(yesterday, today, meeting).map(((_, name)) => name)
+    had = model.entry_of(yesterday, today, meeting).map(((_, name)) => name)
     has = room.map(number => Text(today.calendar.office.rooms[number].name))
     expect today.baseline.announced[meeting].map(number => today.baseline.room_names[number]) == had
-    if had == has or model_is_over(today, meeting) { continue }
+    if had == has or model.is_over(today, meeting) { continue }
     if had is none {
       gained.push(meeting)
     } else {
@@ -938,84 +732,40 @@ fn rerun(seed: u64, bounds: Bounds, is_announced: Bool, now: WallTime?) -> Outco
 // Returns an hour of the first or second morning, when a crowded office's meetings start.
 fn busy_hour(seed: Int) -> WallTime { hour([9, 10, 11, 12, 33, 34, 35][seed % 7]) }
 
-// Lists the meetings that have an kept room, and have started or are in a one-room series that has.
-fn model_pinned(plan: Plan, now: WallTime) -> List<Size> {
-  var pinned = List<Size>()
-  for index, meeting in plan.calendar.meetings {
-    if meeting.start.minutes <= now.minutes {
-      pinned.extend(model_series(plan, index).filter(date => plan.kept[date] is not none))
-    }
-  }
-
-  pinned
-}
-
-fn model_has_past(plan: Plan) -> Bool {
-  List.filled_by(plan.after.size, meeting => model_is_over(plan, meeting)).has(true)
-}
-
 test "at any time, started meetings stay, and no simple chain of the others is missed" {
   (bounds, is_announced) = (Bounds { ..ample, max_chain: each(1, 3) }, each(false, true))
   for seed in 0..150 {
     plan = rerun(u64(seed), bounds, is_announced, busy_hour(seed)).plan
-    if not is_announced or not model_has_past(plan) {
+    if not is_announced or not model.has_past(plan) {
       expect plan.kept == rerun(u64(seed), bounds, is_announced, none).plan.kept
     }
 
-    pinned = model_pinned(plan, busy_hour(seed))
+    pinned = model.pinned_meetings(plan, busy_hour(seed))
     for meeting, room in plan.after {
       expect room == plan.kept[meeting] or not pinned.has(meeting)
       expect room is not none
-        or model_is_over(plan, meeting)
-        or not model_has_chain(plan, plan.after, meeting, bounds.max_chain, pinned)
+        or model.is_over(plan, meeting)
+        or not model.has_chain(plan, plan.after, meeting, bounds.max_chain, pinned)
     }
   }
-}
-
-// Returns true if at one minute, a chain that moves no pinned meeting leads to an empty room.
-fn model_reaches_empty_room(plan: Plan, meeting: Size, minute: Int, pinned: [Size]) -> Bool {
-  meetings = plan.calendar.meetings
-  under_way = List
-    .filled_by(meetings.size, other => Size(other))
-    .filter(other => meetings[other].start.minutes <= minute < meetings[other].end.minutes)
-  for number, room in plan.calendar.office.rooms {
-    if not model_suits(room, plan.calendar.booking(meeting)) { continue }
-    other = under_way.first_where(held => plan.after[held] == number) else return true
-    if pinned.has(other) { continue }
-    if model_reaches_empty_room(plan, other, minute, pinned + [other]) { return true }
-  }
-
-  false
-}
-
-// A generated office's times are all on the half hour.
-fn model_is_shut_out(plan: Plan, meeting: Size, pinned: [Size]) -> Bool {
-  for date in model_party(plan, meeting) {
-    Meeting { start, end, .. } = plan.calendar.meetings[date]
-    for minute in start.minutes..end.minutes by 30 {
-      if not model_reaches_empty_room(plan, date, minute, pinned) { return true }
-    }
-  }
-
-  false
 }
 
 test "rooms can't be spared just when allowed moves reach none, and then nothing would help" {
   (bounds, is_announced) = (Bounds { ..ample, max_chain: each(0, 2) }, each(false, true))
   for seed in 0..100 {
     Outcome { plan, obstacles } = rerun(u64(seed), bounds, is_announced, busy_hour(seed))
-    pinned = model_pinned(plan, busy_hour(seed))
+    pinned = model.pinned_meetings(plan, busy_hour(seed))
     for meeting, obstacle in obstacles {
-      expect (obstacle is :over) == model_is_over(plan, meeting)
+      expect (obstacle is :over) == model.is_over(plan, meeting)
       if obstacle is :no_suitable_room | :overlaps_itself | :over { continue }
-      expect (obstacle is :no_space) == model_is_shut_out(plan, meeting, pinned)
+      expect (obstacle is :no_space) == model.is_shut_out(plan, meeting, pinned)
       if obstacle is :no_chain_found { continue }
 
       placed = List
         .filled_by(plan.after.size, other => Size(other))
         .filter(other => plan.after[other] is not none)
       var given = List<Size>()
-      expect not model_can_fit(plan, model_party(plan, meeting) + placed, edit given, pinned)
+      expect not model.can_fit(plan, model.party_of(plan, meeting) + placed, edit given, pinned)
     }
   }
 }
@@ -1034,7 +784,7 @@ test "at any time, the past is left alone, and keeps no series out of a room or 
     (meetings, listed) = (plan.calendar.meetings, plan.gained() + plan.notices().values().join([]))
     for meeting, given in plan.after {
       booking = plan.calendar.booking(meeting)
-      dates = model_series(plan, meeting)
+      dates = model.series_of(plan, meeting)
       expect Set.of(dates.filter_map(date => plan.after[date])).size <= 1
 
       if meetings[meeting].end.minutes <= now.minutes {
@@ -1049,12 +799,12 @@ test "at any time, the past is left alone, and keeps no series out of a room or 
         var has_clash = false
         for other, held in plan.after {
           if held != number and not needed.has(other) { continue }
-          if needed.any(date => date != other and model_overlap(meetings[date], meetings[other])) {
+          if needed.any(date => date != other and model.overlap(meetings[date], meetings[other])) {
             has_clash = true
           }
         }
 
-        expect has_clash or not model_suits(room, booking)
+        expect has_clash or not model.suits(room, booking)
       }
     }
   }
