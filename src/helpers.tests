@@ -1,9 +1,13 @@
-// Ways to build offices for the other tests.
+// Ways to build offices and reshuffle them, for the other tests.
 import random
 import ./announcement { Announcement, Place }
 import ./calendar { Calendar }
+import ./json_report
 import ./office { Booking, Name, Office, Positive, Repeat, Room }
+import ./plan { Plan }
+import ./reshuffle { Outcome, reshuffle }
 import ./roombook { Roombook }
+import ./search { Bounds }
 import ./suitable { Filter }
 import ./wall_time { WallTime }
 
@@ -125,4 +129,20 @@ pub fn changed_office(seed: u64, office: Office) -> Office {
   rng.shuffle(edit rooms)
   rng.shuffle(edit bookings)
   Office { rooms, bookings }
+}
+
+pub const ample = Bounds { max_chain: 4, max_tries: 1_000_000 }
+
+// Runs the daily round, and returns yesterday's plan and what comes of today. Today starts from
+// yesterday's JSON, or else from first fit.
+pub fn two_days(
+  office: Office,
+  changed: Office,
+  bounds: Bounds = ample,
+  now: WallTime? = none,
+  is_announced: Bool = true,
+) -> (Plan, Outcome) {
+  yesterday = reshuffle(office, bounds)
+  from = Announcement.read(json_report.as_json(yesterday))
+  (yesterday.plan, reshuffle(changed, bounds, if is_announced { from } else { none }, now))
 }

@@ -1,15 +1,10 @@
 // These tests read the report back, and compare it with what the two schedules say.
-import ./announcement { Announcement }
-import ./json_report
-import ./helpers { changed_office, crowded_office, daily, hall_and_nook, hour, once }
+import ./helpers { changed_office, crowded_office, daily, hall_and_nook, hour, once, two_days }
 import ./office { Office }
 import ./reshuffle { reshuffle }
 import ./search { Bounds }
-import ./wall_time { WallTime }
 
-fn outcome_of(office: Office, from: Announcement? = none, now: WallTime? = none) -> Outcome {
-  reshuffle(office, Bounds { max_chain: 2, max_tries: 100 }, from, now)
-}
+const bounds = Bounds { max_chain: 2, max_tries: 100 }
 
 // Keeps a line's indent, and drops the padding between its columns.
 fn unpadded(line: Str) -> Text {
@@ -81,21 +76,21 @@ fn expect_full_report(outcome: Outcome, is_announced: Bool = false) {
 test "the report has each gain, each move under its organizer, and each meeting left out" (
   seed: u64,
 ) {
-  expect_full_report(outcome_of(crowded_office(seed, 10, 30)))
+  expect_full_report(reshuffle(crowded_office(seed, 10, 30), bounds))
 }
 
 test "from an announced schedule, it also has each closed room and each lost one" (seed: u64) {
   office = crowded_office(seed, 10, 30)
-  from = Announcement.read(json_report.as_json(outcome_of(office)))
-  expect_full_report(outcome_of(changed_office(seed, office), from), is_announced: true)
+  (_, today) = two_days(office, changed_office(seed, office), bounds)
+  expect_full_report(today, is_announced: true)
 }
 
 test "at any time, it only counts the meetings that are over and have no room" (seed: u64) {
   office = crowded_office(seed, 10, 30)
-  from = Announcement.read(json_report.as_json(outcome_of(office)))
   now = hour(each(12, 35))
-  expect_full_report(outcome_of(office, now: now))
-  expect_full_report(outcome_of(changed_office(seed, office), from, now), is_announced: true)
+  expect_full_report(reshuffle(office, bounds, now: now))
+  (_, today) = two_days(office, changed_office(seed, office), bounds, now)
+  expect_full_report(today, is_announced: true)
 }
 
 test "nothing is left out for an organizer with many moves, or when there are many to tell" {
@@ -107,7 +102,7 @@ test "nothing is left out for an organizer with many moves, or when there are ma
     }
   }
 
-  outcome = outcome_of(office)
+  outcome = reshuffle(office, bounds)
   expect outcome.plan.notices().values().map(moved => moved.size) == List.filled(organizers, dates)
   expect_full_report(outcome)
 }

@@ -1,15 +1,13 @@
 import ./calendar { BadMeeting }
 import ./helpers {
-  announce, changed_office, crowded_office, daily, expand, hall_and_nook, hour, once, one_each,
-  room,
+  ample, two_days, announce, changed_office, crowded_office, daily, expand, hall_and_nook, hour,
+  once, one_each, room,
 }
 import ./json_report
 import ./model
 import ./office { Booking, Name, Repeat, Room }
 import ./roombook { Meeting }
 import ./suitable { BadFilter }
-
-const ample = Bounds { max_chain: 4, max_tries: 1_000_000 }
 
 // Returns each meeting's id and new room, in order of time.
 fn new_rooms(
@@ -638,23 +636,12 @@ test "a meeting is only called impossible if no rearrangement at all has space f
   }
 }
 
-// Runs the daily round on a crowded office, and returns yesterday's plan and today's.
-fn two_days(
-  seed: u64,
-  bounds: Bounds,
-  change: fn(Office) -> Office,
-  now: WallTime? = none,
-) -> (Plan, Plan) {
-  office = crowded_office(seed, 6, 16)
-  yesterday = reshuffle(office, bounds)
-  from = Announcement.read(json_report.as_json(yesterday))
-  (yesterday.plan, reshuffle(change(office), bounds, from, now).plan)
-}
-
 test "after any day's changes, rooms are kept as the steps say, and nothing is wasted" {
   bounds = Bounds { ..ample, max_chain: each(0, 1, 3) }
   for seed in 0..150 {
-    (yesterday, today) = two_days(u64(seed), bounds, office => changed_office(u64(seed), office))
+    office = crowded_office(u64(seed), 6, 16)
+    (yesterday, Outcome { plan: today, .. }) =
+      two_days(office, changed_office(u64(seed), office), bounds)
     (kept, displaced) = model.kept_rooms(yesterday, today)
     expect today.kept == kept
     for meeting, room in today.after {
@@ -685,8 +672,9 @@ test "after any day's changes, rooms are kept as the steps say, and nothing is w
 test "at any time, rooms are kept as the steps say, by the dates that aren't over" {
   for seed in 0..400 {
     now = hour([10, 12, 20, 34, 36, 44, 60, 100][seed % 8])
-    (yesterday, today) =
-      two_days(u64(seed), ample, office => changed_office(u64(seed), office), now)
+    office = crowded_office(u64(seed), 6, 16)
+    (yesterday, Outcome { plan: today, .. }) =
+      two_days(office, changed_office(u64(seed), office), now: now)
     expect today.kept == model.kept_rooms(yesterday, today).0
     for meeting in 0..today.after.size { expect not model.can_be_spared(today, meeting) }
   }
@@ -696,7 +684,9 @@ test "after any day's changes, the gains and notices compare each meeting with i
   seed: u64,
 ) {
   now = each(none, some(hour(34)))
-  (yesterday, today) = two_days(seed, ample, office => changed_office(seed, office), now)
+  office = crowded_office(seed, 6, 16)
+  (yesterday, Outcome { plan: today, .. }) =
+    two_days(office, changed_office(seed, office), now: now)
   var gained = List<Size>(), notices = Map<Text, List<Size>>()
   for meeting, room in today.after {
     had = model.entry_of(yesterday, today, meeting).map(((_, name)) => name)
@@ -714,19 +704,10 @@ test "after any day's changes, the gains and notices compare each meeting with i
 }
 
 test "cancellations move nobody unless something is gained" (seed: u64, canceled: Short) {
-  (_, today) = two_days(seed, ample, office => Office {
-    ..office,
-    bookings: office.bookings[canceled..].reversed(),
-  })
-
+  office = crowded_office(seed, 6, 16)
+  today =
+    two_days(office, Office { ..office, bookings: office.bookings[canceled..].reversed() }).1.plan
   expect today.notices().is_empty() or not today.gained().is_empty()
-}
-
-// Reshuffles a crowded office after a day's changes, from yesterday's rooms or from first fit.
-fn rerun(seed: u64, bounds: Bounds, is_announced: Bool, now: WallTime?) -> Outcome {
-  office = crowded_office(seed, 5, 12)
-  from = Announcement.read(json_report.as_json(reshuffle(office, bounds)))
-  reshuffle(changed_office(seed, office), bounds, if is_announced { from } else { none }, now)
 }
 
 // Returns an hour of the first or second morning, when a crowded office's meetings start.
@@ -735,9 +716,11 @@ fn busy_hour(seed: Int) -> WallTime { hour([9, 10, 11, 12, 33, 34, 35][seed % 7]
 test "at any time, started meetings stay, and no simple chain of the others is missed" {
   (bounds, is_announced) = (Bounds { ..ample, max_chain: each(1, 3) }, each(false, true))
   for seed in 0..150 {
-    plan = rerun(u64(seed), bounds, is_announced, busy_hour(seed)).plan
+    office = crowded_office(u64(seed), 5, 12)
+    changed = changed_office(u64(seed), office)
+    plan = two_days(office, changed, bounds, busy_hour(seed), is_announced).1.plan
     if not is_announced or not model.has_past(plan) {
-      expect plan.kept == rerun(u64(seed), bounds, is_announced, none).plan.kept
+      expect plan.kept == two_days(office, changed, bounds, none, is_announced).1.plan.kept
     }
 
     pinned = model.pinned_meetings(plan, busy_hour(seed))
@@ -753,7 +736,9 @@ test "at any time, started meetings stay, and no simple chain of the others is m
 test "rooms can't be spared just when allowed moves reach none, and then nothing would help" {
   (bounds, is_announced) = (Bounds { ..ample, max_chain: each(0, 2) }, each(false, true))
   for seed in 0..100 {
-    Outcome { plan, obstacles } = rerun(u64(seed), bounds, is_announced, busy_hour(seed))
+    office = crowded_office(u64(seed), 5, 12)
+    changed = changed_office(u64(seed), office)
+    Outcome { plan, obstacles } = two_days(office, changed, bounds, busy_hour(seed), is_announced).1
     pinned = model.pinned_meetings(plan, busy_hour(seed))
     for meeting, obstacle in obstacles {
       expect (obstacle is :over) == model.is_over(plan, meeting)
@@ -771,16 +756,21 @@ test "rooms can't be spared just when allowed moves reach none, and then nothing
 }
 
 test "a time before every meeting's start changes nothing" (seed: u64, is_announced: Bool) {
-  without = rerun(seed, ample, is_announced, none)
+  office = crowded_office(seed, 5, 12)
+  changed = changed_office(seed, office)
+  (_, without) = two_days(office, changed, ample, none, is_announced)
   now = WallTime { minutes: without.plan.calendar.meetings[0].start.minutes - 1 }
-  expect json_report.as_json(rerun(seed, ample, is_announced, now)) == json_report.as_json(without)
+  (_, timed) = two_days(office, changed, ample, now, is_announced)
+  expect json_report.as_json(timed) == json_report.as_json(without)
 }
 
 test "at any time, the past is left alone, and keeps no series out of a room or in two" {
   is_announced = each(false, true)
   for seed in 0..300 {
     now = hour([10, 11, 12, 13, 20, 34, 35, 36, 58, 60, 100][seed % 11])
-    plan = rerun(u64(seed), ample, is_announced, now).plan
+    office = crowded_office(u64(seed), 5, 12)
+    changed = changed_office(u64(seed), office)
+    plan = two_days(office, changed, ample, now, is_announced).1.plan
     (meetings, listed) = (plan.calendar.meetings, plan.gained() + plan.notices().values().join([]))
     for meeting, given in plan.after {
       booking = plan.calendar.booking(meeting)
