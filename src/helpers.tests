@@ -38,6 +38,11 @@ pub fn once(
   Booking { id, organizer: "{id}-lead", attendees, equipment, start: hour(from), end: hour(to) }
 }
 
+// Whoever needs a key can use just the rooms that have it.
+pub fn keyed_room(name: Str, keys: List<Name>) -> Room { room(name, 1, keys) }
+
+pub fn keyholder(id: Str, from: Int = 9, to: Int = 11) -> Booking { once(id, 1, from, to, [id]) }
+
 pub fn daily(first: Booking, count: Positive, one_room: Bool = false) -> Booking {
   Booking { ..first, repeat: Repeat { period: :day, count }, one_room }
 }
@@ -58,6 +63,9 @@ pub fn crowded_office(seed: u64, room_count: Int, booking_count: Int) -> Office 
 
   Office { rooms, bookings }
 }
+
+// Returns an hour of the first or second morning, when a crowded office's meetings start.
+pub fn busy_hour(seed: Int) -> WallTime { hour([9, 10, 11, 12, 33, 34, 35][seed % 7]) }
 
 // Has each item one time in `odds`.
 fn some_equipment(edit rng: random.Rng, odds: Positive) -> List<Name> {
@@ -132,6 +140,23 @@ pub fn changed_office(seed: u64, office: Office) -> Office {
 }
 
 pub const ample = Bounds { max_chain: 4, max_tries: 1_000_000 }
+
+// Returns each meeting's id and new room, in order of time.
+pub fn new_rooms(
+  rooms: List<Room>,
+  bookings: List<Booking>,
+  bounds: Bounds = ample,
+  from: Announcement? = none,
+  now: WallTime? = none,
+) -> Text {
+  plan = reshuffle(Office { rooms, bookings }, bounds, from, now).plan
+  List
+    .filled_by(plan.after.size, meeting => {
+      name = plan.after[meeting].map(room => rooms[room].name) else "-"
+      "{plan.calendar.booking(meeting).id}:{name}"
+    })
+    .join(" ")
+}
 
 // Runs the daily round, and returns yesterday's plan and what comes of today. Today starts from
 // yesterday's JSON, or else from first fit.

@@ -1,71 +1,12 @@
 import ./calendar { BadMeeting }
 import ./helpers {
-  ample, two_days, announce, changed_office, crowded_office, daily, expand, hall_and_nook, hour,
-  once, one_each, room,
+  ample, announce, busy_hour, changed_office, crowded_office, daily, expand, hall_and_nook, hour,
+  keyed_room, keyholder, new_rooms, once, one_each, room, two_days,
 }
 import ./json_report
 import ./model
-import ./office { Booking, Name, Repeat, Room }
-import ./roombook { Meeting }
+import ./office { Booking, Repeat, Room }
 import ./suitable { BadFilter }
-
-// Returns each meeting's id and new room, in order of time.
-fn new_rooms(
-  rooms: List<Room>,
-  bookings: List<Booking>,
-  bounds: Bounds = ample,
-  from: Announcement? = none,
-  now: WallTime? = none,
-) -> Text {
-  plan = reshuffle(Office { rooms, bookings }, bounds, from, now).plan
-  List
-    .filled_by(plan.after.size, meeting => {
-      name = plan.after[meeting].map(room => rooms[room].name) else "-"
-      "{plan.calendar.booking(meeting).id}:{name}"
-    })
-    .join(" ")
-}
-
-test "three people give up the large room to thirty" {
-  expect new_rooms(hall_and_nook(), [once("few", 3, 9, 10), once("many", 30, 9, 10)])
-    == "few:Nook many:Hall"
-}
-
-test "nobody is turned out to make space" {
-  expect new_rooms(hall_and_nook(), [once("five", 5, 9, 10), once("many", 30, 9, 10)])
-    == "five:Hall many:-"
-}
-
-test "a one-room series moves on every date, and another only on the date that's needed" {
-  many = once("many", 30, 9, 10)
-  expect new_rooms(hall_and_nook(), [daily(once("few", 3, 9, 10), 2, one_room: true), many])
-    == "few:Nook many:Hall few:Nook"
-  expect new_rooms(hall_and_nook(), [daily(once("few", 3, 9, 10), 2), many])
-    == "few:Nook many:Hall few:Hall"
-}
-
-test "a one-room series stays if one of its dates can't move" {
-  rooms = [room("Hall", 30), room("Nook", 4, ["phone"])]
-  series = daily(once("few", 3, 9, 10), 2, one_room: true)
-  expect new_rooms(rooms, [series, once("call", 2, 33, 34, ["phone"]), once("many", 30, 9, 10)])
-    == "few:Hall many:- few:Hall call:Nook"
-}
-
-test "a long series can clear its room on every date, even with the tightest bounds" {
-  bookings = [daily(once("few", 3, 9, 10), 50), daily(once("many", 30, 9, 10), 50, one_room: true)]
-  expect new_rooms(hall_and_nook(), bookings, Bounds { max_chain: 1, max_tries: 1 })
-    == List.filled(50, "few:Nook many:Hall").join(" ")
-}
-
-test "the room that upsets fewest meetings is cleared" {
-  rooms = [room("East", 30), room("West", 30), room("Nook", 4)]
-  bookings = [
-    daily(once("series", 3, 9, 10), 2, one_room: true),
-    once("single", 3, 9, 10),
-    once("many", 30, 9, 10),
-  ]
-  expect new_rooms(rooms, bookings) == "series:East single:Nook many:West series:East"
-}
 
 test "the space goes to the larger group, and on a tie to the earlier booking" {
   few = once("few", 3, 9, 11)
@@ -98,91 +39,6 @@ fn staircase(steps: Size) -> Office {
 test "a meeting is tried again for as long as others' chains open the way" {
   steps = each(2, 3, 10)
   expect reshuffle(staircase(steps), Bounds { ..ample, max_chain: 1 }).plan.gained().size == steps
-}
-
-// Whoever needs a key can use just the rooms that have it.
-fn keyed_room(name: Str, keys: List<Name>) -> Room { room(name, 1, keys) }
-
-fn keyholder(id: Str, from: Int = 9, to: Int = 11) -> Booking { once(id, 1, from, to, [id]) }
-
-test "a short chain is taken before a longer one that starts in an earlier room" {
-  rooms = [
-    keyed_room("A", ["new", "far"]),
-    keyed_room("B", ["new", "near"]),
-    keyed_room("C", ["far", "last"]),
-    keyed_room("Spare", ["near", "last"]),
-  ]
-  bookings = [keyholder("far"), keyholder("near"), keyholder("last"), keyholder("new")]
-  expect new_rooms(rooms, bookings) == "far:A near:Spare last:C new:B"
-}
-
-test "when two meetings are pushed out, each takes its own shortest chain" {
-  rooms = [
-    keyed_room("Wanted", ["new", "early", "late"]),
-    keyed_room("A", ["early", "far"]),
-    keyed_room("B", ["early", "near"]),
-    keyed_room("C", ["far", "last"]),
-    keyed_room("D", ["late", "first"]),
-    keyed_room("E", ["first", "second"]),
-    keyed_room("Spare", ["near", "last", "second"]),
-  ]
-  early = ["early", "far", "near", "last"].map(id => keyholder(id, 9, 10))
-  late = ["late", "first", "second"].map(id => keyholder(id, 10, 11))
-  expect new_rooms(rooms, early + late + [keyholder("new")])
-    == "early:B far:A near:Spare last:C new:Wanted late:D first:E second:Spare"
-}
-
-// `first` pushes the nomad to C. Then clearing either B or C for `second` moves two meetings.
-test "a meeting that has moved already doesn't count against clearing its room" {
-  rooms = [
-    keyed_room("A", ["first", "nomad"]),
-    keyed_room("B", ["second", "series"]),
-    keyed_room("C", ["second", "nomad", "late"]),
-    keyed_room("Spare", ["series", "nomad", "late"]),
-  ]
-  bookings = [
-    keyholder("nomad", 9, 10),
-    keyholder("first", 9, 10),
-    daily(keyholder("series"), 2, one_room: true),
-    keyholder("late", 10, 11),
-    keyholder("second"),
-  ]
-  expect new_rooms(rooms, bookings) == "nomad:Spare first:A series:B second:C late:Spare series:B"
-}
-
-test "a meeting that moves takes the smallest free room that suits it, and then the plainest" {
-  rooms = [
-    room("Hall", 30),
-    room("Studio", 10),
-    room("Booth", 2),
-    room("Lab", 4, ["screen"]),
-    room("Nook", 4),
-  ]
-  expect new_rooms(rooms, [once("few", 3, 9, 10), once("many", 30, 9, 10)]) == "few:Nook many:Hall"
-}
-
-// Each meeting is in a room that's one size too large, so all must move for the last to be placed.
-fn ladder(steps: Size) -> Office {
-  rooms = List.filled_by(steps + 1, n => room("r{n}", 1, ["key{n}", "key{n + 1}"]))
-  bookings = List.filled_by(steps + 1, n => once("b{n}", 1, 9, 10, ["key{(n + 1) % (steps + 1)}"]))
-  Office { rooms, bookings }
-}
-
-test "a chain is found just when it's within the bounds" {
-  steps = each(1, 2, 5, 100)
-  gains = (
-    reshuffle(ladder(steps), Bounds { ..ample, max_chain: steps }).plan.gained().size,
-    reshuffle(ladder(steps), Bounds { ..ample, max_chain: steps - 1 }).plan.gained().size,
-    reshuffle(ladder(steps), Bounds { max_chain: steps, max_tries: steps - 1 }).plan.gained().size,
-  )
-  expect gains == (1, 0, 0)
-}
-
-test "a one-room series gets its tries for each date" {
-  var office = ladder(2)
-  office.bookings = office.bookings.map(booking => daily(booking, 20, one_room: booking.id == "b2"))
-  expect reshuffle(office, Bounds { max_chain: 2, max_tries: 2 }).plan.gained().size == 20
-  expect reshuffle(office, Bounds { max_chain: 2, max_tries: 1 }).plan.gained().size == 0
 }
 
 test "a meeting that goes back to its kept room lets another go back too" {
@@ -375,37 +231,6 @@ fn refuser(office: Office) -> Text {
   "nobody"
 }
 
-test "each meeting that's left out has its reason" {
-  bookings = [
-    once("few", 3, 9, 10),
-    once("many", 30, 9, 10),
-    once("five", 5, 11, 12),
-    once("crowd", 30, 11, 12),
-    once("horde", 31, 13, 14),
-    daily(once("retreat", 3, 15, 40), 2, one_room: true),
-  ]
-  outcome = reshuffle(Office { rooms: hall_and_nook(), bookings }, Bounds { ..ample, max_chain: 0 })
-  expect outcome.obstacles == Map.of_pairs<Size, Obstacle>([
-    (1, :no_chain_found),
-    (3, :no_space),
-    (4, :no_suitable_room),
-    (5, :overlaps_itself),
-    (6, :overlaps_itself),
-  ])
-}
-
-test "a one-room series has no space if any one of its dates has none" {
-  bookings = [once("rival", 30, 33, 34), daily(once("many", 30, 9, 10), 3, one_room: true)]
-  expect reshuffle(Office { rooms: hall_and_nook(), bookings }, ample).obstacles.values()
-    == [:no_space, :no_space, :no_space]
-}
-
-test "a series that no room suits is told so, even if it also overlaps itself" {
-  bookings = [daily(once("horde", 31, 15, 40), 2, one_room: true)]
-  expect reshuffle(Office { rooms: hall_and_nook(), bookings }, ample).obstacles.values()
-    == [:no_suitable_room, :no_suitable_room]
-}
-
 test "an announced room is kept, whatever first fit would choose and however large a newcomer is" {
   bookings = [once("many", 30, 9, 10), once("five", 5, 9, 10), once("few", 3, 11, 12)]
   from = announce([("five", 9, 10, "Hall"), ("few", 11, 12, "Nook")])
@@ -446,19 +271,6 @@ test "a displaced meeting gets the room that it asked for if that ends up free" 
   expect new_rooms(rooms, bookings, from: from) == "early:A long:B"
   expect new_rooms(rooms, bookings + [keyholder("new", 8, 9)], from: from)
     == "early:Spare new:A long:A"
-}
-
-// The series keeps East on three dates, but only its first was announced there.
-test "only the dates that are in their announced room count against clearing it" {
-  rooms = [room("West", 30), room("East", 30), room("Nook", 4)]
-  bookings = [
-    daily(once("pair", 3, 9, 10), 2, one_room: true),
-    daily(once("grown", 3, 9, 10), 3, one_room: true),
-    once("many", 30, 9, 10),
-  ]
-  from = announce([("pair", 9, 10, "West"), ("pair", 33, 34, "West"), ("grown", 9, 10, "East")])
-  expect new_rooms(rooms, bookings, from: from)
-    == "pair:West grown:Nook many:East pair:West grown:Nook grown:Nook"
 }
 
 test "first fit's rooms aren't looked at when others were announced" {
@@ -572,29 +384,6 @@ test "a date that's over holds its room against a meeting under way, unless it l
   ) == "long:Hall series:- new:- series:Nook rival:Hall"
 }
 
-type Short = Int where 0 <= it <= 4
-type Crowd = Int where 4 <= it <= 16
-
-// Making a Plan validates both schedules, so this also tests that the search's answer always
-// passes.
-test "whoever is left without a room has no free room, and no simple chain to one" (
-  seed: u64,
-  crowd: Crowd,
-  max_chain: Short,
-) {
-  plan = reshuffle(crowded_office(seed, 5, crowd), Bounds { ..ample, max_chain }).plan
-  for meeting, room in plan.after {
-    expect room is not none or not model.has_chain(plan, plan.after, meeting, max_chain, [])
-  }
-}
-
-test "a search that runs out of tries still leaves a valid plan" (seed: u64, max_tries: Short) {
-  plan = reshuffle(crowded_office(seed, 6, 20), Bounds { ..ample, max_tries }).plan
-  for meeting, room in plan.after {
-    expect room is not none or not model.has_chain(plan, plan.after, meeting, 0, [])
-  }
-}
-
 // A needless move takes two chains that cross, which is rare, so this tries many large offices.
 test "nobody is moved out of a room that then stays free" {
   for seed in 0..100 {
@@ -617,22 +406,6 @@ test "nobody is moved when the one meeting in their way could have another room"
   for seed in 100..200 {
     plan = reshuffle(crowded_office(u64(seed), 16, 40), bounds).plan
     for meeting in 0..plan.after.size { expect not model.can_be_spared(plan, meeting) }
-  }
-}
-
-test "a meeting is only called impossible if no rearrangement at all has space for it" (seed: u64) {
-  Outcome { plan, obstacles } =
-    reshuffle(crowded_office(seed, 3, 8), Bounds { ..ample, max_chain: 1 })
-  for meeting, room in plan.after {
-    expect obstacles.has(meeting) == (room is none)
-    if room is not none or obstacles[meeting] is :no_chain_found { continue }
-
-    party = model.party_of(plan, meeting)
-    wanted = List
-      .filled_by(plan.after.size, other => Size(other))
-      .filter(other => plan.after[other] is not none or party.has(other))
-    var given = List<Size>()
-    expect not model.can_fit(plan, wanted, edit given)
   }
 }
 
@@ -703,15 +476,14 @@ test "after any day's changes, the gains and notices compare each meeting with i
   expect today.gained() == gained and today.notices() == notices
 }
 
-test "cancellations move nobody unless something is gained" (seed: u64, canceled: Short) {
+type Few = Int where 0 <= it <= 4
+
+test "cancellations move nobody unless something is gained" (seed: u64, canceled: Few) {
   office = crowded_office(seed, 6, 16)
   today =
     two_days(office, Office { ..office, bookings: office.bookings[canceled..].reversed() }).1.plan
   expect today.notices().is_empty() or not today.gained().is_empty()
 }
-
-// Returns an hour of the first or second morning, when a crowded office's meetings start.
-fn busy_hour(seed: Int) -> WallTime { hour([9, 10, 11, 12, 33, 34, 35][seed % 7]) }
 
 test "at any time, started meetings stay, and no simple chain of the others is missed" {
   (bounds, is_announced) = (Bounds { ..ample, max_chain: each(1, 3) }, each(false, true))
@@ -729,28 +501,6 @@ test "at any time, started meetings stay, and no simple chain of the others is m
       expect room is not none
         or model.is_over(plan, meeting)
         or not model.has_chain(plan, plan.after, meeting, bounds.max_chain, pinned)
-    }
-  }
-}
-
-test "rooms can't be spared just when allowed moves reach none, and then nothing would help" {
-  (bounds, is_announced) = (Bounds { ..ample, max_chain: each(0, 2) }, each(false, true))
-  for seed in 0..100 {
-    office = crowded_office(u64(seed), 5, 12)
-    changed = changed_office(u64(seed), office)
-    Outcome { plan, obstacles } = two_days(office, changed, bounds, busy_hour(seed), is_announced).1
-    pinned = model.pinned_meetings(plan, busy_hour(seed))
-    for meeting, obstacle in obstacles {
-      expect (obstacle is :over) == model.is_over(plan, meeting)
-      if obstacle is :no_suitable_room | :overlaps_itself | :over { continue }
-      expect (obstacle is :no_space) == model.is_shut_out(plan, meeting, pinned)
-      if obstacle is :no_chain_found { continue }
-
-      placed = List
-        .filled_by(plan.after.size, other => Size(other))
-        .filter(other => plan.after[other] is not none)
-      var given = List<Size>()
-      expect not model.can_fit(plan, model.party_of(plan, meeting) + placed, edit given, pinned)
     }
   }
 }
