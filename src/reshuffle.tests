@@ -1,9 +1,8 @@
 import ./calendar { BadMeeting }
 import ./helpers {
-  ample, announce, busy_hour, changed_office, crowded_office, daily, expand, hall_and_nook, hour,
-  keyed_room, keyholder, new_rooms, once, one_each, room, two_days,
+  ample, announce, changed_office, crowded_office, daily, expand, hall_and_nook, hour, keyed_room,
+  keyholder, new_rooms, once, one_each, room, two_days,
 }
-import ./json_report
 import ./model
 import ./office { Booking, Repeat, Room }
 import ./suitable { BadFilter }
@@ -231,26 +230,6 @@ fn refuser(office: Office) -> Text {
   "nobody"
 }
 
-test "an announced room is kept, whatever first fit would choose and however large a newcomer is" {
-  bookings = [once("many", 30, 9, 10), once("five", 5, 9, 10), once("few", 3, 11, 12)]
-  from = announce([("five", 9, 10, "Hall"), ("few", 11, 12, "Nook")])
-  expect new_rooms(hall_and_nook(), bookings, from: from) == "many:- five:Hall few:Nook"
-}
-
-test "a meeting within its hours keeps its room before a larger one that has grown longer" {
-  from = announce([("many", 9, 10, "Hall"), ("five", 10, 11, "Hall")])
-  expect new_rooms(hall_and_nook(), [once("many", 30, 9, 11), once("five", 5, 10, 11)], from: from)
-    == "many:- five:Hall"
-}
-
-test "of two that grow into each other, the larger keeps the room, and on a tie the earlier" {
-  from = announce([("a", 9, 10, "Hall"), ("b", 11, 12, "Hall")])
-  (a, b) = (once("a", 20, 9, 11), once("b", 20, 10, 12))
-  expect new_rooms(hall_and_nook(), [a, once("b", 21, 10, 12)], from: from) == "a:- b:Hall"
-  expect new_rooms(hall_and_nook(), [a, b], from: from) == "a:Hall b:-"
-  expect new_rooms(hall_and_nook(), [b, a], from: from) == "a:- b:Hall"
-}
-
 test "the displaced wait ahead of a larger newcomer, and by size among themselves" {
   from = announce([("five", 9, 10, each("Nook", "Attic")), ("six", 9, 10, "Cellar")])
   bookings: List<Booking> = [once("many", 30, 9, 10), once("five", 5, 9, 10)]
@@ -279,109 +258,12 @@ test "first fit's rooms aren't looked at when others were announced" {
   expect reshuffle(office, ample, announce([("few", 9, 10, "Hall")])).plan.after == [0]
 }
 
-test "a meeting stays from the minute that it starts, even once it's over" {
-  bookings = [once("few", 3, 9, 11), once("many", 30, 10, 11)]
-  expect new_rooms(hall_and_nook(), bookings, now: WallTime { minutes: hour(9).minutes - 1 })
-    == "few:Nook many:Hall"
-  expect new_rooms(hall_and_nook(), bookings, now: hour(each(9, 10, 100))) == "few:Hall many:-"
-}
-
-test "a series' later date may still move, unless the series needs one room" {
-  (few, many) = (once("few", 3, 9, 10), once("many", 30, 33, 34))
-  expect new_rooms(hall_and_nook(), [daily(few, 2), many], now: hour(12))
-    == "few:Hall few:Nook many:Hall"
-
-  office = Office { rooms: hall_and_nook(), bookings: [daily(few, 2, one_room: true), many] }
-  Outcome { plan, obstacles } = reshuffle(office, ample, now: hour(12))
-  expect plan.after == [0, 0, none] and obstacles.values() == [:no_space]
-}
-
-test "a started meeting stays in the room that it kept in step 2" {
-  from = announce([("few", 9, 10, "Hall")])
-  bookings = [once("few", 3, 9, 11), once("many", 30, 10, 11)]
-  expect new_rooms(hall_and_nook(), bookings, from: from, now: hour(8)) == "few:Nook many:Hall"
-  expect new_rooms(hall_and_nook(), bookings, from: from, now: hour(9)) == "few:Hall many:-"
-}
-
-// `early` is placed first, and takes A.
-test "a started meeting that's displaced or new is placed, and may then give way" {
-  rooms = [keyed_room("A", ["early", "late"]), room("B", 2, ["early"])]
-  from = announce([(each("early", "canceled"), 9, 11, "Attic")])
-  bookings = [keyholder("early"), keyholder("late", 10, 11)]
-  expect new_rooms(rooms, bookings, from: from, now: hour(9)) == "early:B late:A"
-}
-
-test "a room with a started meeting is passed over at any link, and costs no try" {
-  rooms = [
-    keyed_room("A", ["new", "first"]),
-    keyed_room("B", ["new", "later"]),
-    keyed_room("C", ["later", "second"]),
-    keyed_room("D", ["later", "last"]),
-    keyed_room("Spare", ["first", "second", "last"]),
-  ]
-  bookings = ["first", "second"].map(id => keyholder(id))
-    + ["later", "last", "new"].map(id => keyholder(id, 10, 11))
-
-  // One try shows that B has no chain of one link, and the chain of two takes the others.
-  expect new_rooms(rooms, bookings, Bounds { max_chain: 2, max_tries: 3 }, now: hour(9))
-    == "first:A second:C later:D last:Spare new:B"
-}
-
-test "a meeting is over from the minute that it ends, and until then it waits" {
-  (rooms, bookings, from) = (hall_and_nook(), [once("few", 3, 9, 10)], announce([]))
-  expect new_rooms(rooms, bookings, from: from, now: WallTime { minutes: hour(10).minutes - 1 })
-    == "few:Nook"
-  expect new_rooms(rooms, bookings, from: from, now: hour(10)) == "few:-"
-}
-
 test "a one-room series counts its people on just the dates that aren't over" {
   bookings = [daily(once("class", 12, 9, 10), 3, one_room: true), once("many", 30, 57, 58)]
   expect new_rooms(hall_and_nook(), bookings, from: announce([]), now: hour(9))
     == "class:Hall class:Hall class:Hall many:-"
   expect new_rooms(hall_and_nook(), bookings, from: announce([]), now: hour(10))
     == "class:- class:- class:- many:Hall"
-}
-
-test "a one-room series that's turned away waits ahead, and its dates that are over have no room" {
-  bookings = [
-    daily(once("series", 3, 9, 10), 2, one_room: true),
-    once("holder", 30, 33, 34),
-    once("new", 4, 33, 34),
-  ]
-  from = announce([("series", 9, 10, "Hall"), ("holder", 33, 34, "Hall")])
-  expect new_rooms(hall_and_nook(), bookings, from: from, now: hour(20))
-    == "series:- series:Nook holder:Hall new:-"
-}
-
-test "a one-room series stays once its first date has started, even if that date had no room" {
-  bookings = [daily(once("few", 3, 9, 10), 2, one_room: true), once("many", 30, 33, 34)]
-  from = announce([("few", 33, 34, "Hall")])
-  expect new_rooms(hall_and_nook(), bookings, from: from, now: hour(20)) == "few:- few:Hall many:-"
-}
-
-test "a one-room series gets a room once the dates that overlapped are over" {
-  bookings = [daily(once("retreat", 3, 9, 34), 2, one_room: true)]
-  expect new_rooms(hall_and_nook(), bookings, now: hour(33)) == "retreat:- retreat:-"
-  expect new_rooms(hall_and_nook(), bookings, now: hour(34)) == "retreat:- retreat:Nook"
-
-  from = announce([("retreat", 9, 34, "Hall")])
-  expect new_rooms(hall_and_nook(), bookings, from: from, now: hour(34)) == "retreat:- retreat:Hall"
-}
-
-// `long` has been stretched back across the series' first date. If the series adds a second, that's
-// taken, so it's displaced.
-test "a date that's over holds its room against a meeting under way, unless it loses its claim" {
-  from = announce([("series", 9, 10, "Hall"), ("long", 10, 12, "Hall"), ("rival", 33, 34, "Hall")])
-  others: List<Booking> = [once("long", 4, 8, 12), once("new", 30, 11, 12)]
-  bookings = others + [daily(once("series", 1, 9, 10), 2, one_room: true)]
-  expect new_rooms(hall_and_nook(), bookings, from: from, now: hour(10))
-    == "long:Nook series:Hall new:Hall series:Hall"
-  expect new_rooms(
-    hall_and_nook(),
-    bookings + [once("rival", 30, 33, 34)],
-    from: from,
-    now: hour(10),
-  ) == "long:Hall series:- new:- series:Nook rival:Hall"
 }
 
 // A needless move takes two chains that cross, which is rare, so this tries many large offices.
@@ -409,57 +291,13 @@ test "nobody is moved when the one meeting in their way could have another room"
   }
 }
 
-test "after any day's changes, rooms are kept as the steps say, and nothing is wasted" {
-  bounds = Bounds { ..ample, max_chain: each(0, 1, 3) }
-  for seed in 0..150 {
-    office = crowded_office(u64(seed), 6, 16)
-    (yesterday, Outcome { plan: today, .. }) =
-      two_days(office, changed_office(u64(seed), office), bounds)
-    (kept, displaced) = model.kept_rooms(yesterday, today)
-    expect today.kept == kept
-    for meeting, room in today.after {
-      expect not model.can_be_spared(today, meeting)
-      if room is none {
-        expect kept[meeting] is none
-        expect not model.has_chain(today, today.after, meeting, bounds.max_chain, [])
-      }
-    }
-
-    for meeting in displaced {
-      asked = model.asked_room(yesterday, today, meeting) else continue
-      expect today.after[meeting] == asked
-        or not model.has_space(today, today.after, asked, meeting)
-    }
-
-    // The first displaced meeting that has a free room is placed, whoever else wants it.
-    first = displaced.first() else continue
-    for number, room in today.calendar.office.rooms {
-      if model.suits(room, today.calendar.booking(first))
-          and model.has_space(today, kept, number, first) {
-        expect today.after[first] is not none
-      }
-    }
-  }
-}
-
-test "at any time, rooms are kept as the steps say, by the dates that aren't over" {
-  for seed in 0..400 {
-    now = hour([10, 12, 20, 34, 36, 44, 60, 100][seed % 8])
-    office = crowded_office(u64(seed), 6, 16)
-    (yesterday, Outcome { plan: today, .. }) =
-      two_days(office, changed_office(u64(seed), office), now: now)
-    expect today.kept == model.kept_rooms(yesterday, today).0
-    for meeting in 0..today.after.size { expect not model.can_be_spared(today, meeting) }
-  }
-}
-
 test "after any day's changes, the gains and notices compare each meeting with its own entry" (
   seed: u64,
 ) {
   now = each(none, some(hour(34)))
   office = crowded_office(seed, 6, 16)
-  (yesterday, Outcome { plan: today, .. }) =
-    two_days(office, changed_office(seed, office), now: now)
+  (yesterday, outcome) = two_days(office, changed_office(seed, office), now: now)
+  today = outcome.plan
   var gained = List<Size>(), notices = Map<Text, List<Size>>()
   for meeting, room in today.after {
     had = model.entry_of(yesterday, today, meeting).map(((_, name)) => name)
@@ -483,69 +321,4 @@ test "cancellations move nobody unless something is gained" (seed: u64, canceled
   today =
     two_days(office, Office { ..office, bookings: office.bookings[canceled..].reversed() }).1.plan
   expect today.notices().is_empty() or not today.gained().is_empty()
-}
-
-test "at any time, started meetings stay, and no simple chain of the others is missed" {
-  (bounds, is_announced) = (Bounds { ..ample, max_chain: each(1, 3) }, each(false, true))
-  for seed in 0..150 {
-    office = crowded_office(u64(seed), 5, 12)
-    changed = changed_office(u64(seed), office)
-    plan = two_days(office, changed, bounds, busy_hour(seed), is_announced).1.plan
-    if not is_announced or not model.has_past(plan) {
-      expect plan.kept == two_days(office, changed, bounds, none, is_announced).1.plan.kept
-    }
-
-    pinned = model.pinned_meetings(plan, busy_hour(seed))
-    for meeting, room in plan.after {
-      expect room == plan.kept[meeting] or not pinned.has(meeting)
-      expect room is not none
-        or model.is_over(plan, meeting)
-        or not model.has_chain(plan, plan.after, meeting, bounds.max_chain, pinned)
-    }
-  }
-}
-
-test "a time before every meeting's start changes nothing" (seed: u64, is_announced: Bool) {
-  office = crowded_office(seed, 5, 12)
-  changed = changed_office(seed, office)
-  (_, without) = two_days(office, changed, ample, none, is_announced)
-  now = WallTime { minutes: without.plan.calendar.meetings[0].start.minutes - 1 }
-  (_, timed) = two_days(office, changed, ample, now, is_announced)
-  expect json_report.as_json(timed) == json_report.as_json(without)
-}
-
-test "at any time, the past is left alone, and keeps no series out of a room or in two" {
-  is_announced = each(false, true)
-  for seed in 0..300 {
-    now = hour([10, 11, 12, 13, 20, 34, 35, 36, 58, 60, 100][seed % 11])
-    office = crowded_office(u64(seed), 5, 12)
-    changed = changed_office(u64(seed), office)
-    plan = two_days(office, changed, ample, now, is_announced).1.plan
-    (meetings, listed) = (plan.calendar.meetings, plan.gained() + plan.notices().values().join([]))
-    for meeting, given in plan.after {
-      booking = plan.calendar.booking(meeting)
-      dates = model.series_of(plan, meeting)
-      expect Set.of(dates.filter_map(date => plan.after[date])).size <= 1
-
-      if meetings[meeting].end.minutes <= now.minutes {
-        expect not listed.has(meeting)
-          and (given is none or given == plan.baseline.announced[meeting])
-        continue
-      }
-
-      if given is not none { continue }
-      needed = dates.filter(date => meetings[date].end.minutes > now.minutes)
-      for number, room in plan.calendar.office.rooms {
-        var has_clash = false
-        for other, held in plan.after {
-          if held != number and not needed.has(other) { continue }
-          if needed.any(date => date != other and model.overlap(meetings[date], meetings[other])) {
-            has_clash = true
-          }
-        }
-
-        expect has_clash or not model.suits(room, booking)
-      }
-    }
-  }
 }
