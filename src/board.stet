@@ -17,15 +17,12 @@ pub type PartyId = index of Board.parties
 
 // Meetings that move as one: a one-room series' dates that aren't over, or else a single meeting.
 pub data Party {
-  booking: Size,
   meetings: List<Size>,  // in order of time
   times: Times,
   choices: Size,          // the index of the board's list of rooms that suit it
   announced: List<Size>,  // the announced room of each that has one
   past: List<PartyId>,    // its one-room series' dates that are over, each a party of its own
-  was_announced: Bool,    // whether any of its meetings, or of those, has an announced room
   is_too_late_to_move: Bool,
-  is_over: Bool,
   asked_room: Size?,
   kept_room: Size? = none,  // It only leaves this for a gain.
   is_on_timeline: Bool = false,
@@ -47,8 +44,8 @@ type Choices {
 
 pub type Board {
   pub readonly parties: List<Party>,
-  seats: List<Seat>,        // for each party
-  party_of: List<PartyId>,  // for each meeting
+  pub readonly party_of: List<PartyId>,  // for each meeting
+  seats: List<Seat>,                     // for each party
   choices: List<Choices>,
   room_count: Size,
   occupancy: Occupancy,
@@ -109,15 +106,12 @@ fn Board.add_party(edit self, calendar: Calendar, baseline: Baseline, first: Siz
 
   room = if is_over { baseline.asked[first] } else { baseline.promised[first] }
   @parties.push(Party {
-    booking,
     times: @occupancy.times_of(meetings.map(date => calendar.meetings[date])),
     choices: calendar.suitable.list_of[booking],
     announced: meetings.filter_map(date => baseline.announced[date]),
     past: past.map(date => @party_of[date]),
-    was_announced: (past + meetings).any(date => baseline.announced[date] is not none),
     meetings,
     is_too_late_to_move: calendar.is_too_late_to_move(first),
-    is_over,
     asked_room: baseline.asked[first],
   })
 

@@ -10,6 +10,7 @@ import ./plan { BadPlan, Plan, could_still_have, nobody_waits_on_the_past }
 import ./roombook { Answer, Roombook }
 import ./schedule { validate }
 import ./search { Bounds, make_space }
+import ./waiting { waiting_list }
 import ./wall_time { WallTime }
 
 pub type Outcome {
@@ -92,11 +93,12 @@ pub fn reshuffle(
   validate(calendar, baseline.promised) catch fault { fail BadPlan.old_schedule(fault) }
 
   var board = Board(calendar, baseline)
-  keep_asked_rooms(calendar, edit board)
+  keep_asked_rooms(calendar, baseline, edit board)
   kept = board.schedule()
 
-  place_waiting(edit board, waiting_list(calendar, board), bounds)
-  shut_out = shut_out_meetings(calendar, edit board)
+  waiting = waiting_list(calendar, baseline.announced, kept).map(meeting => board.party_of[meeting])
+  place_waiting(edit board, waiting, bounds)
+  shut_out = shut_out_meetings(edit board, waiting)
   plan = Plan(calendar, baseline, kept, board.schedule())
   proof nobody_waits_on_the_past(plan)
   obstacles = find_obstacles(plan, shut_out)
@@ -105,38 +107,23 @@ pub fn reshuffle(
 
 // Step 2 of rule 7 in NOTES.md. A series that's turned away lets go of its dates that are over,
 // and those may be all that turned away a meeting that's under way. So everyone gets a second turn.
-fn keep_asked_rooms(calendar: Calendar, edit board: Board) {
+fn keep_asked_rooms(calendar: Calendar, baseline: Baseline, edit board: Board) {
   for _ in 0..2 {
-    for party in waiting_list(calendar, board) { board.keep_asked_room(party) }
+    for meeting in waiting_list(calendar, baseline.announced, board.schedule()) {
+      board.keep_asked_room(board.party_of[meeting])
+    }
   }
 }
 
-fn shut_out_meetings(calendar: Calendar, edit board: Board) -> Set<Size> {
+fn shut_out_meetings(edit board: Board, waiting: [PartyId]) -> Set<Size> {
   var meetings = Set<Size>()
-  for party in waiting_list(calendar, board) {
-    if board.is_shut_out(party) { meetings.extend(board.parties[party].meetings) }
+  for party in waiting {
+    if board.room(party) is none and board.is_shut_out(party) {
+      meetings.extend(board.parties[party].meetings)
+    }
   }
 
   meetings
-}
-
-// Lists the parties that could use a room and have none. The displaced come first, then those that
-// bring most people, and then the earlier bookings.
-fn waiting_list(calendar: Calendar, board: Board) -> List<PartyId> {
-  var waiting = List<PartyId>()
-  for id: PartyId, party in board.parties {
-    if board.room(id) is not none or party.is_over or board.rooms_for(id).is_empty() { continue }
-    if not calendar.overlaps_itself(party.booking) { waiting.push(id) }
-  }
-
-  waiting.sorted_by(id => {
-    party = board.parties[id]
-    (
-      not party.was_announced,
-      -(i128(calendar.office.bookings[party.booking].attendees) * party.meetings.size),
-      party.booking,
-    )
-  })
 }
 
 // One party's chain can open a way for another that had failed, so this goes round until nobody
@@ -144,7 +131,7 @@ fn waiting_list(calendar: Calendar, board: Board) -> List<PartyId> {
 // too, so those who still wait then get another round. The same goes for sending the displaced
 // back, which comes last because they count as gained.
 fn place_waiting(edit board: Board, take waiting: List<PartyId>, bounds: Bounds) {
-  displaced = waiting.filter(party => board.parties[party].was_announced)
+  displaced = waiting.filter(party => board.parties[party].asked_room is not none)
   loop {
     var has_gained = false, still_waiting = List<PartyId>()
     for party in waiting {

@@ -1,30 +1,11 @@
 import ./calendar { BadMeeting }
 import ./helpers {
-  ample, announce, changed_office, crowded_office, daily, expand, hall_and_nook, hour, keyed_room,
+  ample, announce, changed_office, crowded_office, expand, hall_and_nook, hour, keyed_room,
   keyholder, new_rooms, once, one_each, room, two_days,
 }
 import ./model
 import ./office { Booking, Repeat, Room }
 import ./suitable { BadFilter }
-
-test "the space goes to the larger group, and on a tie to the earlier booking" {
-  few = once("few", 3, 9, 11)
-  expect new_rooms(hall_and_nook(), [few, once("a", 20, 9, 11), once("b", 30, 10, 11)])
-    == "few:Nook a:- b:Hall"
-  expect new_rooms(hall_and_nook(), [few, once("a", 30, 10, 11), once("b", 30, 9, 11)])
-    == "few:Nook b:- a:Hall"
-}
-
-test "a one-room series counts its people once for each date, and any other series doesn't" {
-  rivals: List<Booking> = [once("few", 3, 9, 10), once("many", 30, 9, 10)]
-  class = once("class", 12, 9, 10)
-  expect new_rooms(hall_and_nook(), rivals + [daily(class, 3, one_room: true)])
-    == "few:Nook many:- class:Hall class:Hall class:Hall"
-  expect new_rooms(hall_and_nook(), rivals + [daily(class, 2, one_room: true)])
-    == "few:Nook many:Hall class:- class:-"
-  expect new_rooms(hall_and_nook(), rivals + [daily(class, 3)])
-    == "few:Nook many:Hall class:- class:Hall class:Hall"
-}
 
 // Each guest needs a host's room, and a host can only move to the next host's room. So with chains
 // of one link, each round has space for just the last guest that's still waiting.
@@ -157,7 +138,11 @@ test "a room that's freed by sparing a move goes to a meeting that's still waiti
   var board = Board(calendar, Baseline.of_first_fit(calendar, first_fit))
   board.move(PartyId.at(board.parties, 0), 2)
   board.move(PartyId.at(board.parties, 1), 0)
-  place_waiting(edit board, waiting_list(calendar, board), Bounds { max_chain: 0, max_tries: 0 })
+  place_waiting(edit board, [board.party_of[1], board.party_of[2]], Bounds {
+    max_chain: 0,
+    max_tries: 0,
+  })
+
   expect board.schedule() == [0, 1, 0]
 }
 
@@ -167,9 +152,9 @@ test "whoever gets a room from a search that spares no moves has one in the plan
     plan = reshuffle(crowded_office(u64(seed), 16, 50), bounds).plan
     var board = Board(plan.calendar, Baseline.of_first_fit(plan.calendar, plan.kept))
     loop {
-      waiting = waiting_list(plan.calendar, board)
-      for party in waiting { _ = make_space(edit board, party, bounds) }
-      if waiting_list(plan.calendar, board) == waiting { break }
+      waiting = waiting_list(plan.calendar, plan.kept, board.schedule())
+      for meeting in waiting { _ = make_space(edit board, board.party_of[meeting], bounds) }
+      if waiting_list(plan.calendar, plan.kept, board.schedule()) == waiting { break }
       undo_needless_moves(edit board)
     }
 
@@ -230,14 +215,6 @@ fn refuser(office: Office) -> Text {
   "nobody"
 }
 
-test "the displaced wait ahead of a larger newcomer, and by size among themselves" {
-  from = announce([("five", 9, 10, each("Nook", "Attic")), ("six", 9, 10, "Cellar")])
-  bookings: List<Booking> = [once("many", 30, 9, 10), once("five", 5, 9, 10)]
-  expect new_rooms(hall_and_nook(), bookings, from: from) == "many:- five:Hall"
-  expect new_rooms(hall_and_nook(), bookings + [once("six", 6, 9, 10)], from: from)
-    == "many:- five:- six:Hall"
-}
-
 // `long` is turned away from A by `early`, and takes B. Then `new` pushes `early` out of A.
 test "a displaced meeting gets the room that it asked for if that ends up free" {
   rooms = [
@@ -256,14 +233,6 @@ test "first fit's rooms aren't looked at when others were announced" {
   office = Office { rooms: hall_and_nook(), bookings: [once("few", 3, 9, 10)] }
   Roombook.schedule.answer_next(Answer { ..Roombook.schedule(office), first_fit: [7, 7] })
   expect reshuffle(office, ample, announce([("few", 9, 10, "Hall")])).plan.after == [0]
-}
-
-test "a one-room series counts its people on just the dates that aren't over" {
-  bookings = [daily(once("class", 12, 9, 10), 3, one_room: true), once("many", 30, 57, 58)]
-  expect new_rooms(hall_and_nook(), bookings, from: announce([]), now: hour(9))
-    == "class:Hall class:Hall class:Hall many:-"
-  expect new_rooms(hall_and_nook(), bookings, from: announce([]), now: hour(10))
-    == "class:- class:- class:- many:Hall"
 }
 
 // A needless move takes two chains that cross, which is rare, so this tries many large offices.
