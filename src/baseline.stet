@@ -1,9 +1,10 @@
 // What a reshuffle starts from: the rooms that people know of, and the claim that each meeting has.
 import ./announcement { Announcement, Place }
+import ./asking { asked_rooms, kept_rooms }
 import ./calendar { Calendar, are_in_one_series }
 import ./office { Room, have_distinct_names }
 import ./schedule { Schedule, booking_of }
-import ./suitable { meets_needs, suits }
+import ./suitable { meets_needs }
 
 pub type Source = first_fit | report
 
@@ -12,12 +13,16 @@ pub data Baseline {
   source: Source,
   room_names: List<Text>,  // the office's rooms, and then any announced ones that no longer exist
   announced: Schedule,     // the announced room, in `room_names`, which the report compares with
-  promised: Schedule,      // the room that it starts in, whatever others have booked
+  promised: Schedule,      // the room that it keeps whatever others have booked, by step 1
   asked: Schedule,         // the room that it asks to keep, if it could use it
+  kept: Schedule,          // the room that it has after step 2, which the search starts from
 }
 
 pub spec fn is_first_fit(baseline: Baseline, first_fit: [Size?]) -> Bool {
-  baseline.announced == first_fit and baseline.promised == first_fit and baseline.asked == first_fit
+  baseline.announced == first_fit
+    and baseline.promised == first_fit
+    and baseline.asked == first_fit
+    and baseline.kept == first_fit
 }
 
 pub fn Baseline.of_first_fit(calendar: Calendar, first_fit: Schedule) -> Baseline {
@@ -29,6 +34,7 @@ pub fn Baseline.of_first_fit(calendar: Calendar, first_fit: Schedule) -> Baselin
     announced: first_fit,
     promised: first_fit,
     asked: first_fit,
+    kept: first_fit,
   }
 }
 
@@ -116,16 +122,13 @@ pub fn Baseline.of_announcement(calendar: Calendar, announcement: Announcement) 
     meeting => places[meeting] is some(place)
       and place.start.minutes <= calendar.meetings[meeting].start.minutes
       and calendar.meetings[meeting].end.minutes <= place.end.minutes
-      and could_use(calendar, meeting, announced[meeting]),
+      and calendar.could_use(meeting, announced[meeting]),
   )
 
-  Baseline {
-    source: :report,
-    room_names,
-    announced,
-    promised: promised_rooms(calendar, announced, could_stay),
-    asked: asked_rooms(calendar, announced, could_stay),
-  }
+  promised = promised_rooms(calendar, announced, could_stay)
+  asked = asked_rooms(calendar, announced, could_stay)
+  kept = kept_rooms(calendar, announced, promised, asked)
+  Baseline { source: :report, room_names, announced, promised, asked, kept }
 }
 
 fn match_entry(calendar: Calendar, announcement: Announcement, meeting: Size) -> Place? {
@@ -196,40 +199,4 @@ fn promised_rooms(calendar: Calendar, announced: [Size?], could_stay: [Bool]) ->
         or announced[meeting] == series_rooms[calendar.meetings[meeting].booking])
     if stays { announced[meeting] } else { none }
   })
-}
-
-// A one-room series asks for its next announced room, or else for its last, and for no other if
-// that won't do. A meeting that's over only asks for its own, and only if it would pass step 1 by
-// itself.
-fn asked_rooms(calendar: Calendar, announced: [Size?], could_stay: [Bool]) -> Schedule {
-  series_rooms = List.filled_by(calendar.by_booking.size, booking => {
-    if calendar.overlaps_itself(booking) { return none }
-    next = calendar.dates_left(booking).first_where(date => announced[date] is not none)
-    announced[
-      next else try calendar.by_booking[booking].last_where(date => announced[date] is not none)
-    ]
-  })
-
-  List.filled_by(announced.size, meeting => {
-    room = if calendar.booking(meeting).one_room {
-      series_rooms[calendar.meetings[meeting].booking]
-    } else {
-      announced[meeting]
-    }
-
-    may_ask = if calendar.is_over(meeting) {
-      could_stay[meeting] and room == announced[meeting]
-    } else {
-      could_use(calendar, meeting, room)
-    }
-
-    if may_ask { room } else { none }
-  })
-}
-
-// Returns true if an announced room still exists, and suits a meeting.
-fn could_use(calendar: Calendar, meeting: Size, announced: Size?) -> Bool {
-  announced is some(number)
-    and calendar.office.rooms.get(number) is some(room)
-    and suits(room, calendar.booking(meeting))
 }

@@ -21,10 +21,8 @@ pub data Party {
   times: Times,
   choices: Size,          // the index of the board's list of rooms that suit it
   announced: List<Size>,  // the announced room of each that has one
-  past: List<PartyId>,    // its one-room series' dates that are over, each a party of its own
-  is_too_late_to_move: Bool,
   asked_room: Size?,
-  kept_room: Size? = none,  // It only leaves this for a gain.
+  kept_room: Size?,  // It only leaves this for a gain.
   is_on_timeline: Bool = false,
 }
 
@@ -56,9 +54,9 @@ pub type Board {
   series_rivals: Map<PartyId, List<PartyId>>,  // for the series that have needed them
 }
 
-// Starts with just the rooms that were promised, and those that meetings that are over ask for.
+// Every party starts in its kept room.
 pub fn Board.new(calendar: Calendar, baseline: Baseline) -> Board {
-  proved require is_valid(calendar, baseline.promised)
+  proved require is_valid(calendar, baseline.kept)
 
   rooms = calendar.office.rooms
   var board = Board {
@@ -96,28 +94,19 @@ pub fn Board.new(calendar: Calendar, baseline: Baseline) -> Board {
 }
 
 fn Board.add_party(edit self, calendar: Calendar, baseline: Baseline, first: Size) -> PartyId {
-  (booking, is_over) = (calendar.meetings[first].booking, calendar.is_over(first))
-  meetings = calendar.tied_dates(first)
-  past: List<Size> = if calendar.booking(first).one_room and not is_over {
-    calendar.by_booking[booking].filter(date => date < first)
-  } else {
-    []
-  }
-
-  room = if is_over { baseline.asked[first] } else { baseline.promised[first] }
+  (meetings, kept_room) = (calendar.tied_dates(first), baseline.kept[first])
   @parties.push(Party {
     times: @occupancy.times_of(meetings.map(date => calendar.meetings[date])),
-    choices: calendar.suitable.list_of[booking],
+    choices: calendar.suitable.list_of[calendar.meetings[first].booking],
     announced: meetings.filter_map(date => baseline.announced[date]),
-    past: past.map(date => @party_of[date]),
     meetings,
-    is_too_late_to_move: calendar.is_too_late_to_move(first),
     asked_room: baseline.asked[first],
+    kept_room,
   })
 
-  @seats.push(Seat {})
+  @seats.push(Seat { is_pinned: kept_room is not none and calendar.is_too_late_to_move(first) })
   party = PartyId.at(@parties, @parties.size - 1)
-  @keep(party, room)
+  @move(party, kept_room)
   party
 }
 
@@ -259,22 +248,4 @@ fn Board.add_to_timeline(edit self, party: PartyId) {
     edit theirs = @series_rivals.get(rival) else continue
     theirs.insert(theirs.partition_point(other => other < party), party)
   }
-}
-
-// Lets a party that has no room keep the one that it asks for, if that's free. Its dates that are
-// over have held that room until now, and can only keep it if the party does.
-pub fn Board.keep_asked_room(edit self, party: PartyId) {
-  room = @parties[party].asked_room else return
-  past = copy @parties[party].past
-  for date in past { @keep(date, none) }
-  if not @is_free(room, party) { return }
-
-  @keep(party, room)
-  for date in past { @keep_asked_room(date) }
-}
-
-fn Board.keep(edit self, party: PartyId, room: Size?) {
-  @move(party, room)
-  @parties[party].kept_room = room
-  @seats[Int(party)].is_pinned = room is not none and @parties[party].is_too_late_to_move
 }

@@ -12,7 +12,7 @@ fn calendar_and_board(bookings: List<Booking>) -> (Calendar, Board) {
   answer = Roombook.schedule(office)
   calendar = Calendar(office, answer.meetings, answer.suitable)
   baseline = Baseline.of_first_fit(calendar, answer.first_fit)
-  validate(calendar, baseline.promised)
+  validate(calendar, baseline.kept)
   board = Board(calendar, baseline)
   (calendar, board)
 }

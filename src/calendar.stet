@@ -5,7 +5,7 @@ import time { DayNumber }
 import ./office { Booking, Office }
 import ./recurrence { booked_days, is_booked_on }
 import ./roombook { Meeting }
-import ./suitable { Filter, check_lists, is_right_list, lists_suitable_rooms }
+import ./suitable { Filter, check_lists, is_right_list, lists_suitable_rooms, suits }
 import ./wall_time { WallTime }
 
 pub type Calendar {
@@ -174,6 +174,13 @@ pub fn Calendar.rooms_for(self, booking: Size) -> [Size] {
   claim is_right_list(@office.rooms, @office.bookings[booking], result)
 
   @suitable.lists[@suitable.list_of[booking]]
+}
+
+// Returns true if an announced room still exists, and suits a meeting.
+pub fn Calendar.could_use(self, meeting: Size, announced: Size?) -> Bool {
+  announced is some(number)
+    and @office.rooms.get(number) is some(room)
+    and suits(room, @booking(meeting))
 }
 
 // Names a meeting for a message, as in "standup@2027-01-11T09:00".

@@ -90,29 +90,17 @@ pub fn reshuffle(
     none => Baseline.of_first_fit(calendar, first_fit)
   }
 
-  validate(calendar, baseline.promised) catch fault { fail BadPlan.old_schedule(fault) }
+  validate(calendar, baseline.kept) catch fault { fail BadPlan.old_schedule(fault) }
 
   var board = Board(calendar, baseline)
-  keep_asked_rooms(calendar, baseline, edit board)
-  kept = board.schedule()
-
-  waiting = waiting_list(calendar, baseline.announced, kept).map(meeting => board.party_of[meeting])
+  waiting = waiting_list(calendar, baseline.announced, baseline.kept)
+    .map(meeting => board.party_of[meeting])
   place_waiting(edit board, waiting, bounds)
   shut_out = shut_out_meetings(edit board, waiting)
-  plan = Plan(calendar, baseline, kept, board.schedule())
+  plan = Plan(calendar, baseline, baseline.kept, board.schedule())
   proof nobody_waits_on_the_past(plan)
   obstacles = find_obstacles(plan, shut_out)
   Outcome { plan, obstacles }
-}
-
-// Step 2 of rule 7 in NOTES.md. A series that's turned away lets go of its dates that are over,
-// and those may be all that turned away a meeting that's under way. So everyone gets a second turn.
-fn keep_asked_rooms(calendar: Calendar, baseline: Baseline, edit board: Board) {
-  for _ in 0..2 {
-    for meeting in waiting_list(calendar, baseline.announced, board.schedule()) {
-      board.keep_asked_room(board.party_of[meeting])
-    }
-  }
 }
 
 fn shut_out_meetings(edit board: Board, waiting: [PartyId]) -> Set<Size> {
