@@ -61,7 +61,7 @@ test "after any day's changes, rooms are kept as the steps say, and nothing is w
     (yesterday, outcome) = two_days(office, changed_office(u64(seed), office), bounds)
     today = outcome.plan
     (kept, displaced) = model.kept_rooms(yesterday, today)
-    expect today.kept == kept
+    expect today.baseline.kept == kept
     for meeting, room in today.after {
       expect not model.can_be_spared(today, meeting)
       if room is none {
@@ -93,7 +93,7 @@ test "at any time, rooms are kept as the steps say, by the dates that aren't ove
     office = crowded_office(u64(seed), 6, 16)
     (yesterday, outcome) = two_days(office, changed_office(u64(seed), office), now: now)
     today = outcome.plan
-    expect today.kept == model.kept_rooms(yesterday, today).0
+    expect today.baseline.kept == model.kept_rooms(yesterday, today).0
     for meeting in 0..today.after.size { expect not model.can_be_spared(today, meeting) }
   }
 }

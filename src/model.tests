@@ -60,7 +60,7 @@ pub fn pinned_meetings(plan: Plan, now: WallTime) -> List<Size> {
   var pinned = List<Size>()
   for index, meeting in plan.calendar.meetings {
     if meeting.start.minutes <= now.minutes {
-      pinned.extend(series_of(plan, index).filter(date => plan.kept[date] is not none))
+      pinned.extend(series_of(plan, index).filter(date => plan.baseline.kept[date] is not none))
     }
   }
 
@@ -110,7 +110,7 @@ pub fn has_chain(
 }
 
 pub fn can_be_spared(plan: Plan, meeting: Size) -> Bool {
-  kept_room = plan.kept[meeting] else return false
+  kept_room = plan.baseline.kept[meeting] else return false
   if plan.after[meeting] == kept_room { return false }
   in_way = meetings_in_way(plan, plan.after, kept_room, meeting)
   other = in_way.first() else return true
@@ -131,7 +131,7 @@ pub fn can_fit(plan: Plan, wanted: [Size], edit given: List<Size>, pinned: [Size
   meeting = wanted.get(given.size) else return true
   booking = plan.calendar.booking(meeting)
   for number, room in plan.calendar.office.rooms {
-    if pinned.has(meeting) and plan.kept[meeting] != number { continue }
+    if pinned.has(meeting) and plan.baseline.kept[meeting] != number { continue }
     var is_allowed = suits(room, booking)
     for at, other_room in given {
       other = wanted[at]

@@ -71,12 +71,13 @@ test "at any time, started meetings stay, and no simple chain of the others is m
     changed = changed_office(u64(seed), office)
     plan = two_days(office, changed, bounds, busy_hour(seed), is_announced).1.plan
     if not is_announced or not model.has_past(plan) {
-      expect plan.kept == two_days(office, changed, bounds, none, is_announced).1.plan.kept
+      expect plan.baseline.kept
+        == two_days(office, changed, bounds, none, is_announced).1.plan.baseline.kept
     }
 
     pinned = model.pinned_meetings(plan, busy_hour(seed))
     for meeting, room in plan.after {
-      expect room == plan.kept[meeting] or not pinned.has(meeting)
+      expect room == plan.baseline.kept[meeting] or not pinned.has(meeting)
       expect room is not none
         or model.is_over(plan, meeting)
         or not model.has_chain(plan, plan.after, meeting, bounds.max_chain, pinned)

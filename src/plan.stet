@@ -16,27 +16,26 @@ import ./wall_time { WallTime }
 pub type Plan {
   pub readonly calendar: Calendar,
   pub readonly baseline: Baseline,
-  pub readonly kept: Schedule,  // the rooms that the search started from
   pub readonly after: Schedule,
 }
-  claim is_valid(@calendar, @kept) and is_valid(@calendar, @after)
-  claim is_valid_request(@calendar, @baseline.asked) and starts_from(@baseline, @kept)
-  claim nobody_loses_a_room(@kept, @after)
-  claim started_meetings_stay(@calendar, @kept, @after)
-  claim leaves_the_past(@calendar, @kept, @after)
+  claim is_valid(@calendar, @baseline.kept) and is_valid(@calendar, @after)
+  claim is_valid_request(@calendar, @baseline.asked) and starts_as_claimed(@baseline)
+  claim nobody_loses_a_room(@baseline.kept, @after)
+  claim started_meetings_stay(@calendar, @baseline.kept, @after)
+  claim leaves_the_past(@calendar, @baseline.kept, @after)
     and past_is_as_announced(@calendar, @baseline, @after)
   claim wastes_no_room(@calendar, @baseline.asked, @after)
-  claim every_move_is_needed(@calendar, @kept, @after)
-  claim no_move_can_be_spared(@calendar, @kept, @after)
+  claim every_move_is_needed(@calendar, @baseline.kept, @after)
+  claim no_move_can_be_spared(@calendar, @baseline.kept, @after)
 
 // A meeting starts in any room that it was promised, and in none but the one that it asked for.
-spec fn starts_from(baseline: Baseline, kept: [Size?]) -> Bool {
-  baseline.announced.size == kept.size
-    and baseline.promised.size == kept.size
-    and baseline.asked.size == kept.size
+spec fn starts_as_claimed(baseline: Baseline) -> Bool {
+  Baseline { announced, promised, asked, kept, .. } = baseline
+  announced.size == kept.size
+    and promised.size == kept.size
+    and asked.size == kept.size
     and every i in 0..kept.size {
-      (baseline.promised[i] is none or kept[i] == baseline.promised[i])
-        and (kept[i] is none or kept[i] == baseline.asked[i])
+      (promised[i] is none or kept[i] == promised[i]) and (kept[i] is none or kept[i] == asked[i])
     }
 }
 
@@ -90,35 +89,30 @@ pub BadPlan is Shown {
 }
 
 // Validates both schedules. This is the only way to make a Plan, so a search needn't be trusted.
-pub fn Plan.new(
-  take calendar: Calendar,
-  take baseline: Baseline,
-  take kept: Schedule,
-  take after: Schedule,
-) -> Plan {
+pub fn Plan.new(take calendar: Calendar, take baseline: Baseline, take after: Schedule) -> Plan {
   claim succeeds
-    == (is_valid(old calendar, old kept)
+    == (is_valid(old calendar, (old baseline).kept)
       and is_valid(old calendar, old after)
       and is_valid_request(old calendar, (old baseline).asked)
-      and starts_from(old baseline, old kept)
-      and nobody_loses_a_room(old kept, old after)
-      and started_meetings_stay(old calendar, old kept, old after)
-      and leaves_the_past(old calendar, old kept, old after)
+      and starts_as_claimed(old baseline)
+      and nobody_loses_a_room((old baseline).kept, old after)
+      and started_meetings_stay(old calendar, (old baseline).kept, old after)
+      and leaves_the_past(old calendar, (old baseline).kept, old after)
       and past_is_as_announced(old calendar, old baseline, old after)
       and wastes_no_room(old calendar, (old baseline).asked, old after)
-      and every_move_is_needed(old calendar, old kept, old after)
-      and no_move_can_be_spared(old calendar, old kept, old after))
+      and every_move_is_needed(old calendar, (old baseline).kept, old after)
+      and no_move_can_be_spared(old calendar, (old baseline).kept, old after))
   claim if succeeds {
     result.calendar == old calendar
       and result.baseline == old baseline
-      and result.kept == old kept
       and result.after == old after
   }
 
+  kept = baseline.kept
   validate(calendar, kept) catch fault { fail BadPlan.old_schedule(fault) }
   validate(calendar, after) catch fault { fail BadPlan.new_schedule(fault) }
   validate_request(calendar, baseline.asked) catch fault { fail BadPlan.old_schedule(fault) }
-  check_start(calendar, baseline, kept)
+  check_start(calendar, baseline)
   for meeting, room in kept {
     if room is none or after[meeting] == room { continue }
     if after[meeting] is none { fail BadPlan.lost_room(calendar.label(meeting)) }
@@ -135,14 +129,15 @@ pub fn Plan.new(
   check_vacancies(calendar, baseline.asked, after) catch waste { fail BadPlan.wasteful(waste) }
   check_moves(calendar, kept, after) catch needless { fail BadPlan.disruptive(needless) }
   check_sparing(calendar, kept, after) catch avoidable { fail BadPlan.unsparing(avoidable) }
-  Plan { calendar, baseline, kept: kept, after }
+  Plan { calendar, baseline, after }
 }
 
-fn check_start(calendar: Calendar, baseline: Baseline, kept: [Size?]) {
-  proved require kept.size == calendar.meetings.size and baseline.asked.size == kept.size
-  claim succeeds == starts_from(baseline, kept)
+fn check_start(calendar: Calendar, baseline: Baseline) {
+  proved require baseline.kept.size == calendar.meetings.size
+    and baseline.asked.size == baseline.kept.size
+  claim succeeds == starts_as_claimed(baseline)
 
-  Baseline { announced, promised, asked, .. } = baseline
+  Baseline { announced, promised, asked, kept, .. } = baseline
   if announced.size != kept.size or promised.size != kept.size {
     fail BadPlan.old_schedule(:wrong_size)
   }
@@ -269,7 +264,7 @@ pub proof fn a_quiet_day_moves_nobody(plan: Plan, announcement: Announcement) {
 
   claim plan.after == plan.baseline.announced
 
-  no_gain_means_no_move(plan.calendar, plan.kept, plan.after)
+  no_gain_means_no_move(plan.calendar, plan.baseline.kept, plan.after)
 }
 
 // If I've sat down where I was told to, and ask for no more, nobody else is sent there meanwhile.

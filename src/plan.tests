@@ -9,7 +9,7 @@ fn sample(now: WallTime? = none) -> Calendar {
 }
 
 fn plan_of(kept: Schedule, after: Schedule) -> Plan {
-  Plan(sample(), Baseline.of_first_fit(sample(), kept), kept, after)
+  Plan(sample(), Baseline.of_first_fit(sample(), kept), after)
 }
 
 test "a plan lists what was gained, and only the dates that moved" {
@@ -32,7 +32,7 @@ test "a fault in either schedule is refused, and so is a lost room" {
 fn plan_at(now: WallTime?) -> Plan {
   kept: Schedule = [hall, none, hall]
   baseline = Baseline.of_first_fit(sample(), kept)
-  Plan(sample(now), baseline, kept, [nook, hall, hall])
+  Plan(sample(now), baseline, [nook, hall, hall])
 }
 
 test "a plan can't move a meeting from the minute that it starts, even once it's over" {
@@ -49,29 +49,36 @@ test "a plan that wastes a room is refused" {
 
 // `few` was announced in the hall, and so was `many`, which asks to keep it for longer.
 fn contested() -> Baseline {
-  Baseline { ..Baseline.of_first_fit(sample(), [hall, hall, hall]), promised: [hall, none, hall] }
+  Baseline {
+    ..Baseline.of_first_fit(sample(), [hall, hall, hall]),
+    promised: [hall, none, hall],
+    kept: [hall, none, hall],
+  }
 }
 
 test "the gains and notices go by what was announced, and not by what was kept" {
-  plan = Plan(sample(), contested(), [hall, none, hall], [nook, hall, hall])
+  plan = Plan(sample(), contested(), [nook, hall, hall])
   expect plan.gained() == [] and plan.notices().values() == [[0]]
-  expect Plan(sample(), contested(), [hall, none, hall], [hall, none, hall]).notices().keys()
-    == ["many-lead"]
+  expect Plan(sample(), contested(), [hall, none, hall]).notices().keys() == ["many-lead"]
 }
 
 test "a plan has to start with each promised room, and with no room that wasn't asked for" {
   stolen: Schedule = [each(none, some(Size(nook))), hall, hall]
-  expect Plan(sample(), contested(), stolen, stolen) fails :wrong_start("few@2027-01-11T09:00")
-
-  unasked = Baseline.of_first_fit(sample(), [nook, none, hall])
-  expect Plan(sample(), unasked, [nook, hall, hall], [nook, hall, hall]) fails :wrong_start(
-    "many@2027-01-11T09:00"
+  expect Plan(sample(), Baseline { ..contested(), kept: stolen }, stolen) fails :wrong_start(
+    "few@2027-01-11T09:00"
   )
+
+  unasked = Baseline {
+    ..Baseline.of_first_fit(sample(), [nook, none, hall]),
+    kept: [nook, hall, hall],
+  }
+
+  expect Plan(sample(), unasked, [nook, hall, hall]) fails :wrong_start("many@2027-01-11T09:00")
 }
 
 test "a displaced meeting has to get the room that it asked for if that's free" {
-  displaced = Baseline { ..contested(), promised: [hall, none, none] }
-  expect Plan(sample(), displaced, [hall, none, none], [hall, none, nook]) fails :wasteful(
+  displaced = Baseline { ..contested(), promised: [hall, none, none], kept: [hall, none, none] }
+  expect Plan(sample(), displaced, [hall, none, nook]) fails :wasteful(
     :needless_move("few@2027-01-12T09:00")
   )
 }
@@ -79,8 +86,8 @@ test "a displaced meeting has to get the room that it asked for if that's free" 
 test "a meeting that's over can't be given a room, even a free one, and needn't be" {
   kept: Schedule = [none, none, hall]
   baseline = Baseline.of_first_fit(sample(), kept)
-  expect Plan(sample(hour(10)), baseline, kept, kept).gained() == []
-  expect Plan(sample(hour(10)), baseline, kept, [none, hall, hall]) fails :too_late(
+  expect Plan(sample(hour(10)), baseline, kept).gained() == []
+  expect Plan(sample(hour(10)), baseline, [none, hall, hall]) fails :too_late(
     "many@2027-01-11T09:00"
   )
 }
@@ -90,7 +97,5 @@ test "a one-room series can't move once its first date has started, even without
   calendar = expand(Office { rooms: hall_and_nook(), bookings }, hour(10))
   kept: Schedule = [none, hall, none]
   baseline = Baseline.of_first_fit(calendar, kept)
-  expect Plan(calendar, baseline, kept, [none, nook, hall]) fails :interrupted(
-    "few@2027-01-12T09:00"
-  )
+  expect Plan(calendar, baseline, [none, nook, hall]) fails :interrupted("few@2027-01-12T09:00")
 }

@@ -24,7 +24,7 @@ fn expected_lines(outcome: Outcome, is_announced: Bool) -> List<Text> {
     from = if is_announced {
       plan.baseline.announced[index].map(room => plan.baseline.room_names[room])
     } else {
-      plan.kept[index].map(room => Text(rooms[room].name))
+      plan.baseline.kept[index].map(room => Text(rooms[room].name))
     }
 
     to = plan.after[index].map(room => Text(rooms[room].name))

@@ -32,10 +32,7 @@ pub fn reshuffle(
       and any Roombook.schedule(asked) returned answer {
         asked == old office
           and result.plan.calendar.meetings == answer.meetings
-          and if from is none {
-            result.plan.kept == answer.first_fit
-              and is_first_fit(result.plan.baseline, answer.first_fit)
-          }
+          and if from is none { is_first_fit(result.plan.baseline, answer.first_fit) }
       }
   }
 
@@ -56,8 +53,8 @@ pub fn reshuffle(
   // Once a meeting has started in its kept room, it stays there, whoever needs the space.
   claim if succeeds and now is some(moment) {
     every i, meeting in result.plan.calendar.meetings {
-      if meeting.start.minutes <= moment.minutes and result.plan.kept[i] is not none {
-        result.plan.after[i] == result.plan.kept[i]
+      if meeting.start.minutes <= moment.minutes and result.plan.baseline.kept[i] is not none {
+        result.plan.after[i] == result.plan.baseline.kept[i]
       }
     }
   }
@@ -97,7 +94,7 @@ pub fn reshuffle(
     .map(meeting => board.party_of[meeting])
   place_waiting(edit board, waiting, bounds)
   shut_out = shut_out_meetings(edit board, waiting)
-  plan = Plan(calendar, baseline, baseline.kept, board.schedule())
+  plan = Plan(calendar, baseline, board.schedule())
   proof nobody_waits_on_the_past(plan)
   obstacles = find_obstacles(plan, shut_out)
   Outcome { plan, obstacles }

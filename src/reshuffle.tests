@@ -150,11 +150,11 @@ test "whoever gets a room from a search that spares no moves has one in the plan
   bounds = Bounds { max_chain: each(1, 4), max_tries: 100 }
   for seed in 0..100 {
     plan = reshuffle(crowded_office(u64(seed), 16, 50), bounds).plan
-    var board = Board(plan.calendar, Baseline.of_first_fit(plan.calendar, plan.kept))
+    var board = Board(plan.calendar, Baseline.of_first_fit(plan.calendar, plan.baseline.kept))
     loop {
-      waiting = waiting_list(plan.calendar, plan.kept, board.schedule())
+      waiting = waiting_list(plan.calendar, plan.baseline.kept, board.schedule())
       for meeting in waiting { _ = make_space(edit board, board.party_of[meeting], bounds) }
-      if waiting_list(plan.calendar, plan.kept, board.schedule()) == waiting { break }
+      if waiting_list(plan.calendar, plan.baseline.kept, board.schedule()) == waiting { break }
       undo_needless_moves(edit board)
     }
 
@@ -240,7 +240,7 @@ test "nobody is moved out of a room that then stays free" {
   for seed in 0..100 {
     plan = reshuffle(crowded_office(u64(seed), 16, 50), Bounds { ..ample, max_tries: 100 }).plan
     meetings = plan.calendar.meetings
-    for meeting, kept_room in plan.kept {
+    for meeting, kept_room in plan.baseline.kept {
       if kept_room is none or plan.after[meeting] == kept_room { continue }
       in_kept_room = List
         .filled_by(meetings.size, other => other)
