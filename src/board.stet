@@ -6,12 +6,11 @@
 // among a party's *rivals*, which are the parties that overlap it, and which don't change as anyone
 // moves.
 import bitset { BitSet }
-import sorted { SortedSet }
 import ./baseline { Baseline }
 import ./calendar { Calendar }
 import ./occupancy { Occupancy, Times }
 import ./schedule { Schedule, is_valid }
-import ./timeline { Span, Timeline }
+import ./timeline { Timeline }
 
 pub type PartyId = index of Board.parties
 
@@ -34,23 +33,19 @@ pub data Seat {
 }
 
 // The rooms in one of the filter's lists.
-type Choices {
-  smallest_first: List<Size> = [],
-  set: BitSet = BitSet(),
-  full_minutes: SortedSet<Int> = SortedSet(),  // when a party that needs one was found shut out
-}
+type Choices { smallest_first: List<Size> = [], set: BitSet = BitSet() }
 
 pub type Board {
   pub readonly parties: List<Party>,
   pub readonly party_of: List<PartyId>,  // for each meeting
   seats: List<Seat>,                     // for each party
   choices: List<Choices>,
-  room_count: Size,
+  pub readonly room_count: Size,
   occupancy: Occupancy,
 
   // This only has the parties that have been in a room, even on trial, and the series that have
   // looked for one. So a crowd that's shut out costs the others nothing.
-  timeline: Timeline,
+  pub readonly timeline: Timeline,
   series_rivals: Map<PartyId, List<PartyId>>,  // for the series that have needed them
 }
 
@@ -121,6 +116,8 @@ pub fn Board.rooms_for(self, party: PartyId) -> [Size] {
   @choices[@parties[party].choices].smallest_first
 }
 
+pub fn Board.room_set(self, party: PartyId) -> read BitSet { @choices[@parties[party].choices].set }
+
 // Lists the parties on the timeline that overlap this one, in order. It may be one of them.
 fn Board.find_rivals(self, party: PartyId) -> List<PartyId> {
   var rivals = List<PartyId>()
@@ -172,58 +169,6 @@ pub fn Board.is_free(self, room: Size, party: PartyId) -> Bool {
 // Takes the smallest, which leaves the larger rooms for those who need them.
 pub fn Board.free_room(self, party: PartyId) -> Size? {
   @occupancy.first_free(@rooms_for(party), @parties[party].times)
-}
-
-// Returns true if no rearrangement could fit a party in, because at some minute of it, every room
-// that a chain could reach is in use. Placing more meetings can't make that false again, so such a
-// minute is remembered for all who have the same choices. Don't ask in the middle of a chain.
-pub fn Board.is_shut_out(edit self, party: PartyId) -> Bool {
-  choices = @parties[party].choices
-  for meeting in @parties[party].meetings {
-    Span { start, end } = @timeline.spans[meeting]
-    var later = @choices[choices].full_minutes.iter().at_least(start)
-    if later.next() is some(minute) and minute < end { return true }
-  }
-
-  minute = @find_full_minute(party) else return false
-  _ = @choices[choices].full_minutes.add(minute)
-  true
-}
-
-fn Board.find_full_minute(self, party: PartyId) -> Int? {
-  var last_in: List<Size?> = List.filled(@room_count, none)
-  for meeting in @parties[party].meetings {
-    // Space only gets tighter when a meeting starts. That may be in any room, since a chain may
-    // need it.
-    start = @timeline.spans[meeting].start
-    for starters in @timeline.during(meeting)
-        .chunks_by(other => max(@timeline.spans[other].start, start)) {
-      for other in starters { last_in[@room(@party_of[other]) else continue] = other }
-      minute = max(@timeline.spans[starters[0]].start, start)
-      if not @reaches_empty_room(party, minute, last_in) { return minute }
-    }
-  }
-
-  none
-}
-
-// Looks at a party's rooms, then at the rooms that suit whoever could leave those, and so on.
-// `last_in` has the last meeting to have started in each room by that minute.
-fn Board.reaches_empty_room(self, party: PartyId, minute: Int, last_in: [Size?]) -> Bool {
-  var reached = @choices[@parties[party].choices].set, seen = BitSet()
-  while not seen.has_all(reached) {
-    var fresh = copy reached
-    fresh.remove_all(seen)
-    seen.add_all(fresh)
-    for room in fresh.iter() {
-      meeting = last_in[room] else return true
-      if @timeline.spans[meeting].end <= minute { return true }
-      occupant = @party_of[meeting]
-      if not @seat(occupant).is_pinned { reached.add_all(@choices[@parties[occupant].choices].set) }
-    }
-  }
-
-  false
 }
 
 // Takes a party out of its room, if it has one, and puts it in another, which has to be free.

@@ -5,7 +5,7 @@ import ./roombook { Roombook }
 import ./schedule { validate }
 import ./wall_time { WallTime }
 
-fn board_of(bookings: List<Booking>) -> Board { calendar_and_board(bookings).1 }
+pub fn board_of(bookings: List<Booking>) -> Board { calendar_and_board(bookings).1 }
 
 fn calendar_and_board(bookings: List<Booking>) -> (Calendar, Board) {
   office = Office { rooms: hall_and_nook(), bookings }
@@ -45,27 +45,6 @@ test "a room is blocked by those who overlap, and not by those who only touch" {
   expect board.blockers(hall, crowd) == [during] and not board.is_free(hall, crowd)
   board.move(during, nook)
   expect board.is_free(hall, crowd) and board.blockers(nook, crowd) == [series, during]
-}
-
-test "a party is shut out just when there's a minute with no room to spare" {
-  from = each(9, 10, 11)
-  var board = board_of([once("a", 3, 9, 11), once("b", 3, from, 12), once("crowd", 30, 9, 12)])
-  crowd = board.schedule().find(none) else panic("the hall is taken")
-  expect board.is_shut_out(board.party(crowd)) == (from < 11)
-}
-
-test "a minute that shut one party out shuts out just those who need it and have the same choices" {
-  var board = board_of([
-    once("holder", 30, 9, 10),
-    once("first", 30, 9, 10),
-    once("few", 3, 9, 10),
-    once("before", 30, 8, 9),
-    once("after", 30, 10, 11),
-  ])
-  (before, first, few, after) = (board.party(0), board.party(2), board.party(3), board.party(4))
-  for party in [before, few, after] { board.move(party, none) }
-  expect board.is_shut_out(first) and board.is_shut_out(first)
-  for party in [before, few, after] { expect not board.is_shut_out(party) }
 }
 
 // These start at hundreds of different minutes, and last from a minute to days.

@@ -10,6 +10,7 @@ import ./plan { BadPlan, Plan, could_still_have, nobody_waits_on_the_past }
 import ./roombook { Answer, Roombook }
 import ./schedule { validate }
 import ./search { Bounds, make_space }
+import ./shut_out { FullMinutes, is_shut_out }
 import ./waiting { waiting_list }
 import ./wall_time { WallTime }
 
@@ -92,36 +93,28 @@ pub fn reshuffle(
   var board = Board(calendar, baseline)
   waiting = waiting_list(calendar, baseline.announced, baseline.kept)
     .map(meeting => board.party_of[meeting])
-  place_waiting(edit board, waiting, bounds)
-  shut_out = shut_out_meetings(edit board, waiting)
+  shut_out = place_waiting(edit board, waiting, bounds)
   plan = Plan(calendar, baseline, board.schedule())
   proof nobody_waits_on_the_past(plan)
   obstacles = find_obstacles(plan, shut_out)
   Outcome { plan, obstacles }
 }
 
-fn shut_out_meetings(edit board: Board, waiting: [PartyId]) -> Set<Size> {
-  var meetings = Set<Size>()
-  for party in waiting {
-    if board.room(party) is none and board.is_shut_out(party) {
-      meetings.extend(board.parties[party].meetings)
-    }
-  }
-
-  meetings
-}
-
 // One party's chain can open a way for another that had failed, so this goes round until nobody
 // gains. Moves are only spared after that, so that sparing one can't cost a gain. It frees rooms
 // too, so those who still wait then get another round. The same goes for sending the displaced
 // back, which comes last because they count as gained.
-fn place_waiting(edit board: Board, take waiting: List<PartyId>, bounds: Bounds) {
+//
+// Returns the meetings that are shut out.
+fn place_waiting(edit board: Board, take waiting: List<PartyId>, bounds: Bounds) -> Set<Size> {
   displaced = waiting.filter(party => board.parties[party].asked_room is not none)
+  var shut_out = Set<Size>(), full_minutes = FullMinutes()
   loop {
     var has_gained = false, still_waiting = List<PartyId>()
     for party in waiting {
-      if board.is_shut_out(party) { continue }
-      if make_space(edit board, party, bounds) {
+      if is_shut_out(board, party, edit full_minutes) {
+        shut_out.extend(board.parties[party].meetings)
+      } else if make_space(edit board, party, bounds) {
         has_gained = true
       } else {
         still_waiting.push(party)
@@ -131,7 +124,7 @@ fn place_waiting(edit board: Board, take waiting: List<PartyId>, bounds: Bounds)
     waiting = still_waiting
     if not has_gained {
       if spare_moves(edit board) { continue }
-      if not return_displaced(edit board, displaced) { return }
+      if not return_displaced(edit board, displaced) { return shut_out }
     }
 
     undo_needless_moves(edit board)

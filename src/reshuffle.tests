@@ -138,7 +138,7 @@ test "a room that's freed by sparing a move goes to a meeting that's still waiti
   var board = Board(calendar, Baseline.of_first_fit(calendar, first_fit))
   board.move(PartyId.at(board.parties, 0), 2)
   board.move(PartyId.at(board.parties, 1), 0)
-  place_waiting(edit board, [board.party_of[1], board.party_of[2]], Bounds {
+  _ = place_waiting(edit board, [board.party_of[1], board.party_of[2]], Bounds {
     max_chain: 0,
     max_tries: 0,
   })
