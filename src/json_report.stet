@@ -1,5 +1,6 @@
 // The report that a program reads. Unlike the one for people, it has both schedules in full.
 import json { Json }
+import ./changes { gains_of, notices_of }
 import ./obstacle { Obstacle }
 import ./reshuffle { Outcome }
 import ./wall_time { WallTime }
@@ -28,20 +29,20 @@ pub fn as_json(outcome: Outcome) -> Text { json.encode(report_of(outcome)) + "\n
 
 fn report_of(outcome: Outcome) -> Report {
   // Each organizer who has to be told is listed, with all their moves, and nobody else is.
-  claim every organizer, _ in outcome.plan.notices() {
+  claim every organizer, _ in notices_of(outcome.plan) {
     any notice in result.notices { notice.organizer == organizer }
   }
 
   claim every notice in result.notices {
-    outcome.plan.notices().get(notice.organizer) is some(moved)
+    notices_of(outcome.plan).get(notice.organizer) is some(moved)
       and notice.moved.size == moved.size
       and every i in 0..moved.size { notice.moved[i] == entry(outcome, moved[i]) }
   }
 
   plan = outcome.plan
-  notices = plan.notices()
+  notices = notices_of(plan)
   Report {
-    gained: plan.gained().map(meeting => entry(outcome, meeting)),
+    gained: gains_of(plan).map(meeting => entry(outcome, meeting)),
     notices: notices.keys().sorted().map(organizer => Notice {
       organizer,
       moved: notices[organizer].map(meeting => entry(outcome, meeting)),

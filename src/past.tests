@@ -1,4 +1,5 @@
 // Meetings that have started or are over, by the time that --now gives.
+import ./changes { gains_of, notices_of }
 import ./helpers {
   ample, announce, busy_hour, changed_office, crowded_office, daily, hall_and_nook, hour,
   keyed_room, keyholder, new_rooms, once, room, two_days,
@@ -108,7 +109,8 @@ test "at any time, the past is left alone, and keeps no series out of a room or 
     office = crowded_office(u64(seed), 5, 12)
     changed = changed_office(u64(seed), office)
     plan = two_days(office, changed, ample, now, is_announced).1.plan
-    (meetings, listed) = (plan.calendar.meetings, plan.gained() + plan.notices().values().join([]))
+    (meetings, listed) =
+      (plan.calendar.meetings, gains_of(plan) + notices_of(plan).values().join([]))
     for meeting, given in plan.after {
       booking = plan.calendar.booking(meeting)
       dates = model.series_of(plan, meeting)

@@ -1,21 +1,16 @@
+import ./changes { gains_of }
 import ./helpers { daily, expand, hall, hall_and_nook, hour, nook, once }
 import ./office { Office }
 import ./wall_time { WallTime }
 
 // In order of time, the meetings are: few, many, and few again.
-fn sample(now: WallTime? = none) -> Calendar {
+pub fn sample(now: WallTime? = none) -> Calendar {
   bookings = [daily(once("few", 3, 9, 10), 2), once("many", 30, 9, 10)]
   expand(Office { rooms: hall_and_nook(), bookings }, now)
 }
 
-fn plan_of(kept: Schedule, after: Schedule) -> Plan {
+pub fn plan_of(kept: Schedule, after: Schedule) -> Plan {
   Plan(sample(), Baseline.of_first_fit(sample(), kept), after)
-}
-
-test "a plan lists what was gained, and only the dates that moved" {
-  plan = plan_of([hall, none, hall], [nook, hall, hall])
-  expect plan.gained() == [1]
-  expect plan.notices().keys() == ["few-lead"] and plan.notices().values() == [[0]]
 }
 
 test "a fault in either schedule is refused, and so is a lost room" {
@@ -36,8 +31,8 @@ fn plan_at(now: WallTime?) -> Plan {
 }
 
 test "a plan can't move a meeting from the minute that it starts, even once it's over" {
-  expect plan_at(none).gained() == [1]
-  expect plan_at(WallTime { minutes: hour(9).minutes - 1 }).gained() == [1]
+  expect gains_of(plan_at(none)) == [1]
+  expect gains_of(plan_at(WallTime { minutes: hour(9).minutes - 1 })) == [1]
   expect plan_at(hour(each(9, 10, 100))) fails :interrupted("few@2027-01-11T09:00")
 }
 
@@ -48,18 +43,12 @@ test "a plan that wastes a room is refused" {
 }
 
 // `few` was announced in the hall, and so was `many`, which asks to keep it for longer.
-fn contested() -> Baseline {
+pub fn contested() -> Baseline {
   Baseline {
     ..Baseline.of_first_fit(sample(), [hall, hall, hall]),
     promised: [hall, none, hall],
     kept: [hall, none, hall],
   }
-}
-
-test "the gains and notices go by what was announced, and not by what was kept" {
-  plan = Plan(sample(), contested(), [nook, hall, hall])
-  expect plan.gained() == [] and plan.notices().values() == [[0]]
-  expect Plan(sample(), contested(), [hall, none, hall]).notices().keys() == ["many-lead"]
 }
 
 test "a plan has to start with each promised room, and with no room that wasn't asked for" {
@@ -86,7 +75,7 @@ test "a displaced meeting has to get the room that it asked for if that's free" 
 test "a meeting that's over can't be given a room, even a free one, and needn't be" {
   kept: Schedule = [none, none, hall]
   baseline = Baseline.of_first_fit(sample(), kept)
-  expect Plan(sample(hour(10)), baseline, kept).gained() == []
+  expect gains_of(Plan(sample(hour(10)), baseline, kept)) == []
   expect Plan(sample(hour(10)), baseline, [none, hall, hall]) fails :too_late(
     "many@2027-01-11T09:00"
   )

@@ -1,12 +1,13 @@
 // The report that a person reads.
 import unicode
+import ./changes { gains_of, notices_of }
 import ./plan { Plan }
 import ./reshuffle { Outcome }
 import ./roombook { Meeting }
 
 pub fn as_text(outcome: Outcome) -> Text {
   // Nobody who has to be told is left out.
-  claim every organizer, moved in outcome.plan.notices() {
+  claim every organizer, moved in notices_of(outcome.plan) {
     result.contains("  {organizer}\n" + moves(outcome.plan, moved))
   }
 
@@ -25,7 +26,7 @@ fn summary(plan: Plan) -> Text {
 }
 
 fn gains(plan: Plan) -> Text {
-  gained = plan.gained()
+  gained = gains_of(plan)
   "\nMeetings gained: {gained.size.with_commas()}\n"
     + columns("  ", gained.map(meeting => row(plan, meeting, [
       plan.calendar.booking(meeting).organizer,
@@ -34,11 +35,11 @@ fn gains(plan: Plan) -> Text {
 }
 
 fn to_tell(plan: Plan) -> Text {
-  claim every organizer, moved in plan.notices() {
+  claim every organizer, moved in notices_of(plan) {
     result.contains("  {organizer}\n" + moves(plan, moved))
   }
 
-  notices = plan.notices()
+  notices = notices_of(plan)
   organizers = notices.keys().sorted()
   var text = "\nOrganizers to tell: {notices.size.with_commas()}\n"
   for at, organizer in organizers {

@@ -103,7 +103,8 @@ test "nothing is left out for an organizer with many moves, or when there are ma
   }
 
   outcome = reshuffle(office, bounds)
-  expect outcome.plan.notices().values().map(moved => moved.size) == List.filled(organizers, dates)
+  expect notices_of(outcome.plan).values().map(moved => moved.size)
+    == List.filled(organizers, dates)
   expect_full_report(outcome)
 }
 

@@ -4,9 +4,11 @@ import ./announcement { Announcement }
 import ./baseline { Baseline, follows, is_first_fit }
 import ./board { Board }
 import ./calendar { Calendar }
+import ./changes { gains_of, notices_of }
+import ./harms { could_still_have, nobody_waits_on_the_past }
 import ./obstacle { Obstacle, explains, find_obstacles }
 import ./office { Office, have_distinct_names }
-import ./plan { BadPlan, Plan, could_still_have, nobody_waits_on_the_past }
+import ./plan { BadPlan, Plan }
 import ./roombook { Answer, Roombook }
 import ./rounds { place_waiting }
 import ./schedule { validate }
@@ -66,8 +68,8 @@ pub fn reshuffle(
     every i, meeting in result.plan.calendar.meetings {
       if meeting.end.minutes <= moment.minutes {
         (result.plan.after[i] is none or result.plan.after[i] == result.plan.baseline.announced[i])
-          and not result.plan.gained().has(i)
-          and every _, moved in result.plan.notices() { not moved.has(i) }
+          and not gains_of(result.plan).has(i)
+          and every _, moved in notices_of(result.plan) { not moved.has(i) }
       }
     }
   }

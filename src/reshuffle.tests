@@ -1,8 +1,5 @@
 import ./calendar { BadMeeting }
-import ./helpers {
-  ample, announce, changed_office, crowded_office, hall_and_nook, hour, once, one_each, two_days,
-}
-import ./model
+import ./helpers { ample, announce, hall_and_nook, once, one_each }
 import ./suitable { BadFilter }
 
 fn refuser(office: Office) -> Text {
@@ -62,36 +59,4 @@ test "first fit's rooms aren't looked at when others were announced" {
   office = Office { rooms: hall_and_nook(), bookings: [once("few", 3, 9, 10)] }
   Roombook.schedule.answer_next(Answer { ..Roombook.schedule(office), first_fit: [7, 7] })
   expect reshuffle(office, ample, announce([("few", 9, 10, "Hall")])).plan.after == [0]
-}
-
-test "after any day's changes, the gains and notices compare each meeting with its own entry" (
-  seed: u64,
-) {
-  now = each(none, some(hour(34)))
-  office = crowded_office(seed, 6, 16)
-  (yesterday, outcome) = two_days(office, changed_office(seed, office), now: now)
-  today = outcome.plan
-  var gained = List<Size>(), notices = Map<Text, List<Size>>()
-  for meeting, room in today.after {
-    had = model.entry_of(yesterday, today, meeting).map(((_, name)) => name)
-    has = room.map(number => Text(today.calendar.office.rooms[number].name))
-    expect today.baseline.announced[meeting].map(number => today.baseline.room_names[number]) == had
-    if had == has or model.is_over(today, meeting) { continue }
-    if had is none {
-      gained.push(meeting)
-    } else {
-      notices.get_or_insert(today.calendar.booking(meeting).organizer, []).push(meeting)
-    }
-  }
-
-  expect today.gained() == gained and today.notices() == notices
-}
-
-type Few = Int where 0 <= it <= 4
-
-test "cancellations move nobody unless something is gained" (seed: u64, canceled: Few) {
-  office = crowded_office(seed, 6, 16)
-  today =
-    two_days(office, Office { ..office, bookings: office.bookings[canceled..].reversed() }).1.plan
-  expect today.notices().is_empty() or not today.gained().is_empty()
 }

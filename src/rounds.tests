@@ -1,4 +1,5 @@
 import ./baseline { Baseline }
+import ./changes { gains_of }
 import ./helpers { ample, crowded_office, expand, once, room }
 import ./office { Office }
 import ./reshuffle { reshuffle }
@@ -16,7 +17,7 @@ fn staircase(steps: Size) -> Office {
 
 test "a meeting is tried again for as long as others' chains open the way" {
   steps = each(2, 3, 10)
-  expect reshuffle(staircase(steps), Bounds { ..ample, max_chain: 1 }).plan.gained().size == steps
+  expect gains_of(reshuffle(staircase(steps), Bounds { ..ample, max_chain: 1 }).plan).size == steps
 }
 
 test "a room that's freed by sparing a move goes to a meeting that's still waiting" {

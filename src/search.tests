@@ -1,4 +1,5 @@
 // Which chain the search takes, and how far it looks.
+import ./changes { gains_of }
 import ./helpers {
   ample, announce, crowded_office, daily, hall_and_nook, keyed_room, keyholder, new_rooms, once,
   room,
@@ -124,9 +125,9 @@ test "a meeting that moves takes the smallest free room that suits it, and then 
 test "a chain is found just when it's within the bounds" {
   steps = each(1, 2, 5, 100)
   gains = (
-    reshuffle(ladder(steps), Bounds { ..ample, max_chain: steps }).plan.gained().size,
-    reshuffle(ladder(steps), Bounds { ..ample, max_chain: steps - 1 }).plan.gained().size,
-    reshuffle(ladder(steps), Bounds { max_chain: steps, max_tries: steps - 1 }).plan.gained().size,
+    gains_of(reshuffle(ladder(steps), Bounds { ..ample, max_chain: steps }).plan).size,
+    gains_of(reshuffle(ladder(steps), Bounds { ..ample, max_chain: steps - 1 }).plan).size,
+    gains_of(reshuffle(ladder(steps), Bounds { max_chain: steps, max_tries: steps - 1 }).plan).size,
   )
   expect gains == (1, 0, 0)
 }
@@ -134,8 +135,8 @@ test "a chain is found just when it's within the bounds" {
 test "a one-room series gets its tries for each date" {
   var office = ladder(2)
   office.bookings = office.bookings.map(booking => daily(booking, 20, one_room: booking.id == "b2"))
-  expect reshuffle(office, Bounds { max_chain: 2, max_tries: 2 }).plan.gained().size == 20
-  expect reshuffle(office, Bounds { max_chain: 2, max_tries: 1 }).plan.gained().size == 0
+  expect gains_of(reshuffle(office, Bounds { max_chain: 2, max_tries: 2 }).plan).size == 20
+  expect gains_of(reshuffle(office, Bounds { max_chain: 2, max_tries: 1 }).plan).size == 0
 }
 
 test "a long series can clear its room on every date, even with the tightest bounds" {
