@@ -2,6 +2,7 @@
 // that have traded rooms for nothing each find their kept one taken.
 import ./calendar { Calendar, are_apart, are_tied }
 import ./diary { are_diaries, overlapping, write_diaries }
+import ./past { leaves_the_past }
 import ./schedule { Schedule, is_valid }
 
 // No moves can be taken back, alone or together, without breaking a rule.
@@ -20,12 +21,6 @@ spec fn is_retreat(calendar: Calendar, kept: [Size?], after: [Size?], other: [Si
     and every i in 0..after.size {
       other[i] == after[i] or (kept[i] is not none and other[i] == kept[i])
     }
-}
-
-pub spec fn leaves_the_past(calendar: Calendar, kept: [Size?], after: [Size?]) -> Bool {
-  kept.size == calendar.meetings.size and after.size == kept.size and every i in 0..after.size {
-    if calendar.is_over(i) { after[i] == kept[i] }
-  }
 }
 
 pub data NeedlessMove { label: Text }

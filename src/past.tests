@@ -1,15 +1,48 @@
-// Meetings that have started or are over, by the time that --now gives.
 import ./changes { gains_of, notices_of }
 import ./helpers {
-  ample, announce, busy_hour, changed_office, crowded_office, daily, hall_and_nook, hour,
-  keyed_room, keyholder, new_rooms, once, room, two_days,
+  ample, announce, busy_hour, changed_office, crowded_office, daily, expand, hall, hall_and_nook,
+  hour, keyed_room, keyholder, new_rooms, nook, once, room, two_days,
 }
 import ./json_report
 import ./model
 import ./office { Office }
+import ./plan { Plan, sample }
 import ./reshuffle { reshuffle }
+import ./schedule { Schedule }
 import ./search { Bounds }
 import ./wall_time { WallTime }
+
+// The first date of `few` gives up the hall.
+fn plan_at(now: WallTime?) -> Plan {
+  kept: Schedule = [hall, none, hall]
+  baseline = Baseline.of_first_fit(sample(), kept)
+  Plan(sample(now), baseline, [nook, hall, hall])
+}
+
+test "a plan can't move a meeting from the minute that it starts, even once it's over" {
+  expect gains_of(plan_at(none)) == [1]
+  expect gains_of(plan_at(WallTime { minutes: hour(9).minutes - 1 })) == [1]
+  expect plan_at(hour(each(9, 10, 100))) fails :untimely(:interrupted("few@2027-01-11T09:00"))
+}
+
+test "a one-room series can't move once its first date has started, even without a room" {
+  bookings = [daily(once("few", 3, 9, 10), 2, one_room: true), once("many", 30, 33, 34)]
+  calendar = expand(Office { rooms: hall_and_nook(), bookings }, hour(10))
+  kept: Schedule = [none, hall, none]
+  baseline = Baseline.of_first_fit(calendar, kept)
+  expect Plan(calendar, baseline, [none, nook, hall]) fails :untimely(
+    :interrupted("few@2027-01-12T09:00")
+  )
+}
+
+test "a meeting that's over can't be given a room, even a free one, and needn't be" {
+  kept: Schedule = [none, none, hall]
+  baseline = Baseline.of_first_fit(sample(), kept)
+  expect gains_of(Plan(sample(hour(10)), baseline, kept)) == []
+  expect Plan(sample(hour(10)), baseline, [none, hall, hall]) fails :untimely(
+    :placed_when_over("many@2027-01-11T09:00")
+  )
+}
 
 test "a meeting stays from the minute that it starts, even once it's over" {
   bookings = [once("few", 3, 9, 11), once("many", 30, 10, 11)]

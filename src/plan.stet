@@ -1,7 +1,10 @@
 // A new schedule that has passed every check, with the baseline that it started from.
 import ./baseline { Baseline }
 import ./calendar { Calendar }
-import ./moves { NeedlessMove, check_moves, every_move_is_needed, leaves_the_past }
+import ./moves { NeedlessMove, check_moves, every_move_is_needed }
+import ./past {
+  Untimely, check_over, check_started, leaves_the_past, past_is_as_announced, started_meetings_stay,
+}
 import ./schedule { Fault, Schedule, is_valid, is_valid_request, validate, validate_request }
 import ./sparing { AvoidableMove, check_sparing, no_move_can_be_spared }
 import ./vacancy { Waste, check_vacancies, wastes_no_room }
@@ -38,29 +41,12 @@ spec fn nobody_loses_a_room(kept: [Size?], after: [Size?]) -> Bool {
   }
 }
 
-// That goes for every date of a one-room series, once its first has started.
-spec fn started_meetings_stay(calendar: Calendar, kept: [Size?], after: [Size?]) -> Bool {
-  kept.size == calendar.meetings.size and after.size == kept.size and every i in 0..after.size {
-    if calendar.is_too_late_to_move(i) and kept[i] is not none { after[i] == kept[i] }
-  }
-}
-
-// A meeting that's over has its announced room, or none.
-spec fn past_is_as_announced(calendar: Calendar, baseline: Baseline, after: [Size?]) -> Bool {
-  after.size == calendar.meetings.size
-    and baseline.announced.size == after.size
-    and every i in 0..after.size {
-      if calendar.is_over(i) { after[i] is none or after[i] == baseline.announced[i] }
-    }
-}
-
 pub type BadPlan =
   | old_schedule(Fault)
   | new_schedule(Fault)
   | wrong_start(label: Text)
   | lost_room(label: Text)
-  | interrupted(label: Text)
-  | too_late(label: Text)
+  | untimely(Untimely)
   | wasteful(Waste)
   | disruptive(NeedlessMove)
   | unsparing(AvoidableMove)
@@ -72,8 +58,7 @@ pub BadPlan is Shown {
       :new_schedule(fault) => "the new schedule is invalid: {fault}"
       :wrong_start(label) => "{label} didn't start in the room that it had a claim to"
       :lost_room(label) => "the new schedule leaves {label} without the room that it had"
-      :interrupted(label) => "the new schedule moves {label}, which has started"
-      :too_late(label) => "the new schedule gives {label} a room, though it's over"
+      :untimely(fault) => "{fault}"
       :wasteful(waste) => "the new schedule is invalid: {waste}"
       :disruptive(needless) => "the new schedule is invalid: {needless}"
       :unsparing(avoidable) => "the new schedule is invalid: {avoidable}"
@@ -106,19 +91,9 @@ pub fn Plan.new(take calendar: Calendar, take baseline: Baseline, take after: Sc
   validate(calendar, after) catch fault { fail BadPlan.new_schedule(fault) }
   validate_request(calendar, baseline.asked) catch fault { fail BadPlan.old_schedule(fault) }
   check_start(calendar, baseline)
-  for meeting, room in kept {
-    if room is none or after[meeting] == room { continue }
-    if after[meeting] is none { fail BadPlan.lost_room(calendar.label(meeting)) }
-    if calendar.is_too_late_to_move(meeting) { fail BadPlan.interrupted(calendar.label(meeting)) }
-  }
-
-  for meeting, room in after {
-    if room is none or not calendar.is_over(meeting) { continue }
-    if room != kept[meeting] or room != baseline.announced[meeting] {
-      fail BadPlan.too_late(calendar.label(meeting))
-    }
-  }
-
+  check_losses(calendar, kept, after)
+  check_started(calendar, kept, after) catch fault { fail BadPlan.untimely(fault) }
+  check_over(calendar, baseline, after) catch fault { fail BadPlan.untimely(fault) }
   check_vacancies(calendar, baseline.asked, after) catch waste { fail BadPlan.wasteful(waste) }
   check_moves(calendar, kept, after) catch needless { fail BadPlan.disruptive(needless) }
   check_sparing(calendar, kept, after) catch avoidable { fail BadPlan.unsparing(avoidable) }
@@ -139,6 +114,17 @@ fn check_start(calendar: Calendar, baseline: Baseline) {
     if (promised[meeting] is not none and room != promised[meeting])
         or (room is not none and room != asked[meeting]) {
       fail BadPlan.wrong_start(calendar.label(meeting))
+    }
+  }
+}
+
+fn check_losses(calendar: Calendar, kept: [Size?], after: [Size?]) {
+  proved require kept.size == calendar.meetings.size and after.size == kept.size
+  claim succeeds == nobody_loses_a_room(kept, after)
+
+  for meeting, room in kept {
+    if room is not none and after[meeting] is none {
+      fail BadPlan.lost_room(calendar.label(meeting))
     }
   }
 }

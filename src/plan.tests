@@ -1,5 +1,4 @@
-import ./changes { gains_of }
-import ./helpers { daily, expand, hall, hall_and_nook, hour, nook, once }
+import ./helpers { daily, expand, hall, hall_and_nook, nook, once }
 import ./office { Office }
 import ./wall_time { WallTime }
 
@@ -21,19 +20,6 @@ test "a fault in either schedule is refused, and so is a lost room" {
     :unsuitable("many@2027-01-11T09:00")
   )
   expect plan_of([hall, none, hall], [none, hall, hall]) fails :lost_room("few@2027-01-11T09:00")
-}
-
-// The first date of `few` gives up the hall.
-fn plan_at(now: WallTime?) -> Plan {
-  kept: Schedule = [hall, none, hall]
-  baseline = Baseline.of_first_fit(sample(), kept)
-  Plan(sample(now), baseline, [nook, hall, hall])
-}
-
-test "a plan can't move a meeting from the minute that it starts, even once it's over" {
-  expect gains_of(plan_at(none)) == [1]
-  expect gains_of(plan_at(WallTime { minutes: hour(9).minutes - 1 })) == [1]
-  expect plan_at(hour(each(9, 10, 100))) fails :interrupted("few@2027-01-11T09:00")
 }
 
 test "a plan that wastes a room is refused" {
@@ -70,21 +56,4 @@ test "a displaced meeting has to get the room that it asked for if that's free" 
   expect Plan(sample(), displaced, [hall, none, nook]) fails :wasteful(
     :needless_move("few@2027-01-12T09:00")
   )
-}
-
-test "a meeting that's over can't be given a room, even a free one, and needn't be" {
-  kept: Schedule = [none, none, hall]
-  baseline = Baseline.of_first_fit(sample(), kept)
-  expect gains_of(Plan(sample(hour(10)), baseline, kept)) == []
-  expect Plan(sample(hour(10)), baseline, [none, hall, hall]) fails :too_late(
-    "many@2027-01-11T09:00"
-  )
-}
-
-test "a one-room series can't move once its first date has started, even without a room" {
-  bookings = [daily(once("few", 3, 9, 10), 2, one_room: true), once("many", 30, 33, 34)]
-  calendar = expand(Office { rooms: hall_and_nook(), bookings }, hour(10))
-  kept: Schedule = [none, hall, none]
-  baseline = Baseline.of_first_fit(calendar, kept)
-  expect Plan(calendar, baseline, [none, nook, hall]) fails :interrupted("few@2027-01-12T09:00")
 }
