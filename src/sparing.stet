@@ -1,7 +1,7 @@
 // The check that nobody is moved when the one meeting in their way could have another room. A
 // one-room series counts as one meeting on either side. It shares nothing with the search's board.
 import ./calendar { Calendar, are_apart, are_tied }
-import ./diary { are_diaries, is_diary, overlapping, write_diaries }
+import ./diary { are_diaries, first_in_way, is_diary, overlapping, write_diaries }
 import ./schedule { booking_of, is_valid }
 import ./suitable { meets_needs }
 
@@ -89,7 +89,8 @@ pub fn check_sparing(calendar: Calendar, kept: [Size?], after: [Size?]) {
 
     kept_room = given else continue
     if after[meeting] == kept_room { continue }
-    other = first_in_way(calendar, after, diaries[kept_room], kept_room, meeting) else continue
+    dates = calendar.tied_dates(meeting)
+    other = first_in_way(calendar, after, diaries[kept_room], kept_room, dates) else continue
     proof tied_dates_give_way_alike(calendar, after, other, meeting)
     if could_take(calendar, after, diaries[kept_room], kept_room, meeting, other)
         and has_other_room(calendar, after, diaries, other, meeting) {
@@ -105,27 +106,6 @@ proof fn tied_dates_give_way_alike(calendar: Calendar, schedule: [Size?], a: Siz
       can_give_way(calendar, schedule, a, moved) == can_give_way(calendar, schedule, b, moved)
     }
   }
-}
-
-fn first_in_way(
-  calendar: Calendar,
-  schedule: [Size?],
-  diary: [Size],
-  room: Size,
-  meeting: Size,
-) -> Size? {
-  proved require is_valid(calendar, schedule) and is_diary(schedule, room, diary)
-  proved require meeting < schedule.size
-  claim match result {
-    some(other) => other < schedule.size and is_in_way(calendar, schedule, room, meeting, other)
-    none => every i in 0..schedule.size { not is_in_way(calendar, schedule, room, meeting, i) }
-  }
-
-  for date in calendar.tied_dates(meeting) {
-    if overlapping(calendar, schedule, diary, room, date).first() is some(other) { return other }
-  }
-
-  none
 }
 
 fn has_other_room(

@@ -2,7 +2,7 @@
 // nobody is moved from a room that they asked to keep and that stays free. It shares nothing with
 // the search's board.
 import ./calendar { Calendar, are_apart, are_tied }
-import ./diary { are_diaries, is_diary, write_diaries }
+import ./diary { are_diaries, first_in_way, write_diaries }
 import ./roombook { Meeting }
 import ./schedule { booking_of, is_valid, is_valid_request }
 import ./suitable { meets_needs }
@@ -93,7 +93,8 @@ pub fn check_vacancies(calendar: Calendar, asked: [Size?], after: [Size?]) {
 
     if asked[meeting] is some(wanted)
         and room != wanted
-        and could_take(calendar, after, diaries[wanted], wanted, meeting) {
+        and first_in_way(calendar, after, diaries[wanted], wanted, calendar.tied_dates(meeting))
+          is none {
       fail Waste.needless_move(calendar.label(meeting))
     }
   }
@@ -112,57 +113,10 @@ fn has_free_room(
 
   booking = calendar.meetings[meeting].booking
   if calendar.overlaps_itself(booking) { return false }
+  dates = calendar.tied_dates(meeting)
   for room in calendar.rooms_for(booking) {
-    if could_take(calendar, schedule, diaries[room], room, meeting) { return true }
+    if first_in_way(calendar, schedule, diaries[room], room, dates) is none { return true }
   }
 
   false
-}
-
-fn could_take(
-  calendar: Calendar,
-  schedule: [Size?],
-  diary: [Size],
-  room: Size,
-  meeting: Size,
-) -> Bool {
-  proved require is_valid(calendar, schedule) and is_diary(schedule, room, diary)
-  proved require meeting < schedule.size and not calendar.is_over(meeting)
-  claim result == is_free(calendar, schedule, room, meeting)
-
-  if not calendar.booking(meeting).one_room {
-    return has_gap(calendar, schedule, diary, room, meeting)
-  }
-
-  for date in calendar.dates_left(calendar.meetings[meeting].booking) {
-    if not has_gap(calendar, schedule, diary, room, date) { return false }
-  }
-
-  true
-}
-
-fn has_gap(
-  calendar: Calendar,
-  schedule: [Size?],
-  diary: [Size],
-  room: Size,
-  meeting: Size,
-) -> Bool {
-  proved require is_valid(calendar, schedule) and is_diary(schedule, room, diary)
-  proved require meeting < schedule.size
-  claim result == is_empty_during(calendar.meetings, schedule, room, calendar.meetings[meeting])
-
-  meetings = calendar.meetings
-
-  // A room's meetings don't overlap, so they can be searched by their ends.
-  prove every j in 0..diary.size {
-    every i in 0..j {
-      meetings[diary[i]].end.minutes <= meetings[diary[j]].start.minutes
-    }
-  }
-
-  Meeting { start, end, .. } = meetings[meeting]
-  ended = diary.partition_point(held => meetings[held].end.minutes <= start.minutes)
-  next = diary.get(ended) else return true
-  end.minutes <= meetings[next].start.minutes
 }
