@@ -115,7 +115,9 @@ fn has_free_room(
   if calendar.overlaps_itself(booking) { return false }
   dates = calendar.tied_dates(meeting)
   for room in calendar.rooms_for(booking) {
-    if first_in_way(calendar, schedule, diaries[room], room, dates) is none { return true }
+    other = first_in_way(calendar, schedule, diaries[room], room, dates)
+    prove (other is none) == is_free(calendar, schedule, room, meeting)
+    if other is none { return true }
   }
 
   false
