@@ -1,9 +1,7 @@
 #!/usr/bin/env python3
 # The built program, $PROGRAM, has to refuse a series that's too long without expanding it, however
 # it repeats, however far off its end is, and however many there are.
-import json
-import os
-import subprocess
+import program
 
 MAX_SECONDS = 10  # Each run takes a few hundredths of a second.
 
@@ -25,9 +23,7 @@ def booking(number, repeat):
 for copies in (1, 100):
     for repeat in ({**pattern, **end} for pattern in PATTERNS for end in ENDS):
         bookings = [booking(number, repeat) for number in range(copies)]
-        source = json.dumps({"rooms": [{"name": "Ash", "seats": 12}], "bookings": bookings})
-        run = subprocess.run(
-            [os.environ["PROGRAM"]], input=source, text=True, capture_output=True, timeout=MAX_SECONDS
-        )
+        office = {"rooms": [{"name": "Ash", "seats": 12}], "bookings": bookings}
+        run = program.run(office, timeout=MAX_SECONDS)
         assert (run.returncode, run.stdout) == (2, ""), repeat
         assert "booking b0 has more than 1,000 meetings" in run.stderr, (repeat, run.stderr)

@@ -1,12 +1,11 @@
 #!/usr/bin/env python3
 # Draws overbooked offices, and enlarges each in a way that gives the built program, $PROGRAM, no more
 # to decide. So it mustn't take much longer.
-import json
-import os
 import random
-import subprocess
 import time
 from datetime import datetime, timedelta
+
+import program
 
 
 def draw_rooms(rng, count):
@@ -35,15 +34,9 @@ def draw_booking(rng, number, day, step):
     }
 
 
-def run(rooms, bookings, *options):
-    command = [os.environ["PROGRAM"], "--json", *options]
-    source = json.dumps({"rooms": rooms, "bookings": bookings})
-    return subprocess.check_output(command, input=source, text=True, timeout=120)
-
-
-def seconds(*arguments):
+def seconds(rooms, bookings, *options):
     began = time.monotonic()
-    run(*arguments)
+    program.printed({"rooms": rooms, "bookings": bookings}, "--json", *options)
     return time.monotonic() - began
 
 
@@ -62,7 +55,8 @@ def check_longer_series(seed, step):
         return [{**b, "one_room": True, "repeat": {"every": "day", "count": days}} for b in bookings]
 
     drawn = [draw_booking(rng, n, 0, step) for n in range(6 * len(rooms))]
-    placed = {m["booking"] for m in json.loads(run(rooms, drawn))["meetings"] if m["old_room"]}
+    meetings = program.report({"rooms": rooms, "bookings": drawn})["meetings"]
+    placed = {meeting["booking"] for meeting in meetings if meeting["old_room"]}
     series = [booking for booking in drawn if booking["id"] in placed]
     singles = [draw_booking(rng, 1000 + n, n % 7, step) for n in range(28 * len(rooms))]
     week, year = lasting(7, series) + singles, lasting(365, series) + singles

@@ -4,12 +4,12 @@
 # It does that again for the next day, from the first day's JSON, after many changes, both with and
 # without a time in the middle of the year.
 import json
-import os
 import random
 import re
-import subprocess
 from collections import defaultdict
 from datetime import datetime, timedelta
+
+import program
 
 rng = random.Random(1)
 
@@ -52,8 +52,7 @@ office = {
 
 
 def run(*options):
-    command = [os.environ["PROGRAM"], *options]
-    return subprocess.check_output(command, input=json.dumps(office), text=True, timeout=120)
+    return program.printed(office, *options)
 
 
 def grouped(entries, field):
@@ -142,8 +141,7 @@ assert all(meeting["room"] for meeting in meetings if meeting["old_room"])
 check_reports(report, run())
 
 # The next day, a room has closed, and bookings have been canceled, made, enlarged and lengthened.
-with open("told.json", "w") as told:
-    told.write(printed)
+start = program.announce(printed)
 entries = {(m["booking"], m["start"][:10]): m for m in meetings}
 del office["rooms"][0]
 office["bookings"][:500] = [make_booking(number) for number in range(18_000, 18_500)]
@@ -155,7 +153,7 @@ for booking in office["bookings"][1000:1500]:
 
 
 def rerun(now=""):
-    options = ["--from", "told.json"] + (["--now", now] if now else [])
+    options = start + (["--now", now] if now else [])
     report = json.loads(run("--json", *options))
     check_schedule(report["meetings"], "room", now)
     check_reports(report, run(*options), now)

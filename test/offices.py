@@ -1,26 +1,11 @@
-# Three large offices, and a way to run the built program, $PROGRAM, on one in 30 seconds.
-import json
-import os
+# Draws the offices that the scripts in this folder run.
 import random
-import subprocess
 from datetime import datetime, timedelta
 
-MAX_SECONDS = 30
 MONDAY = datetime(2027, 1, 4, 8)
 OFFICE_SEATS = [4, 4, 6, 6, 8, 8, 12, 20, 40]
 OFFICE_PEOPLE = [2, 3, 3, 4, 4, 5, 6, 6, 8, 10, 15]
 OFFICE_LENGTHS = [30, 30, 60, 60, 90, 120]
-
-
-# Scripts run side by side, so the limit is on the processor's time. That leaves out the old module's
-# process, so there's a looser one by the clock.
-def run(office, *options):
-    command, source = [os.environ["PROGRAM"], "--json", *options], json.dumps(office)
-    before = os.times().children_user
-    printed = subprocess.check_output(command, input=source, text=True, timeout=3 * MAX_SECONDS)
-    seconds = os.times().children_user - before
-    assert seconds < MAX_SECONDS, seconds
-    return json.loads(printed)
 
 
 def kit(rng, items, chance):

@@ -1,11 +1,10 @@
 #!/usr/bin/env python3
 # Only the order of starts and ends matters. So when an office's hours are stretched to centuries,
 # the built program, $PROGRAM, has to give the same rooms, in about the same time.
-import json
-import os
 import random
-import subprocess
 from datetime import datetime, timedelta
+
+import program
 
 MAX_SECONDS = 20  # Each run takes a few hundredths of a second.
 
@@ -33,11 +32,9 @@ def office(seed, hour):
 
 
 def rooms_given(office):
-    command = [os.environ["PROGRAM"], "--json"]
-    source = json.dumps(office)
-    output = subprocess.check_output(command, input=source, text=True, timeout=MAX_SECONDS)
+    meetings = program.report(office, timeout=MAX_SECONDS)["meetings"]
     fields = ("booking", "old_room", "room", "obstacle")
-    return [[meeting[field] for field in fields] for meeting in json.loads(output)["meetings"]]
+    return [[meeting[field] for field in fields] for meeting in meetings]
 
 
 for seed in range(20):
