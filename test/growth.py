@@ -3,35 +3,16 @@
 # to decide. So it mustn't take much longer.
 import random
 import time
-from datetime import datetime, timedelta
+from datetime import timedelta
 
 import program
-
-
-def draw_rooms(rng, count):
-    seats = [4, 4, 6, 6, 8, 8, 12, 20, 40]
-    return [
-        {"name": f"r{n}", "seats": rng.choice(seats), "equipment": draw_equipment(rng, 0.6)}
-        for n in range(count)
-    ]
-
-
-def draw_equipment(rng, chance):
-    return [item for item in ("screen", "video") if rng.random() < chance]
+from offices import MONDAY, draw_booking, draw_rooms
 
 
 # `step` is the minutes between the times at which it may start.
-def draw_booking(rng, number, day, step):
-    start = datetime(2027, 1, 4, 8) + timedelta(days=day, minutes=rng.randrange(0, 9 * 60, step))
-    end = start + timedelta(minutes=rng.choice([30, 30, 60, 60, 90, 120]))
-    return {
-        "id": f"b{number}",
-        "organizer": "ann",
-        "attendees": rng.choice([2, 3, 3, 4, 4, 5, 6, 6, 8, 10, 15]),
-        "equipment": draw_equipment(rng, 0.2),
-        "start": start.isoformat(timespec="minutes"),
-        "end": end.isoformat(timespec="minutes"),
-    }
+def draw_on_day(rng, number, day, step):
+    start = MONDAY + timedelta(days=day, minutes=rng.randrange(0, 9 * 60, step))
+    return draw_booking(rng, number, start, "ann")
 
 
 def seconds(rooms, bookings, *options):
@@ -54,11 +35,11 @@ def check_longer_series(seed, step):
     def lasting(days, bookings):
         return [{**b, "one_room": True, "repeat": {"every": "day", "count": days}} for b in bookings]
 
-    drawn = [draw_booking(rng, n, 0, step) for n in range(6 * len(rooms))]
+    drawn = [draw_on_day(rng, n, 0, step) for n in range(6 * len(rooms))]
     meetings = program.report({"rooms": rooms, "bookings": drawn})["meetings"]
     placed = {meeting["booking"] for meeting in meetings if meeting["old_room"]}
     series = [booking for booking in drawn if booking["id"] in placed]
-    singles = [draw_booking(rng, 1000 + n, n % 7, step) for n in range(28 * len(rooms))]
+    singles = [draw_on_day(rng, 1000 + n, n % 7, step) for n in range(28 * len(rooms))]
     week, year = lasting(7, series) + singles, lasting(365, series) + singles
 
     def measure_ratio():
@@ -74,7 +55,7 @@ def check_more_rooms(seed, step):
     rng = random.Random(seed)
 
     def office(rooms, days):
-        bookings = [draw_booking(rng, n, rng.randrange(days), step) for n in range(20_000)]
+        bookings = [draw_on_day(rng, n, rng.randrange(days), step) for n in range(20_000)]
         return draw_rooms(rng, rooms), bookings, "--max-chain", "0"
 
     few, many = office(50, 40), office(1_000, 2)

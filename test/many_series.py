@@ -3,11 +3,11 @@
 # So do reruns from their own reports.
 import json
 
-from offices import term, year
+from offices import series_year, term
 from program import announce, quick_report
 
 for office, meetings, gains, now in [
-    (year(), 104_432, 1_937, "2027-01-06T09:15"),
+    (series_year(), 104_432, 1_937, "2027-01-06T09:15"),
     (term(), 86_880, 2_445, "2027-01-01T09:00"),
 ]:
     report = quick_report(office)
