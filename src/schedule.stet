@@ -1,4 +1,4 @@
-// What makes a schedule valid, and the check that both the old one and the new one have to pass.
+// What makes a schedule valid, and the check that it has to pass before and after the search.
 import ./calendar { Calendar, are_apart }
 import ./office { Booking }
 import ./roombook { Meeting }
